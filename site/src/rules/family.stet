@@ -1,0 +1,123 @@
+// A royal family. Every Family is built by `Family.new`, which refuses an impossible one, so the
+// rest of the page never meets a missing parent or someone who is their own ancestor.
+import ./person { Id, Person, Year }
+import ./problem { Problem, longest_name }
+
+pub data Founding { founder: Id, year: Year }
+
+pub type Family {
+  pub readonly name: Text,
+  pub readonly founding: Founding?,              // Only a family with nobody in it has none.
+  pub readonly people: Map<Id, Person> = Map(),  // The eldest is first.
+  pub readonly blood: Set<Id> = Set(),
+}
+  claim every id, person in @people { person.id == id }
+  // Every parent is in the family, and is older than their child.
+  claim every _, child in @people {
+    every id in child.parents { @people.get(id) is some(parent) and parent.born < child.born }
+  }
+  // Those of the blood are the founder and the founder's descendants, and nobody else.
+  claim every id in @blood { @people.has(id) }
+  claim every id, person in @people {
+    @blood.has(id) == (@founding?.founder == id or person.parents.any(parent => @blood.has(parent)))
+  }
+
+pub fn Family.empty() -> Family { Family { name: "A new house", founding: none } }
+
+pub fn Family.new(name: Str, people: [Person], founding: Founding?) -> Family {
+  check_name(name)
+  for person in people {
+    check_life(person)
+    check_parents(person, people)
+  }
+
+  if not people.is_empty() or founding is not none { check_founding(founding, people) }
+
+  var family = Family { name, founding }
+  for person in people.sorted_by(it => it.seniority()) { family.admit(person) }
+
+  family
+}
+
+// Parents are admitted before their children, so it's already known who is of the blood.
+fn Family.admit(edit self, person: Person) {
+  if @people.has(person.id) { fail Problem.tangled_ids }
+  if not person.parents.all(id => @people.get(id) is some(parent) and parent.born < person.born) {
+    fail Problem.tangled_ids
+  }
+
+  if @is_founder(person.id) or person.parents.any(id => @blood.has(id)) { @blood.add(person.id) }
+  @people[person.id] = person
+}
+
+fn check_name(name: Str) {
+  if name.is_blank() { fail Problem.no_name }
+  if name.char_count() > longest_name { fail Problem.long_name }
+}
+
+fn check_life(person: Person) {
+  check_name(person.name)
+  if person.died is some(died) and died < person.born { fail Problem.dies_before_birth(person) }
+  if person.renounced is some(year) and not person.born <= year <= (person.died else year) {
+    fail Problem.renounces_outside_life(person)
+  }
+}
+
+fn check_parents(child: Person, people: [Person]) {
+  if child.parents.size > 2 { fail Problem.too_many_parents(child) }
+  if child.parents is [first, second] and first == second { fail Problem.tangled_ids }
+  for parent in people {
+    if not child.parents.has(parent.id) { continue }
+    if parent.born >= child.born { fail Problem.parent_too_young(parent, child) }
+    if parent.died is some(died) and died + 1 < child.born {
+      fail Problem.parent_long_dead(parent, child)
+    }
+  }
+}
+
+fn check_founding(founding: Founding?, people: [Person]) {
+  Founding { founder, year } = founding else fail Problem.no_founder
+  person = people.first_where(it => it.id == founder) else fail Problem.no_founder
+  if not person.is_living(year) or person.has_renounced(year) {
+    fail Problem.founder_cannot_reign(person)
+  }
+}
+
+pub fn Family.person(self, id: Id) -> read Person {
+  @people.get(id) else panic("nobody in the family has this id")
+}
+
+pub fn Family.is_founder(self, id: Id) -> Bool { @founding?.founder == id }
+
+// The eldest is first.
+pub fn Family.children(self, parent: Id) -> List<Id> {
+  var children = List<Id>()
+  for id, person in @people {
+    if person.parents.has(parent) { children.push(id) }
+  }
+
+  children
+}
+
+pub fn Family.next_id(self) -> Id { (@people.keys().max() else 0) + 1 }
+
+// Adds the person, or replaces the one with their id. With `crowned`, they become the founder.
+pub fn Family.with_person(self, person: Person, crowned: Year? = none) -> Family {
+  founding = if crowned is some(year) {
+    some(Founding { founder: person.id, year })
+  } else {
+    @founding
+  }
+
+  Family(@name, @people.values().filter(it => it.id != person.id) + [person], founding)
+}
+
+// Their children stay in the family, with one parent fewer.
+pub fn Family.without(self, id: Id) -> Family {
+  var others = @people.values().filter(it => it.id != id)
+  for edit other in others { other.parents.retain(parent => parent != id) }
+
+  Family(@name, others, if others.is_empty() { none } else { @founding })
+}
+
+pub fn Family.renamed(self, name: Str) -> Family { Family(name, @people.values(), @founding) }

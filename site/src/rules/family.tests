@@ -1,0 +1,59 @@
+import ./helpers { family_of, man, woman }
+
+fn small_family() -> Family {
+  family_of([man(1, 0, [], died: 60), woman(4, 45, [3]), woman(2, 2, []), man(3, 20, [1, 2])])
+}
+
+test "the blood runs down from the founder, and not to a consort or a stepchild" {
+  family = small_family().with_person(man(5, 30, [2]))
+  expect family.blood == Set.of([1, 3, 4])
+  expect family.people.keys() == [1, 2, 3, 5, 4]
+  expect family.children(2) == [3, 5]
+}
+
+test "a new founder changes who is of the blood" {
+  family = small_family().with_person(woman(2, 2, []), crowned: 18)
+  expect family.blood == Set.of([2, 3, 4]) and family.founding?.year == 18
+}
+
+test "an impossible life is refused" {
+  family = small_family()
+  expect family.with_person(Person { ..man(5, 9, []), name: " " }) fails :no_name
+  expect family.renamed("é".repeat(41)) fails :long_name
+  expect family.renamed("é".repeat(40)).name.char_count() == 40
+  expect family.with_person(man(5, 9, [], died: 8)) fails :dies_before_birth(_)
+  expect family.with_person(man(5, 9, [], renounced: 8)) fails :renounces_outside_life(_)
+  expect family.with_person(man(5, 9, [], died: 10, renounced: 11)) fails :renounces_outside_life(_)
+  expect family.with_person(man(5, 9, [], died: 9, renounced: 9)).people.size == 5
+}
+
+test "impossible parents are refused, whichever of the two is changed" {
+  family = small_family()
+  expect family.with_person(man(5, 20, [3])) fails :parent_too_young(_, _)
+  expect family.with_person(man(3, 45, [1])) fails :parent_too_young(_, _)
+  expect family.with_person(man(3, 20, [4])) fails :parent_too_young(_, _)
+  expect family.with_person(man(3, 20, [3])) fails :parent_too_young(_, _)
+  expect family.with_person(man(5, 50, [1, 2, 3])) fails :too_many_parents(_)
+  expect family.with_person(man(5, 50, [1, 1])) fails :tangled_ids
+  expect family.with_person(man(5, 50, [9])) fails :tangled_ids
+  expect family_of([man(1, 0, []), man(1, 5, [])]) fails :tangled_ids
+}
+
+test "a child may be born in the year after a parent's death, and no later" {
+  expect small_family().with_person(man(5, 61, [1])).blood.has(5)
+  expect small_family().with_person(man(5, 62, [1])) fails :parent_long_dead(_, _)
+}
+
+test "the founder has to be able to reign" {
+  family = small_family()
+  expect family.with_person(man(1, 1, [])) fails :founder_cannot_reign(_)
+  expect family.with_person(man(1, 0, [], died: 60), crowned: 60) fails :founder_cannot_reign(_)
+  expect family.with_person(man(1, 0, [], renounced: 0)) fails :founder_cannot_reign(_)
+}
+
+test "removing someone cuts their children off, and the founder can only go last" {
+  family = small_family().without(3)
+  expect family.person(4).parents.is_empty() and family.blood == Set.of([1])
+  expect family.without(1) fails :no_founder
+  expect family.without(2).without(4).without(1).founding is none
+}

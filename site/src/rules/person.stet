@@ -1,0 +1,54 @@
+// One member of a family. A year always means how things stand at its end, so someone who dies in
+// 440 is no longer living in 440.
+import json { Json }
+
+pub type Id = Int
+
+// Invented calendars may run long, or count back from a year zero.
+pub type Year = Int where -999_999 <= it <= 999_999, "Give a year of at most six digits."
+
+pub table Sex | label: Str | title: Str | their: Str {
+  female      | "Female"   | "Queen"    | "her"
+  male        | "Male"     | "King"     | "his"
+  other       | "Other"    | "Monarch"  | "their"
+}
+
+pub data Person {
+  key id: Id,
+  name: Text,
+  sex: Sex,
+  born: Year,
+  died: Year? = none,
+  renounced: Year? = none,
+  parents: List<Id> = [],
+}
+
+pub Person is Json
+
+pub fn Person.is_living(self, year: Int) -> Bool {
+  @born <= year and not (@died is some(died) and died <= year)
+}
+
+pub fn Person.has_renounced(self, year: Int) -> Bool {
+  @renounced is some(renounced) and renounced <= year
+}
+
+// The year in which they die or renounce, whichever comes first.
+pub fn Person.claim_ends(self) -> Year? {
+  died = @died else return @renounced
+  min(died, @renounced else died)
+}
+
+// Sorting by this puts the eldest first. Of two who share a year, that's the one entered first.
+pub fn Person.seniority(self) -> (Int, Id) { (@born, @id) }
+
+pub fn Person.lifespan(self) -> Text {
+  if @died is some(died) { "{@born}–{died}" } else { "born {@born}" }
+}
+
+test "a life includes the year of birth, and not the year of death" {
+  ada = Person { id: 1, name: "Ada", sex: :female, born: 10, died: 13, renounced: 12 }
+  expect [9, 10, 12, 13].map(year => ada.is_living(year)) == [false, true, true, false]
+  expect not ada.has_renounced(11) and ada.has_renounced(12)
+  expect ada.claim_ends() == 12
+}

@@ -1,0 +1,37 @@
+// The ways in which a family can be impossible, in words for the writer who has to mend it.
+import ./person { Person }
+
+pub const longest_name = 40
+
+pub type Problem =
+  | no_name
+  | long_name
+  | dies_before_birth(Person)
+  | renounces_outside_life(Person)
+  | too_many_parents(Person)
+  | parent_too_young(parent: Person, child: Person)
+  | parent_long_dead(parent: Person, child: Person)
+  | founder_cannot_reign(Person)
+  | no_founder
+  | tangled_ids
+
+pub fn Problem.explain(self) -> Text {
+  match self {
+    :no_name => "A name is needed."
+    :long_name => "A name can have at most {longest_name} characters."
+    :dies_before_birth(who) => "{who.name} can't die before being born in {who.born}."
+    :renounces_outside_life(who) => "{who.name} ({who.lifespan()}) can only renounce while living."
+    :too_many_parents(who) => "{who.name} can have at most two parents."
+    :parent_too_young(parent, child) =>
+      "{parent.name} (born {parent.born}) has to be older than {parent.sex.their} child "
+        + "{child.name} (born {child.born})."
+    :parent_long_dead(parent, child) =>
+      "{parent.name} can't die more than a year before {parent.sex.their} child {child.name} "
+        + "is born in {child.born}."
+    :founder_cannot_reign(who) =>
+      "{who.name} founds the house, so has to be crowned while living, in a year before any "
+        + "death or renunciation."
+    :no_founder => "The house needs its founder. Make someone else the founder first."
+    :tangled_ids => "Someone is listed twice, or has a parent who isn't listed."
+  }
+}
