@@ -1,0 +1,38 @@
+// Who may wear the crown in a given year, and the line in which they wait for it.
+import ./custom { Custom }
+import ./family { Family }
+import ./person { Id }
+
+// This says who is eligible for the sake of the claims. It shares no helper with `is_eligible`, so
+// that one slip can't change both.
+pub spec fn may_reign(family: Family, id: Id, year: Int) -> Bool {
+  person = family.people.get(id) else return false
+  family.blood.has(id)
+    and person.born <= year
+    and (if person.died is some(died) { year < died } else { true })
+    and (if person.renounced is some(renounced) { year < renounced } else { true })
+}
+
+pub fn is_eligible(family: Family, id: Id, year: Int) -> Bool {
+  claim result == may_reign(family, id, year)
+
+  person = family.people.get(id) else return false
+  family.blood.has(id) and person.is_living(year) and not person.has_renounced(year)
+}
+
+// The heirs in `year`, with the next in line first. `rulers` lists those who have worn the crown so
+// far, including whoever wears it now.
+pub fn heirs(family: Family, custom: Custom, rulers: [Id], year: Int) -> List<Id> {
+  // The line has everyone who may reign and hasn't been crowned, and nobody else.
+  claim every id in result { may_reign(family, id, year) and not rulers.has(id) }
+  claim every id: Id {
+    if may_reign(family, id, year) and not rulers.has(id) { result.has(id) }
+  }
+
+  // Nobody is in it twice, however many branches they descend through.
+  claim every id: Id { result.count(it => it == id) <= 1 }
+
+  ranks = custom.ranks(family, rulers)
+  waiting = family.people.keys().filter(id => is_eligible(family, id, year) and not rulers.has(id))
+  waiting.sorted_by(id => ranks.get(id) else panic("everyone of the blood has a rank"))
+}
