@@ -89,6 +89,10 @@ pub fn Family.person(self, id: Id) -> read Person {
 
 pub fn Family.is_founder(self, id: Id) -> Bool { @founding?.founder == id }
 
+pub fn Family.is_founded(self, year: Int) -> Bool {
+  @founding is some(founding) and founding.year <= year
+}
+
 // The eldest is first.
 pub fn Family.children(self, parent: Id) -> List<Id> {
   var children = List<Id>()

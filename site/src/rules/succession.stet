@@ -1,0 +1,146 @@
+// Sends the crown through a family. It only moves when its wearer dies or renounces, or when
+// someone is born to an empty throne.
+import ./custom { Custom }
+import ./family { Family }
+import ./line { heirs, is_eligible, may_reign }
+import ./person { Id }
+
+// A reign, or with no ruler, a time when the throne is empty. `until` is the year in which the next
+// era begins, and the last era has none.
+pub data Era { ruler: Id?, key from: Int, until: Int? }
+
+pub fn Era.covers(self, year: Int) -> Bool {
+  @from <= year and not (@until is some(until) and until <= year)
+}
+
+// In every year of the era, its ruler may reign. If it has no ruler, then nobody may.
+spec fn is_rightful(family: Family, era: Era) -> Bool {
+  every year: Int {
+    if era.covers(year) {
+      if era.ruler is some(ruler) {
+        may_reign(family, ruler, year)
+      } else {
+        every id: Id { not may_reign(family, id, year) }
+      }
+    }
+  }
+}
+
+// The whole history of one family's crown under one custom.
+pub type Succession {
+  pub readonly family: Family,
+  pub readonly custom: Custom,
+  pub readonly eras: List<Era>,
+}
+  // The crown goes only to a living, eligible person, and the throne is empty only if there's none.
+  claim every era in @eras { is_rightful(@family, era) }
+  // Reigns never overlap.
+  claim are_apart(@eras)
+  // Nobody is unseated: a reign only ends when its ruler has died or renounced.
+  claim every era in @eras { runs_its_course(@family, era) }
+  // No year is left out, from the founding on.
+  claim every year: Int {
+    if @family.is_founded(year) { @eras.any(era => era.covers(year)) }
+  }
+
+// Each era is over by the time that any later one begins.
+spec fn are_apart(eras: [Era]) -> Bool {
+  every later in 0..eras.size {
+    every earlier in 0..later { eras[earlier].until is some(end) and end <= eras[later].from }
+  }
+}
+
+pub fn Succession.new(family: Family, custom: Custom) -> Succession {
+  founded = family.founding?.year else return Succession { family, custom, eras: [] }
+  var eras = List<Era>(), rulers = List<Id>(), year: Int = founded
+  loop {
+    invariant every era in eras { is_rightful(family, era) and runs_its_course(family, era) }
+    invariant are_apart(eras)
+    invariant every era in eras { era.until is some(end) and end <= year }
+    invariant every past: Int {
+      if founded <= past < year { eras.any(era => era.covers(past)) }
+    }
+
+    invariant every id in rulers { is_spent(family, id, year) }
+
+    era = era_from(family, custom, rulers, year)
+    if era.ruler is some(ruler) { rulers.push(ruler) }
+    eras.push(era)
+    year = era.until else return Succession { family, custom, eras }
+  }
+}
+
+// By `year`, this person has died or renounced.
+spec fn is_spent(family: Family, id: Id, year: Int) -> Bool {
+  family.people.get(id) is some(person) and person.claim_ends() is some(end) and end <= year
+}
+
+spec fn runs_its_course(family: Family, era: Era) -> Bool {
+  if era.ruler is some(id) and era.until is some(end) { is_spent(family, id, end) } else { true }
+}
+
+// The era that begins when the throne falls vacant in `year`.
+fn era_from(family: Family, custom: Custom, rulers: [Id], year: Int) -> Era {
+  proved require every id in rulers { is_spent(family, id, year) }
+  claim is_rightful(family, result) and runs_its_course(family, result)
+  claim result.from == year
+  claim if result.until is some(end) { end > year }
+
+  if heirs(family, custom, rulers, year).first() is some(heir) {
+    Era { ruler: heir, from: year, until: family.person(heir).claim_ends() }
+  } else {
+    Era { ruler: none, from: year, until: next_royal_birth(family, year) }
+  }
+}
+
+// The first year after `year` in which someone is born who is then eligible.
+fn next_royal_birth(family: Family, year: Int) -> Int? {
+  claim if result is some(first) { first > year }
+  claim every id, person in family.people {
+    if person.born > year and may_reign(family, id, person.born) {
+      result is some(first) and first <= person.born
+    }
+  }
+
+  family.people.values()
+    .filter(person => person.born > year and is_eligible(family, person.id, person.born))
+    .min_by(person => person.born)?.born
+}
+
+// How things stand under one custom in one year.
+pub data Court { ruler: Id?, heirs: List<Id> }
+
+pub fn Succession.ruler_in(self, year: Int) -> Id? {
+  claim if result is some(ruler) { may_reign(@family, ruler, year) }
+  claim if result is none and @family.is_founded(year) {
+    every id: Id { not may_reign(@family, id, year) }
+  }
+
+  @eras.first_where(era => era.covers(year))?.ruler
+}
+
+// The page draws its crowns and its lines of heirs from this.
+pub fn Succession.court_in(self, year: Int) -> Court {
+  claim result.ruler == @ruler_in(year)
+  claim every id in result.heirs { may_reign(@family, id, year) and result.ruler != id }
+  claim every id: Id {
+    if may_reign(@family, id, year) { result.ruler == id or result.heirs.has(id) }
+  }
+
+  claim every id: Id { result.heirs.count(it => it == id) <= 1 }
+
+  rulers = @eras.filter(era => era.from <= year).filter_map(era => era.ruler)
+  ruler = @ruler_in(year)
+
+  // Everyone who has been crowned by now is either on the throne or gone for good.
+  prove every era in @eras {
+    if era.covers(year) { era.ruler == ruler }
+  }
+
+  prove every era in @eras {
+    if era.from <= year and era.ruler is some(id) { ruler == id or is_spent(@family, id, year) }
+  }
+
+  prove every id in rulers { ruler == id or is_spent(@family, id, year) }
+  Court { ruler, heirs: heirs(@family, @custom, rulers, year) }
+}

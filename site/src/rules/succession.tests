@@ -1,0 +1,50 @@
+import ./helpers { family_of, man, woman }
+
+// Writes the eras as in "P1 0, empty 30, P2 31", with the year in which each begins.
+fn outline(family: Family, custom: Custom) -> Text {
+  Succession(family, custom).eras
+    .map(era => if era.ruler is some(id) { "P{id} {era.from}" } else { "empty {era.from}" })
+    .join(", ")
+}
+
+test "each custom sends the crown its own way" {
+  family = family_of([
+    man(1, 0, [], died: 50),
+    woman(2, 20, [1], died: 60),
+    man(3, 22, [1], died: 70),
+    woman(4, 40, [2]),
+  ])
+
+  expect outline(family, :eldest_child) == "P1 0, P2 50, P4 60"
+  expect outline(family, :sons_first) == "P1 0, P3 50, P4 70"
+  expect outline(family, :oldest_relative) == "P1 0, P2 50, P3 60, P4 70"
+}
+
+test "a monarch who renounces gives up the crown for good" {
+  family = family_of([man(1, 0, [], renounced: 30), man(2, 20, [1], died: 40)])
+  expect outline(family, :eldest_child) == "P1 0, P2 30, empty 40"
+}
+
+test "the throne stands empty until a posthumous child is born, though the consort lives" {
+  family = family_of([man(1, 0, [], died: 30), woman(2, 1, []), woman(3, 31, [1, 2])])
+  expect outline(family, :oldest_relative) == "P1 0, empty 30, P3 31"
+}
+
+test "a child who dies at birth doesn't fill an empty throne" {
+  family = family_of([man(1, 0, [], died: 30), woman(2, 31, [1], died: 31)])
+  expect outline(family, :eldest_child) == "P1 0, empty 30"
+}
+
+test "an heir who dies in the same year as the monarch is passed over" {
+  family = family_of([man(1, 0, [], died: 50), man(2, 20, [1], died: 50), man(3, 50, [1])])
+  expect outline(family, :eldest_child) == "P1 0, P3 50"
+}
+
+test "a brother who is born later doesn't unseat a queen" {
+  family = family_of([man(1, 0, [], died: 50), woman(2, 20, [1]), man(3, 51, [1])])
+  succession = Succession(family, :sons_first)
+  expect succession.court_in(49) == Court { ruler: 1, heirs: [2] }
+  expect succession.court_in(51) == Court { ruler: 2, heirs: [3] }
+}
+
+expect Succession(Family.empty(), :eldest_child).eras.is_empty()
