@@ -48,3 +48,23 @@ test "a brother who is born later doesn't unseat a queen" {
 }
 
 expect Succession(Family.empty(), :eldest_child).eras.is_empty()
+
+test "sons first retraces the Tudors, down to James, who descends from Margaret twice" {
+  family = family_of([
+    man(1, 1457, [], died: 1509),      // Henry VII
+    man(2, 1486, [1], died: 1502),     // Arthur
+    woman(3, 1489, [1], died: 1541),   // Margaret
+    man(4, 1491, [1], died: 1547),     // Henry VIII
+    woman(5, 1516, [4], died: 1558),   // Mary I
+    woman(6, 1533, [4], died: 1603),   // Elizabeth I
+    man(7, 1537, [4], died: 1553),     // Edward VI
+    man(8, 1512, [3], died: 1542),     // James V
+    woman(9, 1515, [3], died: 1578),   // Margaret Douglas
+    woman(10, 1542, [8], died: 1587),  // Mary, Queen of Scots
+    man(11, 1545, [9], died: 1567),    // Lord Darnley
+    man(12, 1566, [10, 11]),           // James VI and I
+  ])
+
+  expect outline(family, :sons_first) == "P1 1457, P4 1509, P7 1547, P5 1553, P6 1558, P12 1603"
+  expect Succession(family, :sons_first).court_in(1566).heirs == [10, 12, 9, 11]
+}
