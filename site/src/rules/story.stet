@@ -1,0 +1,80 @@
+// Tells what happens to the crown, in the sentences that the page shows.
+import ./family { Family }
+import ./kinship { kinship }
+import ./person { Id, Person }
+import ./rivalry { Parting }
+import ./succession { Court, Era, Succession }
+
+pub fn styled(person: Person) -> Text { "{person.sex.title} {person.name}" }
+
+pub fn ruler_name(family: Family, ruler: Id?) -> Text {
+  styled(family.person(ruler else return "The throne is empty"))
+}
+
+pub fn span(era: Era) -> Text {
+  if era.until is some(until) { "{era.from}–{until}" } else { "from {era.from}" }
+}
+
+// How an era comes about, as in "Succeeds her father Edmer in 452, aged 26."
+pub fn accession(succession: Succession, era: Era) -> Text {
+  family = succession.family
+  previous = succession.ruler_in(era.from - 1).map(id => family.person(id))
+  ruler = family.person(era.ruler else return vacancy(previous, era.from))
+  age = if ruler.born == era.from { "at birth" } else { "aged {era.from - ruler.born}" }
+  deed = match previous {
+    some(before) =>
+      "Succeeds {ruler.sex.their} {kinship(family, before.id, ruler.id)} {before.name}"
+    none if family.is_founder(ruler.id) => "Founds the house"
+    none => "Takes the empty throne"
+  }
+
+  "{deed} in {era.from}, {age}."
+}
+
+fn vacancy(previous: Person?, year: Int) -> Text {
+  last = previous else return "Nobody is eligible."
+  "Nobody is eligible at the {departure(last, year)} of {styled(last)} in {year}."
+}
+
+// What ends this person's reign in `year`.
+fn departure(person: Person, year: Int) -> Text {
+  if person.died == year { "death" } else { "abdication" }
+}
+
+pub fn parting_headline(family: Family, parting: Parting) -> Text {
+  cause = match parting.last_shared.map(id => family.person(id)) {
+    some(last) => "at the {departure(last, parting.year)} of {styled(last)}"
+    none => "over an empty throne"
+  }
+
+  "The claims part in {parting.year}, {cause}."
+}
+
+// The births, renunciations and deaths of one year.
+pub fn news(family: Family, year: Int) -> Text {
+  people = family.people.values()
+  births = people.filter(it => it.born == year).map(it => "{it.name} is born.")
+  renunciations = people.filter(it => it.renounced == year).map(it => "{it.name} renounces.")
+  deaths = people.filter(it => it.died == year).map(it => "{it.name} dies.")
+  (births + renunciations + deaths).join(" ")
+}
+
+// Where someone stands at court, or why they have no place there.
+pub fn standing(family: Family, court: Court, person: Person, year: Int) -> Text {
+  if court.ruler == person.id { return "Wears the crown" }
+  if court.heirs.find(person.id) is some(place) { return "{ordinal(place + 1)} in line" }
+  if year < person.born { return "Not yet born" }
+  if not person.is_living(year) { return "Has died" }
+  if not family.blood.has(person.id) { return "Not descended from the founder" }
+  "Has renounced"
+}
+
+pub fn ordinal(number: Int) -> Text {
+  match number % 10 {
+    _ if 11 <= number % 100 <= 13 => "{number}th"
+    1 => "{number}st"
+    2 => "{number}nd"
+    3 => "{number}rd"
+    else => "{number}th"
+  }
+}

@@ -1,0 +1,43 @@
+import ./samples { Sample }
+
+test "each era says how it came about" {
+  succession = Succession(Sample.thorne.family(), :sons_first)
+  expect succession.eras.map(era => accession(succession, era)) == [
+    "Founds the house in 88, aged 27.",
+    "Succeeds his mother Morwen in 112, aged 22.",
+    "Nobody is eligible at the death of King Garrick in 119.",
+    "Takes the empty throne in 120, at birth.",
+    "Succeeds her father Rowan in 159, aged 12.",
+    "Succeeds their first cousin Linnet in 174, aged 31.",
+    "Nobody is eligible at the death of Monarch Wren in 181.",
+  ]
+}
+
+test "a parting names its cause" {
+  family = Sample.varrow.family()
+  expect parting_headline(family, Parting { year: 452, last_shared: 3 })
+    == "The claims part in 452, at the death of King Edmer."
+  expect parting_headline(family, Parting { year: 497, last_shared: 13 })
+    == "The claims part in 497, at the abdication of Queen Elspeth."
+  expect parting_headline(family, Parting { year: 9, last_shared: none })
+    == "The claims part in 9, over an empty throne."
+}
+
+test "everyone has a place, or a reason for having none" {
+  family = Sample.varrow.family()
+  court = Succession(family, :eldest_child).court_in(436)
+  expect [3, 9, 13, 1, 2, 7].map(id => standing(family, court, family.person(id), 436)) == [
+    "Wears the crown",
+    "2nd in line",
+    "Not yet born",
+    "Has died",
+    "Not descended from the founder",
+    "Has renounced",
+  ]
+}
+
+expect news(Sample.varrow.family(), 407) == "Liora is born. Rosamund is born."
+expect news(Sample.varrow.family(), 436) == "Corvin renounces."
+
+expect [1, 3, 4, 11, 13, 22, 112].map(ordinal)
+  == ["1st", "3rd", "4th", "11th", "13th", "22nd", "112th"]
