@@ -52,8 +52,8 @@ fn links_to(child: Card, parents: [Card]) -> List<Link> {
 
 fn join_of(parents: [Card]) -> Int? {
   [one, other] = parents.sorted_by(card => card.left) else return none
-  if one.row != other.row or other.left - one.right() != couple_gap { return none }
-  one.right() + couple_gap / 2
+  if one.row != other.row or other.left - one.right() > 4 * couple_gap { return none }
+  (one.right() + other.left) / 2
 }
 
 fn fall(x: Int, y: Int, child: Card) -> Text {

@@ -31,7 +31,7 @@ pub fn accession(succession: Succession, era: Era) -> Text {
   "{deed} in {era.from}, {age}."
 }
 
-fn vacancy(previous: Person?, year: Int) -> Text {
+fn vacancy(previous: read Person?, year: Int) -> Text {
   last = previous else return "Nobody is eligible."
   "Nobody is eligible at the {departure(last, year)} of {styled(last)} in {year}."
 }

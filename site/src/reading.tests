@@ -1,0 +1,22 @@
+// Reads back what the page shows, for the page tests.
+import test_tabs { BrowserTab, css }
+
+pub fn rulers(tab: BrowserTab) -> List<Text> { tab.texts(css(".reign h2")) }
+
+// Whether a crown is drawn on the top edge of this person's card.
+pub fn is_crowned(tab: BrowserTab, metal: Str, name: Str) -> Bool {
+  card = ".member[data-name='{name}']"
+  [left, top] = numbers_in(tab, card, "transform") else return false
+  [width] = numbers_in(tab, "{card} .plate", "width") else return false
+  [x, y] = numbers_in(tab, ".crown.{metal}", "style") else return false
+  y == top and left < x < left + width
+}
+
+pub fn numbers_in(tab: BrowserTab, selector: Str, attribute: Str) -> List<F64> {
+  var spaced = ""
+  for letter in (tab.attribute(css(selector), attribute) else "").chars {
+    spaced.push_char(if letter is '0'..='9' | '-' | '.' { letter } else { ' ' })
+  }
+
+  spaced.words().list().filter_map(word => word.to_float())
+}

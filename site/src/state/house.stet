@@ -1,0 +1,4 @@
+// The family that's open.
+import ../rules/samples { Sample }
+
+pub live family = Sample.varrow.family()

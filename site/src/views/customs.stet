@@ -1,0 +1,42 @@
+// The choice of custom, with each one explained.
+import ../rules/custom { Custom }
+import ../state/crowns
+import ./heraldry { CrownIcon }
+
+table explanation(choice: Custom) -> Str {
+  :eldest_child    => "The monarch's children inherit in order of birth, daughters and sons alike. Each child's whole branch comes before the next child."
+  :sons_first      => "Sons and their branches come before daughters and theirs. A daughter inherits when no brother's branch has an heir."
+  :oldest_relative => "Branches don't count. The crown goes to the oldest of the founder's descendants, so an aunt or a cousin can come before a child."
+}
+
+pub view Customs() {
+  <aside aria-label="Customs">
+    <fieldset>
+      <legend>"Who inherits?"</legend>
+      for choice in Custom.all { <Choice choice={choice}/> }
+    </fieldset>
+    <p class="common">
+      "Under every custom, only the founder's living descendants inherit. A monarch reigns until "
+      "they die or renounce, and whoever renounces leaves their children's claims as they were."
+    </p>
+  </aside>
+}
+
+view Choice(choice: Custom) {
+  live metal = crowns.all.first_where(crown => crown.custom == choice)?.metal
+
+  <div class="custom" class.gold={@metal is some(:gold)} class.silver={@metal is some(:silver)}>
+    <label>
+      <input
+        type="radio"
+        name="custom"
+        aria-describedby="about-{choice.name}"
+        checked={crowns.chosen == choice}
+        on.change={crowns.choose(choice)}
+      />
+      <span>{choice.label}</span>
+      if @metal is some(metal) { <CrownIcon metal={metal}/> }
+    </label>
+    <p id="about-{choice.name}">{explanation(choice)}</p>
+  </div>
+}

@@ -1,0 +1,35 @@
+.tree { position: relative; flex: 1; min-height: 19rem }
+.tree > :global(.zoomable) { position: absolute; inset: 0 }
+.tree :global(.zoomable-frame) { border: 0; background: none }
+.chart { overflow: visible }
+
+.descent { fill: none; stroke: #66709f; stroke-width: 1.5 }
+
+.member * { transition: fill .4s, stroke .4s, opacity .4s }
+.plate { fill: var(--ivory); stroke: transparent; stroke-width: 1.5 }
+.name { fill: #231f30; font: 600 16px var(--font-heading) }
+.dates { fill: #57516a; font-size: 11.5px }
+
+.outsider .plate { fill: #4b5380 }
+.outsider :is(.name, .dates) { fill: var(--ivory) }
+.outsider .name { font-style: italic; font-weight: 400 }
+
+.dead .plate { fill: #12162a; stroke: #2e3559 }
+.dead .arms { opacity: .55; filter: grayscale(1) }
+.unborn .plate { fill: #1f2544; stroke: #66709f; stroke-dasharray: 3 4 }
+.unborn .arms { opacity: .35 }
+:is(.dead, .unborn) :is(.name, .dates) { fill: #959cbd }
+
+.member:is(.gold, .silver) .plate { fill: var(--metal); filter: drop-shadow(0 0 9px color-mix(in srgb, var(--metal) 55%, transparent)) }
+.member:is(.gold, .silver) .dates { fill: #231f30 }
+
+.renounced rect { fill: #5d4a78 }
+.renounced text { fill: white; font-size: 10.5px; text-anchor: middle }
+
+.crown { transition: translate .8s ease-in-out; pointer-events: none }
+.hop { animation: hop .8s }
+
+@keyframes hop {
+  0% { animation-timing-function: ease-out }
+  45% { transform: translateY(-42px) rotate(-14deg) scale(1.35); animation-timing-function: ease-in }
+}

@@ -1,0 +1,81 @@
+// The family tree, with each crown on its wearer.
+import extra/zoomable { Zoomable }
+import ../drawing/chart { Chart }
+import ../drawing/layout { Card, card_height }
+import ../rules/person { Person }
+import ../rules/story
+import ../state/crowns { Crown }
+import ../state/house
+import ../state/years
+import ./heraldry { Arms, CrownShape, Throne }
+
+live drawing = Chart(house.family)
+
+pub view Tree() {
+  live frame = @drawing.frame
+
+  <div class="tree">
+    <Zoomable label="Family tree" fills={true}>
+      <svg class="chart" viewBox="{@frame.left} {@frame.top} {@frame.width} {@frame.height}">
+        for link in @drawing.links key (link.parent, link.child) {
+          <path class="descent" d={link.path}/>
+        }
+        for id, person in house.family.people {
+          card = @drawing.cards.get(id) else continue
+          <Member person={person} card={card}/>
+        }
+        if crowns.all.any(crown => crown.court.ruler is none) {
+          <g
+            class="throne"
+            role="img"
+            aria-label="An empty throne"
+            transform="translate({@drawing.throne_x} 0)"
+          >
+            <Throne/>
+          </g>
+        }
+        for crown in crowns.all { <HoppingCrown crown={crown}/> }
+      </svg>
+    </Zoomable>
+  </div>
+}
+
+view Member(person: Person, card: Card) {
+  live worn = crowns.all.first_where(crown => crown.court.ruler == person.id)?.metal
+
+  <g
+    class="member"
+    class.gold={@worn is some(:gold)}
+    class.silver={@worn is some(:silver)}
+    class.unborn={years.year < person.born}
+    class.dead={person.born <= years.year and not person.is_living(years.year)}
+    class.outsider={not house.family.blood.has(person.id)}
+    data-name={person.name}
+    transform="translate({card.left} {card.top()})"
+  >
+    <rect class="plate" width={card.width} height={card_height} rx="8"/>
+    <g class="arms" transform="translate(21 23)"><Arms person={person}/></g>
+    <text class="name" x="41" y="21">{person.name}</text>
+    <text class="dates" x="41" y="37">{person.lifespan()}</text>
+    if person.has_renounced(years.year) {
+      <g class="renounced" transform="translate({card.width / 2} -1)">
+        <rect x="-34" y="-8" width="68" height="15" rx="7"/>
+        <text y="3">"renounced"</text>
+      </g>
+    }
+  </g>
+}
+
+// The outer group glides to the new wearer, while the inner one starts its arc over.
+view HoppingCrown(crown: Crown) {
+  live spot = @drawing.crown_spot(crown.court.ruler)
+
+  <g
+    class="crown {crown.metal.name}"
+    role="img"
+    aria-label="{crown.custom.label}: {story.ruler_name(house.family, crown.court.ruler)}"
+    style.transform="translate({@spot.0}px, {@spot.1}px)"
+  >
+    <g class="hop" key={crown.court.ruler else 0}><CrownShape metal={crown.metal}/></g>
+  </g>
+}
