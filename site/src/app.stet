@@ -1,6 +1,8 @@
+import widgets/tooltips
 import ./views/customs { Customs }
 import ./views/heraldry { CrownIcon }
 import ./views/proclamation { Proclamation }
+import ./views/timeline { Timeline }
 import ./views/tree { Tree }
 
 view Page() {
@@ -12,6 +14,7 @@ view Page() {
       <Stage/>
       <Customs/>
     </main>
+    <tooltips.Tooltips/>
   </div>
 }
 
@@ -19,5 +22,6 @@ view Stage() {
   <section class="stage dark" aria-label="The succession">
     <Proclamation/>
     <Tree/>
+    <Timeline/>
   </section>
 }

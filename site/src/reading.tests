@@ -20,3 +20,5 @@ pub fn numbers_in(tab: BrowserTab, selector: Str, attribute: Str) -> List<F64> {
 
   spaced.words().list().filter_map(word => word.to_float())
 }
+
+pub fn year_shown(tab: BrowserTab) -> Text { tab.texts(css(".year strong")).join("") }

@@ -1,0 +1,62 @@
+import test_tabs { css, open_tab, wait }
+import ../reading { is_crowned, numbers_in, rulers, year_shown }
+
+with test_tabs
+
+test "the crown follows the slider and the custom" {
+  tab = open_tab("/")
+  tab.type("Year", "452")
+  expect rulers(tab) == ["Queen Maren"] and is_crowned(tab, "gold", "Maren")
+  expect tab.is_visible("Succeeds her father Edmer in 452, aged 26.")
+    and tab.is_visible("Edmer dies.")
+  expect tab.texts(css(".dead .name")) == ["Aldric", "Isaude", "Edmer"]
+  tab.click("Sons first")
+  expect rulers(tab) == ["King Osric"] and is_crowned(tab, "gold", "Osric")
+  tab.click("Oldest living relative")
+  expect rulers(tab) == ["Queen Rosamund"] and is_crowned(tab, "gold", "Rosamund")
+}
+
+test "the band shows each reign over its own years" {
+  tab = open_tab("/")
+  expect tab.texts(css(".band li")) == ["Aldric", "Edmer", "Maren", "Elspeth", "Avelin", "Odile"]
+  tab.type("Year", "482")
+  expect tab.texts(css(".band .current")) == ["Maren"]
+
+  // The timeline has 147 years. She begins after 50 of them, and reigns for 31.
+  expect numbers_in(tab, ".band .current", "style").map(it => it.to_fixed(1)) == ["34.0", "21.1"]
+}
+
+test "play passes the years, lingers on a coronation, and can be paused" {
+  tab = open_tab("/")
+  tab.click("Play")
+  wait(1500ms)
+  expect year_shown(tab) == "431" and rulers(tab) == ["King Edmer"]
+  wait(600ms)
+  tab.click("Pause")
+  wait(5s)
+  expect year_shown(tab) == "434" and tab.value("Year") == "434"
+}
+
+test "play stops at the end, and then starts from the founding" {
+  tab = open_tab("/")
+  tab.type("Year", "545")
+  tab.click("Play")
+  wait(3s)
+  expect year_shown(tab) == "549"
+  tab.click("Play")
+  expect year_shown(tab) == "402"
+}
+
+test "skipping goes from one succession to the next, and stops the play" {
+  tab = open_tab("/")
+  tab.click("Play")
+  for expected in ["431", "452", "483", "497", "541", "549", "549"] {
+    tab.click("Next succession")
+    wait(2s)
+    expect year_shown(tab) == expected
+  }
+
+  tab.click("Previous succession")
+  tab.click("Previous succession")
+  expect year_shown(tab) == "497"
+}
