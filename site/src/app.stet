@@ -1,5 +1,7 @@
 import widgets/tooltips
+import ./state/crowns
 import ./views/customs { Customs }
+import ./views/heirs { Heirs }
 import ./views/heraldry { CrownIcon }
 import ./views/proclamation { Proclamation }
 import ./views/timeline { Timeline }
@@ -22,6 +24,7 @@ view Stage() {
   <section class="stage dark" aria-label="The succession">
     <Proclamation/>
     <Tree/>
+    for crown in crowns.all { <Heirs crown={crown}/> }
     <Timeline/>
   </section>
 }

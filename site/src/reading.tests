@@ -22,3 +22,6 @@ pub fn numbers_in(tab: BrowserTab, selector: Str, attribute: Str) -> List<F64> {
 }
 
 pub fn year_shown(tab: BrowserTab) -> Text { tab.texts(css(".year strong")).join("") }
+
+// The names in one crown's line, as in "Edmer Maren Osric".
+pub fn line(tab: BrowserTab, metal: Str) -> Text { tab.texts(css(".line.{metal} b")).join(" ") }

@@ -1,0 +1,49 @@
+// The line of heirs for one crown.
+import ../rules/kinship { kinship }
+import ../rules/person { Id, Person }
+import ../state/crowns { Crown }
+import ../state/house
+import ../state/years
+import ./heraldry { ArmsIcon }
+
+pub view Heirs(crown: Crown) {
+  <div class="line {crown.metal.name}">
+    <h3><small>"Line of heirs"</small>{crown.custom.label}</h3>
+    if crown.court.heirs.is_empty() {
+      <p class="nobody">"Nobody stands in line."</p>
+    } else {
+      <ol aria-label="Heirs: {crown.custom.label}">
+        for place, id in crown.court.heirs key id {
+          person = house.family.people.get(id) else continue
+          <Heir person={person} place={place} ruler={crown.court.ruler}/>
+        }
+      </ol>
+    }
+  </div>
+}
+
+view Heir(person: Person, place: Int, ruler: Id?) {
+  var drawn_place = place
+
+  // A browser doesn't animate an element in the frame in which it's moved within its list. So an
+  // heir waits for that to be drawn, and then slides.
+  task slide {
+    run while @drawn_place != place
+
+    for _ in 0..2 { _ = await Window.next_frame() }
+    @drawn_place = place
+  }
+
+  live tie = ruler.map(id => kinship(house.family, person.id, id)) else "relative"
+
+  <li style.translate="{@drawn_place * 100}%">
+    <div class="heir">
+      <span class="place">"{place + 1}"</span>
+      <ArmsIcon person={person}/>
+      <span class="who">
+        <b>{person.name}</b>
+        <small>"{years.year - person.born} · {@tie}"</small>
+      </span>
+    </div>
+  </li>
+}

@@ -1,0 +1,38 @@
+import test_tabs { css, open_tab, wait }
+import ../reading { line, numbers_in }
+
+with test_tabs
+
+test "changing the custom rearranges the whole line, with the cousins' children in it once" {
+  tab = open_tab("/")
+  tab.type("Year", "479")
+  expect line(tab, "gold")
+    == "Elspeth Tamsin Dorian Avelin Caspar Ysolde Sabeth Perrin Wystan Nessa"
+  tab.click("Sons first")
+  expect line(tab, "gold") == "Caspar Avelin Maren Dorian Elspeth Tamsin Wystan Nessa Perrin Sabeth"
+  tab.click("Oldest living relative")
+  expect line(tab, "gold")
+    == "Sabeth Wystan Elspeth Dorian Ysolde Perrin Nessa Tamsin Avelin Caspar"
+}
+
+test "each heir slides to their own place, even if the line changes again on the way" {
+  tab = open_tab("/")
+  tab.click("Sons first")
+  tab.click("Oldest living relative")
+  wait(1s)
+  expect tab.texts(css(".line .place")) == ["1", "2", "3", "4", "5", "6", "7"]
+  for place in 0..7 {
+    expect numbers_in(tab, ".line li:nth-child({place + 1})", "style") == [F64(place * 100)]
+  }
+}
+
+test "an heir shows their age and what they are to the monarch, and leaves on renouncing" {
+  tab = open_tab("/")
+  tab.type("Year", "435")
+  expect line(tab, "gold") == "Maren Osric Rosamund Sabeth Joren Corvin Wystan"
+  expect not tab.is_visible("renounced")
+  tab.type("Year", "436")
+  expect tab.texts(css(".line li small"))
+    == ["10 · daughter", "7 · son", "29 · sister", "8 · niece", "3 · nephew", "6 · nephew"]
+  expect tab.is_visible("renounced")
+}
