@@ -9,6 +9,7 @@
   --night-raised: #262d4d;
   --night-line: #414a75;
   --ivory: #f6efdd;
+  --parting: #ff7d8e;
   --dim: #aab0cc;
 }
 

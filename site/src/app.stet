@@ -3,6 +3,7 @@ import ./state/crowns
 import ./views/customs { Customs }
 import ./views/heirs { Heirs }
 import ./views/heraldry { CrownIcon }
+import ./views/parting { PartingBanner }
 import ./views/proclamation { Proclamation }
 import ./views/timeline { Timeline }
 import ./views/tree { Tree }
@@ -25,6 +26,7 @@ view Stage() {
     <Proclamation/>
     <Tree/>
     for crown in crowns.all { <Heirs crown={crown}/> }
+    if crowns.rival is not none { <PartingBanner/> }
     <Timeline/>
   </section>
 }

@@ -17,7 +17,7 @@ pub fn Sample.family(self) -> Family {
 }
 
 // The customs agree on Edmer, and part three ways at his death. The cousins Dorian and Ysolde then
-// join two of the branches, so that every crown comes to their daughter in the end.
+// join two of the branches, so that every crown comes to their daughter in time.
 fn varrows() -> List<Person> {
   [
     member(1, "Aldric", :male, 380, 431, []),

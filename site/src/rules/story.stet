@@ -50,6 +50,12 @@ pub fn parting_headline(family: Family, parting: Parting) -> Text {
   "The claims part in {parting.year}, {cause}."
 }
 
+// Whom a custom has on the throne in `year`, as in "Sons first crowns Osric."
+pub fn verdict(succession: Succession, year: Int) -> Text {
+  name = succession.ruler_in(year).map(id => succession.family.person(id).name) else "nobody"
+  "{succession.custom.label} crowns {name}."
+}
+
 // The births, renunciations and deaths of one year.
 pub fn news(family: Family, year: Int) -> Text {
   people = family.people.values()

@@ -1,5 +1,6 @@
-// The chosen custom, and where it has sent the crown by the year that's shown.
+// The chosen custom and its rival, and where each has sent its crown by the year that's shown.
 import ../rules/custom { Custom }
+import ../rules/rivalry { Parting, first_parting, first_reunion }
 import ../rules/story
 import ../rules/succession { Court, Succession }
 import ./house
@@ -14,15 +15,28 @@ pub data History { key metal: Metal, succession: Succession }
 pub data Crown { key metal: Metal, custom: Custom, court: Court, accession: Text }
 
 pub var chosen = Custom.eldest_child
+pub var rival: Custom? = none
 
-pub live histories: List<History> = [
-  History { metal: :gold, succession: Succession(house.family, @chosen) },
-]
+live gold = Succession(house.family, @chosen)
+live silver = @rival.map(other => Succession(house.family, other))
+
+pub live histories: List<History> = match @silver {
+  some(succession) => [
+    History { metal: :gold, succession: @gold },
+    History { metal: :silver, succession },
+  ]
+  none => [History { metal: :gold, succession: @gold }]
+}
 
 pub live all: List<Crown> = @histories.map(history => history.crown_in(years.year))
 
 pub live handovers: List<Int> =
   @histories.flat_map(it => it.succession.eras.map(era => era.from)).sorted()
+
+pub live parting: Parting? = if @silver is some(other) { first_parting(@gold, other) } else { none }
+pub live reunion: Int? = find_reunion()
+
+fn find_reunion() -> Int? { first_reunion(@gold, try @silver, try @parting) }
 
 fn History.crown_in(self, year: Int) -> Crown {
   History { metal, succession } = self
@@ -31,4 +45,12 @@ fn History.crown_in(self, year: Int) -> Crown {
   Crown { metal, custom: succession.custom, court: succession.court_in(year), accession }
 }
 
-pub fn choose(choice: Custom) { @chosen = choice }
+// Choosing the rival swaps the two, so that a custom is never compared with itself.
+pub fn choose(choice: Custom) {
+  if @rival == choice { @rival = @chosen }
+  @chosen = choice
+}
+
+pub fn toggle_rival(choice: Custom) {
+  @rival = if @rival == choice { none } else { choice }
+}

@@ -23,3 +23,7 @@ label span { flex: 1 }
 
 /* A click anywhere on the card chooses its custom. */
 label::after { content: ""; position: absolute; inset: 0 }
+
+button, .in-force { justify-self: start; height: 1.75rem; min-height: 0 }
+button { position: relative }
+.in-force { align-content: center; color: var(--foreground); font: italic .95rem var(--font-heading) }

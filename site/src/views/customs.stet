@@ -1,4 +1,5 @@
 // The choice of custom, with each one explained.
+import icons { Icon }
 import ../rules/custom { Custom }
 import ../state/crowns
 import ./heraldry { CrownIcon }
@@ -38,5 +39,17 @@ view Choice(choice: Custom) {
       if @metal is some(metal) { <CrownIcon metal={metal}/> }
     </label>
     <p id="about-{choice.name}">{explanation(choice)}</p>
+    if crowns.chosen == choice {
+      <p class="in-force">"The law of the land"</p>
+    } else {
+      <button
+        class="small"
+        aria-label="Compare with {choice.label}"
+        aria-pressed={crowns.rival == choice}
+        on.click={crowns.toggle_rival(choice)}
+      >
+        <Icon name={if crowns.rival == choice { icons.check } else { icons.split }}/>"Compare"
+      </button>
+    }
   </div>
 }

@@ -39,6 +39,9 @@
   .band li span { opacity: 0 }
 }
 
+.fork { position: absolute; inset-block: -.5rem 0; width: 2px; margin-left: -2px; background: var(--parting) }
+.fork::before { content: ""; position: absolute; top: -7px; left: -4px; width: 10px; height: 10px; rotate: 45deg; background: inherit }
+
 /* The slider lies over the bands, and only its thumb is seen, as a needle. */
 input { position: absolute; inset: -.35rem -3px; width: calc(100% + 6px); height: calc(100% + .7rem); margin: 0; padding: 0; appearance: none; background: none; cursor: ew-resize }
 input::-webkit-slider-container, input::-webkit-slider-runnable-track { height: 100%; background: none }

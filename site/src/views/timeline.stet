@@ -20,6 +20,9 @@ pub view Timeline() {
             for era in history.succession.eras { <Stretch era={era}/> }
           </ol>
         }
+        if crowns.parting is some(parting) {
+          <span class="fork" style.left="{years.percent_at(parting.year)}%"></span>
+        }
         // A slider clamps its value to its old limits, so it's made afresh when they change.
         <input
           type="range"

@@ -24,9 +24,11 @@
 .member:is(.gold, .silver) .dates { fill: #231f30 }
 
 .renounced rect { fill: #5d4a78 }
-.renounced text { fill: white; font-size: 10.5px; text-anchor: middle }
+.ribbon text { fill: white; font-size: 11px; text-anchor: middle }
+.fateful rect { fill: var(--parting) }
+.fateful text { fill: var(--night); font-weight: 600 }
 
-.crown { transition: translate .8s ease-in-out; pointer-events: none }
+.crown { transition: transform .8s ease-in-out; pointer-events: none }
 .hop { animation: hop .8s }
 
 @keyframes hop {

@@ -58,23 +58,32 @@ view Member(person: Person, card: Card) {
     <text class="name" x="41" y="21">{person.name}</text>
     <text class="dates" x="41" y="37">{person.lifespan()}</text>
     if person.has_renounced(years.year) {
-      <g class="renounced" transform="translate({card.width / 2} -1)">
-        <rect x="-34" y="-8" width="68" height="15" rx="7"/>
-        <text y="3">"renounced"</text>
-      </g>
+      <Ribbon kind="renounced" text="renounced" x={card.width / 2} y={-1}/>
     }
+    if crowns.parting?.last_shared == person.id {
+      <Ribbon kind="fateful" text="claims part" x={card.width / 2} y={card_height + 4}/>
+    }
+  </g>
+}
+
+view Ribbon(kind: Literal, text: Str, x: Int, y: Int) {
+  <g class="ribbon {kind}" transform="translate({x} {y})">
+    <rect x="-36" y="-8" width="72" height="16" rx="8"/>
+    <text y="4">{text}</text>
   </g>
 }
 
 // The outer group glides to the new wearer, while the inner one starts its arc over.
 view HoppingCrown(crown: Crown) {
   live spot = @drawing.crown_spot(crown.court.ruler)
+  live is_shared = crowns.all.count(other => other.court.ruler == crown.court.ruler) > 1
+  live aside = if not @is_shared { 0 } else if crown.metal == :gold { -18 } else { 18 }
 
   <g
     class="crown {crown.metal.name}"
     role="img"
     aria-label="{crown.custom.label}: {story.ruler_name(house.family, crown.court.ruler)}"
-    style.transform="translate({@spot.0}px, {@spot.1}px)"
+    style.transform="translate({@spot.0 + @aside}px, {@spot.1}px)"
   >
     <g class="hop" key={crown.court.ruler else 0}><CrownShape metal={crown.metal}/></g>
   </g>

@@ -1,0 +1,44 @@
+import test_tabs { css, open_tab }
+import ../reading { is_crowned, line, numbers_in, rulers }
+
+with test_tabs
+
+test "comparing gives rival crowns, and marks the death at which they part" {
+  tab = open_tab("/")
+  tab.click("Compare with Sons first")
+  expect is_crowned(tab, "gold", "Aldric") and is_crowned(tab, "silver", "Aldric")
+  expect tab.is_visible("The claims part in 452, at the death of King Edmer.")
+  expect tab.is_visible(
+    "Eldest child first crowns Maren. Sons first crowns Osric. They meet again in 526."
+  )
+  expect tab.count(css(".fateful")) == 1
+    and tab.texts(css("[data-name=Edmer] .fateful")) == ["claims part"]
+  expect numbers_in(tab, ".fork", "style").map(it => it.to_fixed(1)) == ["34.0"]
+
+  tab.click("Go to 452")
+  expect rulers(tab) == ["Queen Maren", "King Osric"]
+  expect is_crowned(tab, "gold", "Maren") and is_crowned(tab, "silver", "Osric")
+  expect line(tab, "gold") == "Elspeth Dorian Osric Rosamund Sabeth Joren Wystan"
+  expect line(tab, "silver") == "Maren Dorian Elspeth Wystan Rosamund Joren Sabeth"
+  expect tab.texts(css(".band.silver li")).join(" ")
+    == "Aldric Edmer Osric Ysolde Caspar Avelin Bram"
+}
+
+test "skipping stops at either crown's successions" {
+  tab = open_tab("/")
+  tab.click("Compare with Sons first")
+  tab.click("Go to 452")
+  tab.click("Next succession")
+  expect rulers(tab) == ["Queen Maren", "Queen Ysolde"]
+}
+
+test "choosing the rival swaps the crowns, and comparing again ends the comparison" {
+  tab = open_tab("/")
+  tab.click("Compare with Sons first")
+  tab.click("Go to 452")
+  tab.click("Sons first")
+  expect rulers(tab) == ["King Osric", "Queen Maren"]
+  tab.click("Compare with Eldest child first")
+  expect rulers(tab) == ["King Osric"]
+  expect tab.count(css(".crown.silver, .parting, .fateful, .fork")) == 0
+}
