@@ -7,7 +7,7 @@ ol, .nobody { flex: 1 1 auto; height: 3.9rem; margin: 0; padding: 0 }
 ol { position: relative; overflow: auto hidden; list-style: none; scrollbar-width: thin }
 .nobody { align-content: center; color: var(--dim); font-style: italic }
 
-li { position: absolute; top: .6rem; width: 8.9rem; margin: 0; padding-inline: .45rem .15rem; transition: translate .7s ease-in-out; animation: arrive .7s }
+li { position: absolute; top: .6rem; width: 8.4rem; margin: 0; padding-inline: .45rem .15rem; transition: translate .7s ease-in-out; animation: arrive .7s }
 
 .heir {
   position: relative;

@@ -3,7 +3,6 @@ import ../rules/kinship { kinship }
 import ../rules/person { Id, Person }
 import ../state/crowns { Crown }
 import ../state/house
-import ../state/years
 import ./heraldry { ArmsIcon }
 
 pub view Heirs(crown: Crown) {
@@ -42,7 +41,7 @@ view Heir(person: Person, place: Int, ruler: Id?) {
       <ArmsIcon person={person}/>
       <span class="who">
         <b>{person.name}</b>
-        <small>"{years.year - person.born} · {@tie}"</small>
+        <small>{@tie}</small>
       </span>
     </div>
   </li>

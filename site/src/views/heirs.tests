@@ -26,13 +26,21 @@ test "each heir slides to their own place, even if the line changes again on the
   }
 }
 
-test "an heir shows their age and what they are to the monarch, and leaves on renouncing" {
+test "an heir shows what they are to the monarch, and leaves on renouncing" {
   tab = open_tab("/")
   tab.type("Year", "435")
   expect line(tab, "gold") == "Maren Osric Rosamund Sabeth Joren Corvin Wystan"
   expect not tab.is_visible("renounced")
   tab.type("Year", "436")
   expect tab.texts(css(".line li small"))
-    == ["10 · daughter", "7 · son", "29 · sister", "8 · niece", "3 · nephew", "6 · nephew"]
+    == ["daughter", "son", "sister", "niece", "nephew", "nephew"]
   expect tab.is_visible("renounced")
+}
+
+test "each card in the tree shows its place in each line" {
+  tab = open_tab("/")
+  tab.click("Compare with Sons first")
+  expect tab.texts(css("[data-name=Rosamund] .place.gold")) == ["4"]
+  expect tab.texts(css("[data-name=Rosamund] .place.silver")) == ["6"]
+  expect tab.count(css(".member .place")) == 14
 }

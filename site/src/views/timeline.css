@@ -45,9 +45,10 @@
 /* The slider lies over the bands, and only its thumb is seen, as a needle. */
 input { position: absolute; inset: -.35rem -3px; width: calc(100% + 6px); height: calc(100% + .7rem); margin: 0; padding: 0; appearance: none; background: none; cursor: ew-resize }
 input::-webkit-slider-container, input::-webkit-slider-runnable-track { height: 100%; background: none }
-input::-webkit-slider-thumb { appearance: none; width: 6px; height: 100%; margin: 0; border: 1px solid var(--night); border-radius: 3px; background: white }
+input::-webkit-slider-thumb { appearance: none; width: 6px; height: 100%; margin: 0; border: 1px solid var(--night); border-radius: 3px; background: white; box-shadow: none }
 input::-moz-range-track { background: none }
-input::-moz-range-thumb { width: 4px; height: 100%; border: 1px solid var(--night); border-radius: 3px; background: white }
+input::-moz-range-thumb { width: 4px; height: 100%; border: 1px solid var(--night); border-radius: 3px; background: white; box-shadow: none }
+input:focus-visible { outline: 2px solid var(--dim); outline-offset: 1px }
 
 .caption { display: flex; justify-content: space-between; gap: 1rem; margin-top: .4rem; color: var(--dim); font-size: .78rem }
 .news { color: var(--ivory); text-align: center }

@@ -1,7 +1,7 @@
 .tree { position: relative; flex: 1; min-height: 19rem }
 .tree > :global(.zoomable) { position: absolute; inset: 0 }
 .tree :global(.zoomable-frame) { border: 0; background: none }
-.chart { overflow: visible }
+.chart { width: 100%; height: 100%; overflow: visible }
 
 .descent { fill: none; stroke: #66709f; stroke-width: 1.5 }
 
@@ -22,6 +22,9 @@
 
 .member:is(.gold, .silver) .plate { fill: var(--metal); filter: drop-shadow(0 0 9px color-mix(in srgb, var(--metal) 55%, transparent)) }
 .member:is(.gold, .silver) .dates { fill: #231f30 }
+
+.place circle { fill: var(--metal); stroke: var(--night); stroke-width: 2 }
+.place text { fill: var(--night); font-size: 11.5px; font-weight: 700; text-anchor: middle }
 
 .renounced rect { fill: #5d4a78 }
 .ribbon text { fill: white; font-size: 11px; text-anchor: middle }

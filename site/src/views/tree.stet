@@ -57,6 +57,16 @@ view Member(person: Person, card: Card) {
     <g class="arms" transform="translate(21 23)"><Arms person={person}/></g>
     <text class="name" x="41" y="21">{person.name}</text>
     <text class="dates" x="41" y="37">{person.lifespan()}</text>
+    for crown in crowns.all {
+      place = crown.court.heirs.find(person.id) else continue
+      <g
+        class="place {crown.metal.name}"
+        transform="translate({card.width - 3} {if crown.metal == :gold { 1 } else { card_height - 1 }})"
+      >
+        <circle r="10"/>
+        <text y="4">"{place + 1}"</text>
+      </g>
+    }
     if person.has_renounced(years.year) {
       <Ribbon kind="renounced" text="renounced" x={card.width / 2} y={-1}/>
     }
