@@ -24,6 +24,7 @@ h2, h3 { font-family: var(--font-heading) }
 
 .masthead { display: flex; flex-wrap: wrap; align-items: center; gap: .5rem 1rem; padding-block: .75rem }
 .masthead h1 { display: flex; align-items: center; gap: .6rem; margin: 0; font-size: 1.6rem }
+.toolbar { --gap: .35rem; margin-inline-start: auto }
 
 .hall { display: grid; grid-template-columns: minmax(0, 1fr) 18.5rem; gap: 1.25rem }
 

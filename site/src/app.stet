@@ -4,19 +4,23 @@ import ./views/customs { Customs }
 import ./views/heirs { Heirs }
 import ./views/heraldry { CrownIcon }
 import ./views/parting { PartingBanner }
+import ./views/person_form { PersonDialog }
 import ./views/proclamation { Proclamation }
 import ./views/timeline { Timeline }
+import ./views/toolbar { Toolbar }
 import ./views/tree { Tree }
 
 view Page() {
   <div class="page">
     <header class="masthead">
       <h1><CrownIcon metal={:gold}/>"Where the Crown Goes"</h1>
+      <Toolbar/>
     </header>
     <main class="hall">
       <Stage/>
       <Customs/>
     </main>
+    <PersonDialog/>
     <tooltips.Tooltips/>
   </div>
 }

@@ -1,4 +1,4 @@
-// Reads back what the page shows, for the page tests.
+// Helpers for the page tests, which mostly read back what the page shows.
 import test_tabs { BrowserTab, css }
 
 pub fn rulers(tab: BrowserTab) -> List<Text> { tab.texts(css(".reign h2")) }
@@ -25,3 +25,13 @@ pub fn year_shown(tab: BrowserTab) -> Text { tab.texts(css(".year strong")).join
 
 // The names in one crown's line, as in "Edmer Maren Osric".
 pub fn line(tab: BrowserTab, metal: Str) -> Text { tab.texts(css(".line.{metal} b")).join(" ") }
+
+// Types into the person's form, where each pair is a field's label and its text, and saves it.
+pub fn fill_and_save(tab: BrowserTab, fields: [(Str, Str)]) {
+  for (label, text) in fields {
+    tab.type(label, text)
+    if label == "Parents" { tab.click(css("[role=option]")) }
+  }
+
+  tab.click("Save")
+}

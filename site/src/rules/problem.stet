@@ -6,6 +6,7 @@ pub const longest_name = 40
 pub type Problem =
   | no_name
   | long_name
+  | not_a_year(occasion: Text)
   | dies_before_birth(Person)
   | renounces_outside_life(Person)
   | too_many_parents(Person)
@@ -14,11 +15,13 @@ pub type Problem =
   | founder_cannot_reign(Person)
   | no_founder
   | tangled_ids
+  | changed_elsewhere(Person)
 
 pub fn Problem.explain(self) -> Text {
   match self {
     :no_name => "A name is needed."
     :long_name => "A name can have at most {longest_name} characters."
+    :not_a_year(occasion) => "Give the year of {occasion} as a whole number, of up to six digits."
     :dies_before_birth(who) => "{who.name} can't die before being born in {who.born}."
     :renounces_outside_life(who) => "{who.name} ({who.lifespan()}) can only renounce while living."
     :too_many_parents(who) => "{who.name} can have at most two parents."
@@ -33,5 +36,6 @@ pub fn Problem.explain(self) -> Text {
         + "death or renunciation."
     :no_founder => "The house needs its founder. Make someone else the founder first."
     :tangled_ids => "Someone is listed twice, or has a parent who isn't listed."
+    :changed_elsewhere(who) => "{who.name} was changed in another tab. Cancel, and look again."
   }
 }

@@ -31,9 +31,11 @@ pub fn toggle() {
   if @is_playing and years.year == years.last { years.show(years.first) }
 }
 
+pub fn pause() { @is_playing = false }
+
 // Choosing a year by hand stops the play.
 pub fn go_to(year: Int) {
-  @is_playing = false
+  pause()
   years.show(year)
 }
 

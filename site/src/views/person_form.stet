@@ -1,0 +1,113 @@
+// The dialog in which a person is added or changed.
+import unicode
+import widgets/combobox { MultiSelect, Option }
+import widgets/dialog
+import ../rules/draft { PersonDraft }
+import ../rules/person { Id, Person, Sex }
+import ../state/house
+import ../state/playback
+
+var opened: PersonDraft? = none
+
+pub fn add_person(parents: [Id] = []) {
+  open(PersonDraft { parents, is_founder: house.family.people.is_empty() })
+}
+
+pub fn edit_person(id: Id) { open(PersonDraft.of(house.family, id)) }
+
+fn open(start: PersonDraft) {
+  playback.pause()
+  @opened = start
+}
+
+pub view PersonDialog() {
+  if @opened is some(start) {
+    // A stray click outside doesn't close this kind of dialog, so it can't lose what was typed.
+    <dialog.AlertDialog aria-labelledby="person-heading" on.close={@opened = none}>
+      <PersonForm start={start}/>
+    </dialog.AlertDialog>
+  }
+}
+
+fn heading(start: PersonDraft) -> Text {
+  if start.original is some(original) { return "Edit {original.name}" }
+  if start.is_founder { "Who founds the house?" } else { "Someone new" }
+}
+
+view PersonForm(start: PersonDraft) {
+  var entry = start
+  var complaint: Text? = none
+
+  fn save() {
+    changed = @entry.applied_to(house.family) catch problem {
+      @complaint = problem.explain()
+      return
+    }
+
+    house.change_to(changed)
+    @opened = none
+  }
+
+  <form on.submit={save()}>
+    <h2 id="person-heading">{heading(start)}</h2>
+    <div class="fields">
+      <label class="double">
+        "Name" <input autofocus autocomplete="off" value={edit @entry.name}/>
+      </label>
+      <label>
+        "Sex"
+        <select value={edit @entry.sex}>
+          for sex in Sex.all { <option value={sex.name}>{sex.label}</option> }
+        </select>
+      </label>
+      <YearField label="Born" hint="year" text={edit @entry.born}/>
+      <YearField label="Dies" hint="never" text={edit @entry.died}/>
+      <YearField label="Renounces" hint="never" text={edit @entry.renounced}/>
+    </div>
+    if not house.family.people.is_empty() {
+      <Parents child={start.original?.id} parents={edit @entry.parents}/>
+    }
+    <div class="fields">
+      <label class="double founder">
+        <input type="checkbox" disabled={start.is_founder} checked={edit @entry.is_founder}/>
+        "Founder of the house"
+      </label>
+      if @entry.is_founder {
+        <YearField label="Crowned" hint="year" text={edit @entry.crowned}/>
+      }
+    </div>
+    if @complaint is some(complaint) { <p class="alert danger" role="alert">{complaint}</p> }
+    <footer>
+      <button type="button" on.click={@opened = none}>"Cancel"</button>
+      <button class="primary">"Save"</button>
+    </footer>
+  </form>
+}
+
+view YearField(label: Str, hint: Str, edit text: Text) {
+  <label>{label} <input autocomplete="off" placeholder={hint} value={edit @text}/></label>
+}
+
+view Parents(child: Id?, edit parents: List<Id>) {
+  var search = ""
+  live matches = house.family.people.values().filter(candidate => {
+    candidate.id != child and unicode.lower(candidate.name).contains(unicode.lower(@search.trim()))
+  })
+
+  <div class="parents">
+    <label for="parents">"Parents"</label>
+    <MultiSelect
+      id="parents"
+      placeholder="Choose up to two"
+      no_options="Nobody has that name yet."
+      chosen={@parents.filter_map(id => house.family.people.get(id).map(it => option_for(it)))}
+      options={@matches.map(option_for)}
+      on.search={@search = value}
+      on.change={@parents = value.filter_map(option => option.value.to_int())}
+    />
+  </div>
+}
+
+fn option_for(parent: Person) -> Option {
+  Option { value: "{parent.id}", label: "{parent.name} ({parent.lifespan()})" }
+}

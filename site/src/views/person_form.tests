@@ -1,0 +1,63 @@
+import test_tabs { css, open_tab }
+import ../reading { fill_and_save, line, rulers }
+
+with test_tabs
+
+test "a new child takes their place in line, which can be undone and redone" {
+  tab = open_tab("/")
+  tab.click("Add a person")
+  fill_and_save(tab, [
+    ("Name", " Hob "), ("Sex", "Male"), ("Born", "425"), ("Parents", "edm"), ("Parents", "Lio"),
+  ])
+  expect line(tab, "gold") == "Edmer Hob Maren Osric Rosamund Sabeth Corvin Wystan"
+  expect tab.count(css(".descent")) == 29
+  tab.type("Year", "452")
+  expect rulers(tab) == ["King Hob"]
+  tab.click("Undo")
+  expect rulers(tab) == ["Queen Maren"] and tab.is_disabled("Undo")
+  tab.click("Redo")
+  expect rulers(tab) == ["King Hob"] and tab.is_disabled("Redo")
+}
+
+test "each mistake is explained, and what was typed stays" {
+  tab = open_tab("/")
+  tab.click("Add a person")
+  fill_and_save(tab, [("Born", "404")])
+  expect tab.is_visible("A name is needed.")
+  for typed in ["44o", "4.5", "1000000"] {
+    fill_and_save(tab, [("Name", "Hob"), ("Dies", typed)])
+    expect tab.is_visible("Give the year of death as a whole number, of up to six digits.")
+  }
+
+  fill_and_save(tab, [("Dies", "403")])
+  expect tab.is_visible("Hob can't die before being born in 404.")
+  fill_and_save(tab, [("Dies", ""), ("Parents", "Edmer")])
+  expect tab.is_visible("Edmer (born 404) has to be older than his child Hob (born 404).")
+  fill_and_save(tab, [("Born", "454")])
+  expect tab.is_visible("Edmer can't die more than a year before his child Hob is born in 454.")
+  fill_and_save(tab, [("Born", "430"), ("Parents", "Liora"), ("Parents", "Corvin")])
+  expect tab.is_visible("Hob can have at most two parents.") and tab.value("Name") == "Hob"
+}
+
+test "a form that's abandoned changes nothing, and starts blank the next time" {
+  tab = open_tab("/")
+  tab.click("Play")
+  tab.click("Add a person")
+  tab.type("Name", "Hob")
+  tab.press("escape")
+  expect tab.is_disabled("Undo") and tab.is_visible("Play")
+  tab.click("Add a person")
+  expect tab.value("Name") == ""
+}
+
+test "a new founder starts the succession over" {
+  tab = open_tab("/")
+  tab.click("Add a person")
+  tab.click("Founder of the house")
+  fill_and_save(tab, [("Name", "Una"), ("Born", "-30"), ("Dies", "12"), ("Crowned", "-5")])
+  expect rulers(tab) == ["Queen Una"] and tab.is_visible("Nobody stands in line.")
+  expect tab.value("Year") == "11" and tab.count(css(".throne")) == 0
+  tab.click("Next succession")
+  expect rulers(tab) == ["The throne is empty"] and tab.count(css(".throne")) == 1
+  expect tab.count(css(".member.gold")) == 0
+}

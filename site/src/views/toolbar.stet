@@ -1,0 +1,30 @@
+// The buttons that act on the whole house.
+import icons { Icon }
+import ../state/house
+import ./person_form
+
+pub view Toolbar() {
+  <div class="row end toolbar">
+    <button
+      class="ghost icon"
+      aria-label="Undo"
+      data-tip="Undo"
+      disabled={not house.can_undo}
+      on.click={house.step_back()}
+    >
+      <Icon name={icons.undo_2}/>
+    </button>
+    <button
+      class="ghost icon"
+      aria-label="Redo"
+      data-tip="Redo"
+      disabled={not house.can_redo}
+      on.click={house.step_forward()}
+    >
+      <Icon name={icons.redo_2}/>
+    </button>
+    <button class="primary" on.click={person_form.add_person()}>
+      <Icon name={icons.plus}/>"Add a person"
+    </button>
+  </div>
+}
