@@ -38,6 +38,12 @@ h2, h3 { font-family: var(--font-heading) }
   background: radial-gradient(90% 70% at 50% 25%, #252c52, var(--night));
 }
 
+.scene { display: flex; flex: 1; outline: none }
+
+@media (width < 40rem) {
+  .scene { flex-direction: column }
+}
+
 @media (width < 56rem) {
   .page { padding-inline: .6rem }
   .hall { grid-template-columns: minmax(0, 1fr) }

@@ -1,10 +1,13 @@
+import widgets/toasts
 import widgets/tooltips
 import ./state/crowns
+import ./state/selection
 import ./views/customs { Customs }
 import ./views/heirs { Heirs }
 import ./views/heraldry { CrownIcon }
 import ./views/parting { PartingBanner }
 import ./views/person_form { PersonDialog }
+import ./views/portrait { Portrait }
 import ./views/proclamation { Proclamation }
 import ./views/timeline { Timeline }
 import ./views/toolbar { Toolbar }
@@ -21,6 +24,7 @@ view Page() {
       <Customs/>
     </main>
     <PersonDialog/>
+    <toasts.ToastList/>
     <tooltips.Tooltips/>
   </div>
 }
@@ -28,7 +32,10 @@ view Page() {
 view Stage() {
   <section class="stage dark" aria-label="The succession">
     <Proclamation/>
-    <Tree/>
+    <div class="scene" tabindex="-1">
+      <Tree/>
+      if selection.person is some(person) { <Portrait person={person}/> }
+    </div>
     for crown in crowns.all { <Heirs crown={crown}/> }
     if crowns.rival is not none { <PartingBanner/> }
     <Timeline/>

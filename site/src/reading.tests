@@ -35,3 +35,5 @@ pub fn fill_and_save(tab: BrowserTab, fields: [(Str, Str)]) {
 
   tab.click("Save")
 }
+
+pub fn select(tab: BrowserTab, name: Str) { tab.click(css(".member[data-name='{name}']")) }

@@ -7,10 +7,10 @@ pub type Id = Int
 // Invented calendars may run long, or count back from a year zero.
 pub type Year = Int where -999_999 <= it <= 999_999, "Give a year of at most six digits."
 
-pub table Sex | label: Str | title: Str | their: Str {
-  female      | "Female"   | "Queen"    | "her"
-  male        | "Male"     | "King"     | "his"
-  other       | "Other"    | "Monarch"  | "their"
+pub table Sex | label: Str | title: Str | their: Str | child: Str {
+  female      | "Female"   | "Queen"    | "her"      | "Daughter"
+  male        | "Male"     | "King"     | "his"      | "Son"
+  other       | "Other"    | "Monarch"  | "their"    | "Child"
 }
 
 pub data Person {
@@ -37,6 +37,11 @@ pub fn Person.has_renounced(self, year: Int) -> Bool {
 pub fn Person.claim_ends(self) -> Year? {
   died = @died else return @renounced
   min(died, @renounced else died)
+}
+
+// The same person with their life cut short, so that a later renunciation never happens.
+pub fn Person.dying_in(self, year: Year) -> Person {
+  Person { ..self, died: year, renounced: if @has_renounced(year) { @renounced } else { none } }
 }
 
 // Sorting by this puts the eldest first. Of two who share a year, that's the one entered first.

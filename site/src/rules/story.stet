@@ -65,6 +65,16 @@ pub fn news(family: Family, year: Int) -> Text {
   (births + renunciations + deaths).join(" ")
 }
 
+pub fn biography(family: Family, person: Person) -> Text {
+  parents = person.parents.map(id => family.person(id).name).join(" and ")
+  var text = if person.parents.is_empty() { "" } else { "{person.sex.child} of {parents}. " }
+  if family.is_founder(person.id) { text += "Founder of the house. " }
+  text += "Born in {person.born}"
+  if person.renounced is some(year) { text += ", renounces in {year}" }
+  if person.died is some(year) { text += ", dies in {year}" }
+  text + "."
+}
+
 // Where someone stands at court, or why they have no place there.
 pub fn standing(family: Family, court: Court, person: Person, year: Int) -> Text {
   if court.ruler == person.id { return "Wears the crown" }

@@ -13,6 +13,7 @@ li { position: absolute; top: .6rem; width: 8.4rem; margin: 0; padding-inline: .
   position: relative;
   display: flex;
   align-items: center;
+  justify-content: start;
   gap: .35rem;
   width: 100%;
   height: 2.7rem;

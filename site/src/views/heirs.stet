@@ -3,6 +3,7 @@ import ../rules/kinship { kinship }
 import ../rules/person { Id, Person }
 import ../state/crowns { Crown }
 import ../state/house
+import ../state/selection
 import ./heraldry { ArmsIcon }
 
 pub view Heirs(crown: Crown) {
@@ -36,13 +37,13 @@ view Heir(person: Person, place: Int, ruler: Id?) {
   live tie = ruler.map(id => kinship(house.family, person.id, id)) else "relative"
 
   <li style.translate="{@drawn_place * 100}%">
-    <div class="heir">
+    <button class="plain heir" on.click={selection.toggle(person.id)}>
       <span class="place">"{place + 1}"</span>
       <ArmsIcon person={person}/>
       <span class="who">
         <b>{person.name}</b>
         <small>{@tie}</small>
       </span>
-    </div>
+    </button>
   </li>
 }

@@ -4,7 +4,12 @@
 .chart { width: 100%; height: 100%; overflow: visible }
 
 .descent { fill: none; stroke: #66709f; stroke-width: 1.5 }
+.lineage { fill: none; stroke: var(--ivory); stroke-width: 3 }
 
+.member { cursor: pointer; outline: none }
+.member:is(:hover, :focus-visible, [aria-pressed=true]) .halo { stroke: white }
+.member:focus-visible .halo { stroke-width: 4 }
+.halo { fill: none; stroke: transparent; stroke-width: 2 }
 .member * { transition: fill .4s, stroke .4s, opacity .4s }
 .plate { fill: var(--ivory); stroke: transparent; stroke-width: 1.5 }
 .name { fill: #231f30; font: 600 16px var(--font-heading) }

@@ -6,6 +6,7 @@ import ../rules/person { Person }
 import ../rules/story
 import ../state/crowns { Crown }
 import ../state/house
+import ../state/selection
 import ../state/years
 import ./heraldry { Arms, CrownShape, Throne }
 
@@ -19,6 +20,9 @@ pub view Tree() {
       <svg class="chart" viewBox="{@frame.left} {@frame.top} {@frame.width} {@frame.height}">
         for link in @drawing.links key (link.parent, link.child) {
           <path class="descent" d={link.path}/>
+        }
+        for link in @drawing.links key (link.parent, link.child) {
+          if selection.lineage.has(link.child) { <path class="lineage" d={link.path}/> }
         }
         for id, person in house.family.people {
           card = @drawing.cards.get(id) else continue
@@ -52,7 +56,15 @@ view Member(person: Person, card: Card) {
     class.outsider={not house.family.blood.has(person.id)}
     data-name={person.name}
     transform="translate({card.left} {card.top()})"
+    role="button"
+    tabindex="0"
+    aria-label="{person.name}, {person.lifespan()}"
+    aria-pressed={selection.person?.id == person.id}
+    on.click={selection.toggle(person.id)}
+    on.keydown.enter={selection.toggle(person.id)}
+    on.keydown.space.prevent={selection.toggle(person.id)}
   >
+    <rect class="halo" x="-4" y="-4" width={card.width + 8} height={card_height + 8} rx="11"/>
     <rect class="plate" width={card.width} height={card_height} rx="8"/>
     <g class="arms" transform="translate(21 23)"><Arms person={person}/></g>
     <text class="name" x="41" y="21">{person.name}</text>

@@ -1,0 +1,79 @@
+import test_tabs { css, open_tab }
+import ../reading { fill_and_save, line, rulers, select, year_shown }
+
+with test_tabs
+
+test "a selected person shows where they stand, and both of their lines of descent" {
+  tab = open_tab("/")
+  tab.click("Compare with Sons first")
+  tab.type("Year", "479")
+  select(tab, "Avelin")
+  expect tab.is_visible("Daughter of Dorian and Ysolde. Born in 476, dies in 541.")
+  expect tab.texts(css(".standing b")) == ["4th in line", "2nd in line"]
+  expect tab.count(css(".lineage")) == 10
+  tab.click("Close")
+  expect tab.count(css(".lineage, .portrait")) == 0
+}
+
+test "a person can be selected by the keys, or from the line" {
+  tab = open_tab("/")
+  tab.press_in(css("[data-name=Corvin]"), "enter")
+  expect tab.is_visible("Son of Aldric and Isaude. Born in 410, renounces in 436, dies in 478.")
+  tab.click(css(".line li:first-child button"))
+  expect tab.texts(css(".portrait h3")) == ["Edmer"]
+}
+
+test "an edit starts from what's there, and moves the crown" {
+  tab = open_tab("/")
+  select(tab, "Aldric")
+  tab.click("Edit")
+  expect ["Name", "Born", "Dies", "Renounces", "Crowned"].map(it => tab.value(it))
+    == ["Aldric", "380", "431", "", "402"]
+  tab.click("Save")
+  expect tab.is_disabled("Undo")
+  tab.click("Edit")
+  fill_and_save(tab, [("Renounces", "420")])
+  tab.type("Year", "420")
+  expect rulers(tab) == ["King Edmer"] and tab.texts(css(".standing b")) == ["Has renounced"]
+}
+
+test "a child is added with the parent filled in" {
+  tab = open_tab("/")
+  select(tab, "Rosamund")
+  tab.click("Add a child")
+  fill_and_save(tab, [("Name", "Ida"), ("Born", "429")])
+  expect line(tab, "gold") == "Edmer Maren Osric Rosamund Sabeth Ida Corvin Wystan"
+}
+
+test "a death or a renunciation can be tried in the year that's shown" {
+  tab = open_tab("/")
+  select(tab, "Aldric")
+  tab.click("Dies in 430")
+  expect year_shown(tab) == "430" and rulers(tab) == ["King Edmer"]
+  select(tab, "Edmer")
+  tab.click("Renounces in 430")
+  expect rulers(tab) == ["Queen Maren"]
+  select(tab, "Corvin")
+  tab.click("Dies in 430")
+  expect tab.is_visible("Son of Aldric and Isaude. Born in 410, dies in 430.")
+}
+
+test "an impossible death is refused, and so is removing the founder" {
+  tab = open_tab("/")
+  select(tab, "Osric")
+  tab.click("Dies in 430")
+  expect tab.is_visible("Osric can't die more than a year before his child Ysolde is born in 454.")
+  select(tab, "Aldric")
+  tab.click("Remove")
+  expect tab.is_visible("The house needs its founder. Make someone else the founder first.")
+  expect tab.is_disabled("Undo")
+}
+
+test "removing someone takes their branch out of the line, until it's undone" {
+  tab = open_tab("/")
+  select(tab, "Edmer")
+  tab.click("Remove")
+  expect line(tab, "gold") == "Rosamund Sabeth Corvin Wystan"
+  tab.click("Undo")
+  expect line(tab, "gold") == "Edmer Maren Osric Rosamund Sabeth Corvin Wystan"
+}
