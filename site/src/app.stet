@@ -1,6 +1,7 @@
 import widgets/toasts
 import widgets/tooltips
 import ./state/crowns
+import ./state/house
 import ./state/selection
 import ./views/customs { Customs }
 import ./views/heirs { Heirs }
@@ -19,6 +20,11 @@ view Page() {
       <h1><CrownIcon metal={:gold}/>"Where the Crown Goes"</h1>
       <Toolbar/>
     </header>
+    if house.is_unreadable {
+      <p class="alert warning" role="alert">
+        "Your saved house couldn't be read, so this is a sample."
+      </p>
+    }
     <main class="hall">
       <Stage/>
       <Customs/>

@@ -1,5 +1,6 @@
 // A royal family. Every Family is built by `Family.new`, which refuses an impossible one, so the
 // rest of the page never meets a missing parent or someone who is their own ancestor.
+import json { Json }
 import ./person { Id, Person, Year }
 import ./problem { Problem, longest_name }
 
@@ -125,3 +126,20 @@ pub fn Family.without(self, id: Id) -> Family {
 }
 
 pub fn Family.renamed(self, name: Str) -> Family { Family(name, @people.values(), @founding) }
+
+// This is how a family is saved. It's read back through `Family.new`, so a file that was changed by
+// hand meets the same checks as the form.
+pub data Register { name: Text, founding: Founding?, people: List<Person> }
+
+pub Founding is Json
+pub Register is Json
+
+pub Family is StandIn {
+  fn stand_in(self) -> Register {
+    Register { name: @name, founding: @founding, people: @people.values() }
+  }
+
+  fn from_stand_in(take register: Register) -> Family? {
+    Family(register.name, register.people, register.founding) catch _ { return none }
+  }
+}

@@ -1,4 +1,4 @@
-import ./helpers { family_of, man, woman }
+import ./helpers { Seed, family_of, grown_from, man, woman }
 
 fn small_family() -> Family {
   family_of([man(1, 0, [], died: 60), woman(4, 45, [3]), woman(2, 2, []), man(3, 20, [1, 2])])
@@ -56,4 +56,14 @@ test "removing someone cuts their children off, and the founder can only go last
   expect family.person(4).parents.is_empty() and family.blood == Set.of([1])
   expect family.without(1) fails :no_founder
   expect family.without(2).without(4).without(1).founding is none
+}
+
+test "a family reads back as it was saved" (seeds: List<Seed>) {
+  family = grown_from(seeds)
+  expect json.try_decode<Family>(json.encode(family)) == family
+}
+
+test "an impossible family isn't read" {
+  text = json.encode(small_family())
+  expect json.try_decode<Family>(text.replace(`"born":45`, `"born":15`)) is none
 }

@@ -1,0 +1,45 @@
+import test_tabs { css, open_tab, wait }
+import ../reading { fill_and_save, line, rulers, select }
+
+with test_tabs
+
+test "a change outlasts a reload, and so does undoing one" {
+  tab = open_tab("/")
+  select(tab, "Edmer")
+  tab.click("Renounces in 430")
+  tab.click("Remove")
+  tab.click("Undo")
+  tab.reload()
+  expect line(tab, "gold") == "Maren Osric Rosamund Sabeth Corvin Wystan"
+}
+
+test "two tabs that each have a form open keep each other's work" {
+  (one, other) = (open_tab("/"), open_tab("/"))
+  select(one, "Aldric")
+  one.click("Edit")
+  other.click("Add a person")
+  fill_and_save(other, [("Name", "Hob"), ("Born", "420")])
+  wait(1s)
+  fill_and_save(one, [("Name", "Alaric")])
+  wait(1s)
+  expect rulers(other) == ["King Alaric"] and other.count(css(".member")) == 23
+  expect other.is_disabled("Undo")
+}
+
+test "a form doesn't overwrite someone whom another tab has changed" {
+  (one, other) = (open_tab("/"), open_tab("/"))
+  select(one, "Aldric")
+  one.click("Edit")
+  select(other, "Aldric")
+  other.click("Dies in 430")
+  wait(1s)
+  one.click("Save")
+  expect one.is_visible("Aldric was changed in another tab. Cancel, and look again.")
+}
+
+test "the page says so if the saved house can't be read" {
+  tab = open_tab("/")
+  tab.store(:unsent, "house", "not a house")
+  tab.reload()
+  expect tab.is_visible("Your saved house couldn't be read, so this is a sample.")
+}
