@@ -24,24 +24,13 @@ h2, h3 { font-family: var(--font-heading) }
 
 .masthead { display: flex; flex-wrap: wrap; align-items: center; gap: .5rem 1rem; padding-block: .75rem }
 .masthead h1 { display: flex; align-items: center; gap: .6rem; margin: 0; font-size: 1.6rem }
-.toolbar { --gap: .35rem; margin-inline-start: auto }
+.invitation { margin: 0; color: var(--muted-foreground); font: italic 1rem var(--font-heading) }
+.toolbar { --gap: .35rem; flex-wrap: nowrap; max-width: 100% }
 
 .hall { display: grid; grid-template-columns: minmax(0, 1fr) 18.5rem; gap: 1.25rem }
 
-.stage {
-  display: flex;
-  flex-direction: column;
-  min-height: max(38rem, min(100dvh - 5rem, 62rem));
-  border-radius: 14px;
-  overflow: clip;
-  color: var(--ivory);
-  background: radial-gradient(90% 70% at 50% 25%, #252c52, var(--night));
-}
-
-.scene { display: flex; flex: 1; outline: none }
-
-@media (width < 40rem) {
-  .scene { flex-direction: column }
+@media (width < 76rem) {
+  .invitation { order: 1; width: 100% }
 }
 
 @media (width < 56rem) {

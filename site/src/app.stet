@@ -1,23 +1,18 @@
+import widgets/dialog
 import widgets/toasts
 import widgets/tooltips
-import ./state/crowns
 import ./state/house
-import ./state/selection
 import ./views/customs { Customs }
-import ./views/heirs { Heirs }
 import ./views/heraldry { CrownIcon }
-import ./views/parting { PartingBanner }
 import ./views/person_form { PersonDialog }
-import ./views/portrait { Portrait }
-import ./views/proclamation { Proclamation }
-import ./views/timeline { Timeline }
+import ./views/stage { Stage }
 import ./views/toolbar { Toolbar }
-import ./views/tree { Tree }
 
 view Page() {
   <div class="page">
     <header class="masthead">
       <h1><CrownIcon metal={:gold}/>"Where the Crown Goes"</h1>
+      <p class="invitation">"Press Play, change the custom, or click anyone in the tree."</p>
       <Toolbar/>
     </header>
     if house.is_unreadable {
@@ -30,20 +25,8 @@ view Page() {
       <Customs/>
     </main>
     <PersonDialog/>
+    <dialog.ConfirmDialog/>
     <toasts.ToastList/>
     <tooltips.Tooltips/>
   </div>
-}
-
-view Stage() {
-  <section class="stage dark" aria-label="The succession">
-    <Proclamation/>
-    <div class="scene" tabindex="-1">
-      <Tree/>
-      if selection.person is some(person) { <Portrait person={person}/> }
-    </div>
-    for crown in crowns.all { <Heirs crown={crown}/> }
-    if crowns.rival is not none { <PartingBanner/> }
-    <Timeline/>
-  </section>
 }

@@ -25,5 +25,7 @@ fn founders_last_year() -> Int? {
 
 pub fn show(wanted: Int) { @asked = wanted.clamp(@first, @last) }
 
+pub fn reset() { @asked = none }
+
 // How far along the timeline a year is.
 pub fn percent_at(moment: Int) -> F64 { 100.0 * F64(moment - @first) / F64(@last - @first) }

@@ -37,8 +37,15 @@ fn heading(start: PersonDraft) -> Text {
 view PersonForm(start: PersonDraft) {
   var entry = start
   var complaint: Text? = none
+  var unpicked = ""
 
   fn save() {
+    if not @unpicked.is_blank() {
+      @complaint = "“{@unpicked}” wasn't picked from the list of parents. Pick them, or save again to go without."
+      @unpicked = ""
+      return
+    }
+
     changed = @entry.applied_to(house.family) catch problem {
       @complaint = problem.explain()
       return
@@ -65,7 +72,7 @@ view PersonForm(start: PersonDraft) {
       <YearField label="Renounces" hint="never" text={edit @entry.renounced}/>
     </div>
     if not house.family.people.is_empty() {
-      <Parents child={start.original?.id} parents={edit @entry.parents}/>
+      <Parents child={start.original?.id} parents={edit @entry.parents} unpicked={edit @unpicked}/>
     }
     <div class="fields">
       <label class="double founder">
@@ -88,7 +95,8 @@ view YearField(label: Str, hint: Str, edit text: Text) {
   <label>{label} <input autocomplete="off" placeholder={hint} value={edit @text}/></label>
 }
 
-view Parents(child: Id?, edit parents: List<Id>) {
+// `unpicked` is whatever was left typed in the field when the writer moved on.
+view Parents(child: Id?, edit parents: List<Id>, edit unpicked: Text) {
   var search = ""
   live matches = house.family.people.values().filter(candidate => {
     candidate.id != child and unicode.lower(candidate.name).contains(unicode.lower(@search.trim()))
@@ -103,6 +111,7 @@ view Parents(child: Id?, edit parents: List<Id>) {
       chosen={@parents.filter_map(id => house.family.people.get(id).map(it => option_for(it)))}
       options={@matches.map(option_for)}
       on.search={@search = value}
+      on.blur={@unpicked = @search}
       on.change={@parents = value.filter_map(option => option.value.to_int())}
     />
   </div>

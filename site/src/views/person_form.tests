@@ -61,3 +61,15 @@ test "a new founder starts the succession over" {
   expect rulers(tab) == ["The throne is empty"] and tab.count(css(".throne")) == 1
   expect tab.count(css(".member.gold")) == 0
 }
+
+test "a parent's name that's typed but not picked isn't quietly dropped" {
+  tab = open_tab("/")
+  tab.click("Add a person")
+  tab.type("Parents", "Edmer")
+  fill_and_save(tab, [("Name", "Hob"), ("Born", "425")])
+  expect tab.is_visible(
+    "“Edmer” wasn't picked from the list of parents. Pick them, or save again to go without."
+  )
+  fill_and_save(tab, [("Parents", "Edmer")])
+  expect line(tab, "gold").starts_with("Edmer Hob Maren")
+}

@@ -1,10 +1,12 @@
 // The buttons that act on the whole house.
 import icons { Icon }
 import ../state/house
+import ./house_menu { HouseMenu }
 import ./person_form
 
 pub view Toolbar() {
   <div class="row end toolbar">
+    <HouseMenu/>
     <button
       class="ghost icon"
       aria-label="Undo"

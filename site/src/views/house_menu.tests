@@ -1,0 +1,77 @@
+import test_tabs { BrowserTab, css, open_tab }
+import ../reading { fill_and_save, is_crowned, numbers_in, rulers, select, year_shown }
+
+with test_tabs
+
+fn pick(tab: BrowserTab, item: Str) {
+  tab.click(css(".house-name"))
+  tab.click(item)
+}
+
+fn open_file(tab: BrowserTab, contents: [u8]) {
+  pick(tab, "Open a file…")
+  tab.add_file("house.json", "application/json", contents)
+  tab.drop_files(css(".drop-zone"), ["house.json"])
+}
+
+test "a house can be built from nothing" {
+  tab = open_tab("/")
+  tab.click("Compare with Sons first")
+  pick(tab, "Start a new house")
+  tab.click("Crown a founder")
+  fill_and_save(tab, [("Name", "Una"), ("Born", "1"), ("Dies", "50"), ("Crowned", "20")])
+  select(tab, "Una")
+  tab.click("Add a child")
+  fill_and_save(tab, [("Name", "Ida"), ("Born", "25")])
+  expect tab.is_visible("The claims never part.")
+  tab.click("Add a child")
+  fill_and_save(tab, [("Name", "Hob"), ("Sex", "Male"), ("Born", "27")])
+  tab.click("Go to 50")
+  expect rulers(tab) == ["Queen Ida", "King Hob"]
+}
+
+test "the crown rests on the empty throne until an heir is born" {
+  tab = open_tab("/")
+  tab.type("Year", "500")
+  pick(tab, "Thorne: an empty throne")
+  expect year_shown(tab) == "111" and tab.value("Year") == "111"
+  tab.type("Year", "119")
+  expect rulers(tab) == ["The throne is empty"] and tab.texts(css(".band .current")) == ["empty"]
+  expect numbers_in(tab, ".crown", "style")[0] == numbers_in(tab, ".throne", "transform")[0]
+  tab.click("Next succession")
+  expect is_crowned(tab, "gold", "Briar") and tab.count(css(".throne")) == 0
+}
+
+test "the writer's own house isn't replaced without asking, and Undo brings it back" {
+  tab = open_tab("/")
+  pick(tab, "Rename…")
+  fill_and_save(tab, [("Name of the house", " ")])
+  expect tab.is_visible("A name is needed.")
+  fill_and_save(tab, [("Name of the house", "Ashby")])
+  pick(tab, "Start a new house")
+  tab.click("Cancel")
+  expect tab.is_visible("Ashby")
+  pick(tab, "Start a new house")
+  tab.click("Replace")
+  expect tab.is_visible("Crown a founder")
+  tab.click("Undo")
+  expect tab.is_visible("Ashby") and rulers(tab) == ["King Aldric"]
+}
+
+test "a downloaded house opens in another browser" {
+  tab = open_tab("/")
+  select(tab, "Aldric")
+  tab.click("Renounces in 430")
+  pick(tab, "Download as a file")
+  other = open_tab("/", browser: "other")
+  open_file(other, tab.downloads()[0].body)
+  other.type("Year", "430")
+  expect rulers(other) == ["King Edmer"]
+}
+
+test "a file that isn't a house changes nothing" {
+  tab = open_tab("/")
+  open_file(tab, "Once upon a time")
+  expect tab.is_visible("That file doesn't hold a house that this page can read.")
+  expect tab.is_disabled("Undo")
+}
