@@ -5,6 +5,7 @@ import ./state/house
 import ./views/customs { Customs }
 import ./views/heraldry { CrownIcon }
 import ./views/person_form { PersonDialog }
+import ./views/records { Records }
 import ./views/stage { Stage }
 import ./views/toolbar { Toolbar }
 
@@ -23,6 +24,7 @@ view Page() {
     <main class="hall">
       <Stage/>
       <Customs/>
+      if not house.family.people.is_empty() { <Records/> }
     </main>
     <PersonDialog/>
     <dialog.ConfirmDialog/>

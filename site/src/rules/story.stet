@@ -41,6 +41,23 @@ fn departure(person: Person, year: Int) -> Text {
   if person.died == year { "death" } else { "abdication" }
 }
 
+// How an era begins and how it ends.
+pub fn entry(succession: Succession, era: Era) -> Text {
+  opening = accession(succession, era)
+  (some(id), some(until)) = (era.ruler, era.until) else return opening
+  ending = if succession.family.person(id).died == until { "Dies" } else { "Abdicates" }
+  "{opening} {ending} after {(until - era.from).with_noun("year", "years")}."
+}
+
+pub fn chronicle(succession: Succession) -> Text {
+  var text = "{succession.family.name}: {succession.custom.label}"
+  for era in succession.eras {
+    text += "\n{span(era)}  {ruler_name(succession.family, era.ruler)}. {entry(succession, era)}"
+  }
+
+  text
+}
+
 pub fn parting_headline(family: Family, parting: Parting) -> Text {
   cause = match parting.last_shared.map(id => family.person(id)) {
     some(last) => "at the {departure(last, parting.year)} of {styled(last)}"

@@ -1,0 +1,39 @@
+import test_tabs { css, open_tab }
+import ../reading { fill_and_save }
+
+with test_tabs
+
+test "the chronicle lists each crown's reigns, and marks where they part" {
+  tab = open_tab("/")
+  tab.click("Compare with Oldest living relative")
+  expect tab.texts(css(".chronicle.gold .span"))
+    == ["402–431", "431–452", "452–483", "483–497", "497–541", "from 541"]
+  expect tab.texts(css(".chronicle.silver b"))[2..6]
+    == ["Queen Rosamund", "Queen Maren", "Queen Sabeth", "King Wystan"]
+  expect tab.texts(css(".chronicle li:has(.badge) b")) == ["Queen Maren", "Queen Rosamund"]
+  expect tab.is_visible("Succeeds her mother Maren in 483, aged 35. Abdicates after 14 years.")
+}
+
+test "the chronicle can be copied" {
+  tab = open_tab("/")
+  tab.click("Copy the chronicle of Eldest child first")
+  expect tab.copied() == """
+    House of Varrow: Eldest child first
+    402–431  King Aldric. Founds the house in 402, aged 22. Dies after 29 years.
+    431–452  King Edmer. Succeeds his father Aldric in 431, aged 27. Dies after 21 years.
+    452–483  Queen Maren. Succeeds her father Edmer in 452, aged 26. Dies after 31 years.
+    483–497  Queen Elspeth. Succeeds her mother Maren in 483, aged 35. Abdicates after 14 years.
+    497–541  Queen Avelin. Succeeds her aunt Elspeth in 497, aged 21. Dies after 44 years.
+    from 541  Queen Odile. Succeeds her third cousin Avelin in 541, aged 47.
+    """
+}
+
+test "the roll lists everyone, and a name opens their form" {
+  tab = open_tab("/")
+  tab.click("Family roll")
+  expect tab.count(css("tbody button")) == 22
+  tab.click("Edit Corvin")
+  fill_and_save(tab, [("Dies", "1478")])
+  expect tab.texts(css("tr:has([aria-label='Edit Corvin']) > *"))
+    == ["Corvin", "Aldric and Isaude", "410", "436", "1478"]
+}
