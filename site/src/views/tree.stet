@@ -1,5 +1,7 @@
 // The family tree, with each crown on its wearer.
-import extra/zoomable { Zoomable }
+import page
+import extra/zoomable { Zoom, Zoomable }
+import ../drawing/camera { Viewport, closest_zoom }
 import ../drawing/chart { Chart }
 import ../drawing/layout { Card, card_height }
 import ../rules/person { Person }
@@ -14,9 +16,31 @@ live drawing = Chart(house.family)
 
 pub view Tree() {
   live frame = @drawing.frame
+  live crown_spot = @drawing.crown_spot(crowns.all.first()?.court.ruler)
+  var zoom = Zoom.new()
+
+  fn measure() -> Viewport? {
+    box = try page.rect(".tree")
+    Viewport { frame: @frame, width: box.width, height: box.height }
+  }
+
+  task frame_each_house {
+    restart on house.family.founding
+
+    await next_draw()
+    viewport = measure() else return
+    @zoom = viewport.bring_into_sight(viewport.opening_zoom(), @crown_spot)
+  }
+
+  task follow_crown {
+    restart on crowns.all.first()?.court.ruler
+
+    viewport = measure() else return
+    @zoom = viewport.bring_into_sight(@zoom, @crown_spot)
+  }
 
   <div class="tree">
-    <Zoomable label="Family tree" fills={true}>
+    <Zoomable label="Family tree" fills={true} most={closest_zoom} zoom={edit @zoom}>
       <svg class="chart" viewBox="{@frame.left} {@frame.top} {@frame.width} {@frame.height}">
         for link in @drawing.links key (link.parent, link.child) {
           <path class="descent" d={link.path}/>
