@@ -2,9 +2,9 @@
 import ./person { Id }
 import ./succession { Succession }
 
-// The first year in which two customs crown different people. `last_shared` is the monarch whose
-// death or renunciation divides them, and is none if the throne was empty until then.
-pub data Parting { year: Int, last_shared: Id? }
+// The first year in which two customs crown different people. `last_shared` is the last monarch on
+// whom they agree, whose death or renunciation divides them.
+pub data Parting { year: Int, last_shared: Id }
 
 pub fn first_parting(one: Succession, other: Succession) -> Parting? {
   claim if result is some(parting) { one.ruler_in(parting.year) != other.ruler_in(parting.year) }
@@ -22,7 +22,8 @@ pub fn first_parting(one: Succession, other: Succession) -> Parting? {
   }
 
   year = try found
-  Parting { year, last_shared: one.ruler_in(year - 1) }
+  shared = one.eras.filter(era => era.from < year).filter_map(era => era.ruler)
+  Parting { year, last_shared: shared.last() else panic("every custom begins with the founder") }
 }
 
 // The first year after the parting in which one person wears both crowns.

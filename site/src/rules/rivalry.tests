@@ -1,5 +1,6 @@
+import ./custom { Custom }
 import ./family { Family }
-import ./helpers { family_of, man, woman }
+import ./helpers { Seed, family_of, grown_from, man, woman }
 
 fn parting_of(family: Family) -> Parting? {
   first_parting(Succession(family, :eldest_child), Succession(family, :sons_first))
@@ -24,9 +25,29 @@ test "a renunciation can part them too" {
 
 test "so can twins who are born to an empty throne" {
   family = family_of([man(1, 0, [], died: 30), woman(2, 31, [1]), man(3, 31, [1])])
-  expect parting_of(family) == Parting { year: 31, last_shared: none }
+  expect parting_of(family) == Parting { year: 31, last_shared: 1 }
 }
 
 test "different lines of heirs aren't a parting while the same person reigns" {
   expect parting_of(family_of([man(1, 0, []), woman(2, 20, [1]), man(3, 22, [1])])) is none
+}
+
+test "the monarch who is marked is the last that both customs crown before they part" (
+  seeds: List<Seed>,
+  first: Custom,
+  second: Custom,
+) {
+  family = grown_from(seeds)
+  (one, other) = (Succession(family, first), Succession(family, second))
+  var last_shared = 1
+  for year in 0..45 {
+    if one.ruler_in(year) != other.ruler_in(year) {
+      expect first_parting(one, other) == Parting { year, last_shared }
+      return
+    }
+
+    last_shared = one.ruler_in(year) else last_shared
+  }
+
+  expect first_parting(one, other) is none
 }

@@ -33,12 +33,12 @@ pub fn accession(succession: Succession, era: Era) -> Text {
 
 fn vacancy(previous: read Person?, year: Int) -> Text {
   last = previous else return "Nobody is eligible."
-  "Nobody is eligible at the {departure(last, year)} of {styled(last)} in {year}."
+  "Nobody is eligible at the {departure(last)} of {styled(last)} in {year}."
 }
 
-// What ends this person's reign in `year`.
-fn departure(person: Person, year: Int) -> Text {
-  if person.died == year { "death" } else { "abdication" }
+// What ends this person's reign.
+fn departure(person: Person) -> Text {
+  if person.claim_ends() == person.died { "death" } else { "abdication" }
 }
 
 // How an era begins and how it ends.
@@ -59,11 +59,9 @@ pub fn chronicle(succession: Succession) -> Text {
 }
 
 pub fn parting_headline(family: Family, parting: Parting) -> Text {
-  cause = match parting.last_shared.map(id => family.person(id)) {
-    some(last) => "at the {departure(last, parting.year)} of {styled(last)}"
-    none => "over an empty throne"
-  }
-
+  last = family.person(parting.last_shared)
+  var cause = "at the {departure(last)} of {styled(last)}"
+  if last.claim_ends() != parting.year { cause = "over the throne left empty {cause}" }
   "The claims part in {parting.year}, {cause}."
 }
 

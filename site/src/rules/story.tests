@@ -19,8 +19,8 @@ test "a parting names its cause" {
     == "The claims part in 452, at the death of King Edmer."
   expect parting_headline(family, Parting { year: 497, last_shared: 13 })
     == "The claims part in 497, at the abdication of Queen Elspeth."
-  expect parting_headline(family, Parting { year: 9, last_shared: none })
-    == "The claims part in 9, over an empty throne."
+  expect parting_headline(Sample.thorne.family(), Parting { year: 120, last_shared: 3 })
+    == "The claims part in 120, over the throne left empty at the death of King Garrick."
 }
 
 test "everyone has a place, or a reason for having none" {
