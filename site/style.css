@@ -27,6 +27,8 @@ h2, h3 { font-family: var(--font-heading) }
 .invitation { margin: 0; color: var(--muted-foreground); font: italic 1rem var(--font-heading) }
 .toolbar { --gap: .35rem; flex-wrap: nowrap; max-width: 100% }
 
+[role=tabpanel] { padding-top: 1rem }
+
 .hall { display: grid; grid-template-columns: minmax(0, 1fr) 18.5rem; gap: 1.25rem }
 
 @media (width < 76rem) {

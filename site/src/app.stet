@@ -2,6 +2,7 @@ import widgets/dialog
 import widgets/toasts
 import widgets/tooltips
 import ./state/house
+import ./state/keys
 import ./views/customs { Customs }
 import ./views/heraldry { CrownIcon }
 import ./views/person_form { PersonDialog }
@@ -10,7 +11,7 @@ import ./views/stage { Stage }
 import ./views/toolbar { Toolbar }
 
 view Page() {
-  <div class="page">
+  <div class="page" on.keydown={keys.press(event)}>
     <header class="masthead">
       <h1><CrownIcon metal={:gold}/>"Where the Crown Goes"</h1>
       <p class="invitation">"Press Play, change the custom, or click anyone in the tree."</p>

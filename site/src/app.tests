@@ -1,5 +1,5 @@
 import test_tabs { css, open_tab }
-import ./reading { is_crowned, rulers }
+import ./reading { is_crowned, rulers, select }
 
 with test_tabs
 
@@ -18,4 +18,24 @@ test "each custom is explained" {
   expect tab.has_text(css("#about-eldest_child"), "daughters and sons alike")
   expect tab.has_text(css("#about-sons_first"), "Sons and their branches come before daughters")
   expect tab.has_text(css("#about-oldest_relative"), "the oldest of the founder's descendants")
+}
+
+test "the keys skip, play and undo" {
+  tab = open_tab("/")
+  tab.press("]")
+  select(tab, "Edmer")
+  tab.click("Renounces in 431")
+  tab.press("control+z")
+  expect rulers(tab) == ["King Edmer"]
+  tab.press("control+shift+z")
+  expect rulers(tab) == ["Queen Maren"]
+  tab.press("[")
+  expect rulers(tab) == ["King Aldric"]
+  tab.press("p")
+  expect tab.is_visible("Pause")
+}
+
+test "random use never breaks the page" {
+  set_time_limit(120s)
+  open_tab("/").run_random_steps(120)
 }

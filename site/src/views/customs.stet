@@ -3,6 +3,7 @@ import icons { Icon }
 import ../rules/custom { Custom }
 import ../state/crowns
 import ./heraldry { CrownIcon }
+import ./legend { Legend }
 
 table explanation(choice: Custom) -> Str {
   :eldest_child    => "The monarch's children inherit in order of birth, daughters and sons alike. Each child's whole branch comes before the next child."
@@ -20,6 +21,7 @@ pub view Customs() {
       "Under every custom, only the founder's living descendants inherit. A monarch reigns until "
       "they die or renounce, and whoever renounces leaves their children's claims as they were."
     </p>
+    <Legend/>
   </aside>
 }
 

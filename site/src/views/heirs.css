@@ -5,6 +5,9 @@ h3 small { color: var(--dim); font: .66rem var(--font-sans); letter-spacing: .12
 
 ol, .nobody { flex: 1 1 auto; height: 3.9rem; margin: 0; padding: 0 }
 ol { position: relative; overflow: auto hidden; list-style: none; scrollbar-width: thin }
+
+/* The line fades out at its end, to show that it scrolls. */
+ol { mask-image: linear-gradient(to left, #0003, black 2rem) }
 .nobody { align-content: center; color: var(--dim); font-style: italic }
 
 li { position: absolute; top: .6rem; width: 8.4rem; margin: 0; padding-inline: .45rem .15rem; transition: translate .7s ease-in-out; animation: arrive .7s }

@@ -8,7 +8,10 @@ import ./heraldry { ArmsIcon }
 
 pub view Heirs(crown: Crown) {
   <div class="line {crown.metal.name}">
-    <h3><small>"Line of heirs"</small>{crown.custom.label}</h3>
+    <h3>
+      <small>"{crown.court.heirs.size.with_noun("heir", "heirs")} in line"</small>
+      {crown.custom.label}
+    </h3>
     if crown.court.heirs.is_empty() {
       <p class="nobody">"Nobody stands in line."</p>
     } else {

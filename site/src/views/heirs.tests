@@ -20,6 +20,7 @@ test "each heir slides to their own place, even if the line changes again on the
   tab.click("Sons first")
   tab.click("Oldest living relative")
   wait(1s)
+  expect tab.texts(css(".line h3 small")) == ["7 heirs in line"]
   expect tab.texts(css(".line .place")) == ["1", "2", "3", "4", "5", "6", "7"]
   for place in 0..7 {
     expect numbers_in(tab, ".line li:nth-child({place + 1})", "style") == [F64(place * 100)]

@@ -49,6 +49,7 @@ view Controls() {
       class="ghost icon"
       aria-label="Previous succession"
       data-tip="Previous succession"
+      data-tip-keys="["
       on.click={playback.skip_back()}
     >
       <Icon name={icons.skip_back}/>
@@ -64,6 +65,7 @@ view Controls() {
       class="ghost icon"
       aria-label="Next succession"
       data-tip="Next succession"
+      data-tip-keys="]"
       on.click={playback.skip_ahead()}
     >
       <Icon name={icons.skip_forward}/>

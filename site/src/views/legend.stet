@@ -1,0 +1,10 @@
+// Says what the tree's colors and numbers mean.
+pub view Legend() {
+  <ul class="legend" aria-label="Key to the tree">
+    <li><i class="royal"></i>"Of the blood"</li>
+    <li><i class="other"></i>"Not of the blood"</li>
+    <li><i class="future"></i>"Not yet born"</li>
+    <li><i class="past"></i>"Dead"</li>
+    <li><i class="rank gold">"1"</i>"Place in line"</li>
+  </ul>
+}
