@@ -102,7 +102,7 @@ view Parents(child: Id?, edit parents: List<Id>, edit unpicked: Text) {
     candidate.id != child and unicode.lower(candidate.name).contains(unicode.lower(@search.trim()))
   })
 
-  <div class="parents">
+  <div class="parents" on.keydown.enter={@unpicked = @search}>
     <label for="parents">"Parents"</label>
     <MultiSelect
       id="parents"

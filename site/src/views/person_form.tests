@@ -73,3 +73,18 @@ test "a parent's name that's typed but not picked isn't quietly dropped" {
   fill_and_save(tab, [("Parents", "Edmer")])
   expect line(tab, "gold").starts_with("Edmer Hob Maren")
 }
+
+test "Enter picks a parent who matches, and speaks up about one who doesn't" {
+  tab = open_tab("/")
+  tab.click("Add a person")
+  for (label, text) in [("Name", "Hob"), ("Born", "425"), ("Parents", "Zed")] {
+    tab.type(label, text)
+  }
+
+  tab.press("enter")
+  expect tab.has_text(css("form .alert"), "“Zed” wasn't picked")
+  tab.type("Parents", "Edmer")
+  tab.press("enter")
+  tab.click("Save")
+  expect line(tab, "gold").starts_with("Edmer Hob Maren")
+}
