@@ -14,7 +14,9 @@ view Page() {
   <div class="page" on.keydown={keys.press(event)}>
     <header class="masthead">
       <h1><CrownIcon metal={:gold}/>"Where the Crown Goes"</h1>
-      <p class="invitation">"Press Play, change the custom, or click anyone in the tree."</p>
+      if not house.family.people.is_empty() {
+        <p class="invitation">"Press Play, change the custom, or click anyone in the tree."</p>
+      }
       <Toolbar/>
     </header>
     if house.is_unreadable {

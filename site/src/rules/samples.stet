@@ -3,8 +3,8 @@ import ./family { Family, Founding }
 import ./person { Id, Person, Sex, Year }
 
 pub table Sample | label: Str {
-  varrow         | "Varrow: a long quarrel"
-  thorne         | "Thorne: an empty throne"
+  varrow         | "Sample: a long quarrel"
+  thorne         | "Sample: an empty throne"
 }
 
 pub fn Sample.family(self) -> Family {

@@ -24,7 +24,7 @@ pub view Records() {
     <tabs.Panel id="records">
       match @shown {
         :chronicle => <Chronicle/>
-        :roll => <Roll/>
+        :roll => <div class="card"><Roll/></div>
       }
     </tabs.Panel>
   </section>
