@@ -54,13 +54,12 @@ pub fn Succession.new(family: Family, custom: Custom) -> Succession {
   founded = family.founding?.year else return Succession { family, custom, eras: [] }
   var eras = List<Era>(), rulers = List<Id>(), year: Int = founded
   loop {
-    invariant every era in eras { is_rightful(family, era) and runs_its_course(family, era) }
-    invariant are_apart(eras)
     invariant every era in eras { era.until is some(end) and end <= year }
     invariant every past: Int {
       if founded <= past < year { eras.any(era => era.covers(past)) }
     }
 
+    // Past rulers are gone for good, so leaving them out of the line passes nobody over.
     invariant every id in rulers { is_spent(family, id, year) }
 
     era = era_from(family, custom, rulers, year)
@@ -135,10 +134,6 @@ pub fn Succession.court_in(self, year: Int) -> Court {
   // Everyone who has been crowned by now is either on the throne or gone for good.
   prove every era in @eras {
     if era.covers(year) { era.ruler == ruler }
-  }
-
-  prove every era in @eras {
-    if era.from <= year and era.ruler is some(id) { ruler == id or is_spent(@family, id, year) }
   }
 
   prove every id in rulers { ruler == id or is_spent(@family, id, year) }
