@@ -30,6 +30,12 @@ test "a line runs to each child from each of their parents" (seeds: List<Seed>) 
     links = chart.links.filter(link => link.child == id)
     expect links.map(link => link.parent) == family.person(id).parents
     expect links.all(link => link.path.ends_with(" {card.middle()} {card.top()}"))
+    for link in links {
+      parent = chart.card(link.parent)
+      start = link.path[1..].words().list()[..2].filter_map(word => word.to_int())
+      expect parent.left <= start[0] <= parent.right()
+        and parent.top() < start[1] <= parent.bottom()
+    }
   }
 }
 

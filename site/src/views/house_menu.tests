@@ -33,7 +33,9 @@ test "a house can be built from nothing" {
 test "the crown rests on the empty throne until an heir is born" {
   tab = open_tab("/")
   tab.type("Year", "500")
+  select(tab, "Edmer")
   pick(tab, "Sample: an empty throne")
+  expect tab.count(css(".portrait")) == 0
   expect year_shown(tab) == "111" and tab.value("Year") == "111"
   tab.type("Year", "119")
   expect rulers(tab) == ["The throne is empty"] and tab.texts(css(".band .current")) == ["empty"]

@@ -18,6 +18,8 @@ test "comparing gives rival crowns, and marks the death at which they part" {
   tab.click("Go to 452")
   expect rulers(tab) == ["Queen Maren", "King Osric"]
   expect is_crowned(tab, "gold", "Maren") and is_crowned(tab, "silver", "Osric")
+  expect tab.texts(css(".member.gold .name")) == ["Maren"]
+  expect tab.texts(css(".member.silver .name")) == ["Osric"]
   expect line(tab, "gold") == "Elspeth Dorian Osric Rosamund Sabeth Joren Wystan"
   expect line(tab, "silver") == "Maren Dorian Elspeth Wystan Rosamund Joren Sabeth"
   expect tab.texts(css(".band.silver li")).join(" ")

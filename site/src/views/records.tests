@@ -12,6 +12,8 @@ test "the chronicle lists each crown's reigns, and marks where they part" {
     == ["Queen Rosamund", "Queen Maren", "Queen Sabeth", "King Wystan"]
   expect tab.texts(css(".chronicle li:has(.badge) b")) == ["Queen Maren", "Queen Rosamund"]
   expect tab.is_visible("Succeeds her mother Maren in 483, aged 35. Abdicates after 14 years.")
+  tab.type("Year", "483")
+  expect tab.texts(css(".chronicle .current b")) == ["Queen Elspeth", "Queen Sabeth"]
 }
 
 test "the chronicle can be copied" {

@@ -1,5 +1,5 @@
 import test_tabs { css, open_tab, wait }
-import ../reading { is_crowned, numbers_in, rulers, year_shown }
+import ../reading { fill_and_save, is_crowned, numbers_in, rulers, year_shown }
 
 with test_tabs
 
@@ -59,4 +59,17 @@ test "skipping goes from one succession to the next, and stops the play" {
   tab.click("Previous succession")
   tab.click("Previous succession")
   expect year_shown(tab) == "497"
+}
+
+test "a long history plays in strides, which never step over a coronation" {
+  tab = open_tab("/")
+  tab.click("Add a person")
+  fill_and_save(tab, [("Name", "An elf"), ("Born", "1"), ("Dies", "2894")])
+  tab.click("Play")
+  wait(1s)
+  expect year_shown(tab) == "431"
+  wait(700ms)
+  expect year_shown(tab) == "441"
+  wait(1s)
+  expect year_shown(tab) == "452"
 }
