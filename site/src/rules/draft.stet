@@ -38,7 +38,7 @@ pub fn PersonDraft.applied_to(self, family: Family) -> Family {
   }
 
   person = Person {
-    id: @original?.id else family.next_id(),
+    id: @original?.id else 0,
     name: unicode.trim(@name),
     sex: @sex,
     born: read_year(@born, "birth"),
@@ -47,10 +47,9 @@ pub fn PersonDraft.applied_to(self, family: Family) -> Family {
     parents: @parents,
   }
 
-  family.with_person(
-    person,
-    crowned: if @is_founder { read_year(@crowned, "crowning") } else { none },
-  )
+  crowned: Year? = if @is_founder { read_year(@crowned, "crowning") } else { none }
+  if @original is none { return family.with_newcomer(person, crowned) }
+  family.with_person(person, crowned)
 }
 
 fn written(year: Year?) -> Text { year.map(it => "{it}") else "" }

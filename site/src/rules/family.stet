@@ -104,7 +104,31 @@ pub fn Family.children(self, parent: Id) -> List<Id> {
   children
 }
 
-pub fn Family.next_id(self) -> Id { (@people.keys().max() else 0) + 1 }
+// Adds someone new, whose own id is ignored. They get one after everyone else's, since that's what
+// makes them the younger of two who share a year.
+pub fn Family.with_newcomer(self, person: Person, crowned: Year? = none) -> Family {
+  if (@people.keys().max() else 0).checked_add(1) is some(id) {
+    return @with_person(Person { ..person, id }, crowned)
+  }
+
+  // A file can give someone the largest id that there is.
+  @renumbered().with_person(Person { ..@renumber(person), id: @people.size + 1 }, crowned)
+}
+
+// The same family, with ids that count from 1 in the order that they had.
+fn Family.renumbered(self) -> Family {
+  founding = @founding.map(it => Founding { ..it, founder: @number_of(it.founder) })
+  Family(@name, @people.values().map(person => @renumber(person)), founding)
+}
+
+fn Family.renumber(self, person: Person) -> Person {
+  Person { ..person, id: @number_of(person.id), parents: person.parents.map(id => @number_of(id)) }
+}
+
+// A stranger gets 0, so that they're never taken for one of the family.
+fn Family.number_of(self, id: Id) -> Id {
+  if @people.has(id) { @people.keys().count(other => other <= id) } else { 0 }
+}
 
 // Adds the person, or replaces the one with their id. With `crowned`, they become the founder.
 pub fn Family.with_person(self, person: Person, crowned: Year? = none) -> Family {

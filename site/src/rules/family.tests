@@ -58,6 +58,22 @@ test "removing someone cuts their children off, and the founder can only go last
   expect family.without(2).without(4).without(1).founding is none
 }
 
+test "a newcomer is entered after everyone else" {
+  expect small_family().with_newcomer(man(1, 45, [3])).children(3) == [4, 5]
+  expect Family.empty().with_newcomer(man(7, 0, []), crowned: 0).people.keys() == [1]
+}
+
+test "when the largest id is taken, everyone is renumbered in order to make room" {
+  (least, most) = (Int.min_value(), Int.max_value())
+  family = family_of([man(7, 0, []), man(most, 20, [7]), woman(least, 20, [7]), man(9, 40, [most])])
+  larger = family.with_newcomer(man(0, 20, [7]))
+  expect larger.people.keys() == [2, 1, 4, 5, 3] and larger.is_founder(2)
+  expect larger.people.values().map(it => it.name) == ["P7", "P{least}", "P{most}", "P0", "P9"]
+  expect larger.children(2) == [1, 4, 5] and larger.children(4) == [3]
+  expect family.with_newcomer(man(0, 20, []), crowned: 30).is_founder(5)
+  expect family.with_newcomer(man(0, 50, [each(2, 8)])) fails :tangled_ids
+}
+
 test "a family reads back as it was saved" (seeds: List<Seed>) {
   family = grown_from(seeds)
   expect json.try_decode<Family>(json.encode(family)) == family

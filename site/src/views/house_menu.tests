@@ -1,5 +1,5 @@
 import test_tabs { BrowserTab, css, open_tab }
-import ../reading { fill_and_save, is_crowned, numbers_in, rulers, select, year_shown }
+import ../reading { fill_and_save, is_crowned, line, numbers_in, rulers, select, year_shown }
 
 with test_tabs
 
@@ -76,4 +76,16 @@ test "a file that isn't a house changes nothing" {
   open_file(tab, "Once upon a time")
   expect tab.is_visible("That file doesn't hold a house that this page can read.")
   expect tab.is_disabled("Undo")
+}
+
+test "a child can be added to a house whose file has the largest id" {
+  tab = open_tab("/")
+  founding = `"founding":{"founder":9223372036854775807,"year":1}`
+  una = `{"id":9223372036854775807,"name":"Una","sex":"female","born":1}`
+  open_file(tab, `{"name":"Ashby",` + founding + `,"people":[` + una + `]}`)
+  select(tab, "Una")
+  tab.click("Add a child")
+  fill_and_save(tab, [("Name", "Ida"), ("Born", "25")])
+  tab.reload()
+  expect rulers(tab) == ["Queen Una"] and line(tab, "gold") == "Ida"
 }
