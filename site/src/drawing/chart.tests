@@ -1,12 +1,12 @@
-import ../rules/helpers { Seed, grown_from }
+import ../rules/helpers { Seed }
 import ../rules/samples { Sample }
 
 fn Chart.card(self, id: Id) -> Card { @cards.get(id) else panic("there's no card for {id}") }
 
 test "everyone has one card, inside the frame, below their parents and clear of the others" (
-  seeds: List<Seed>,
+  seed: Seed,
 ) {
-  family = grown_from(seeds)
+  family = seed.family()
   chart = Chart(family)
   frame = chart.frame
   expect lay_out(family).map(card => card.id).sorted() == family.people.keys().sorted()
@@ -23,8 +23,8 @@ test "everyone has one card, inside the frame, below their parents and clear of 
   }
 }
 
-test "a line runs to each child from each of their parents" (seeds: List<Seed>) {
-  family = grown_from(seeds)
+test "a line runs to each child from each of their parents" (seed: Seed) {
+  family = seed.family()
   chart = Chart(family)
   for id, card in chart.cards {
     links = chart.links.filter(link => link.child == id)

@@ -1,4 +1,4 @@
-import ./helpers { Seed, family_of, grown_from, man, woman }
+import ./helpers { Seed, family_of, man, woman }
 
 fn small_family() -> Family {
   family_of([man(1, 0, [], died: 60), woman(4, 45, [3]), woman(2, 2, []), man(3, 20, [1, 2])])
@@ -74,8 +74,8 @@ test "when the largest id is taken, everyone is renumbered in order to make room
   expect family.with_newcomer(man(0, 50, [each(2, 8)])) fails :tangled_ids
 }
 
-test "a family reads back as it was saved" (seeds: List<Seed>) {
-  family = grown_from(seeds)
+test "a family reads back as it was saved" (seed: Seed) {
+  family = seed.family()
   expect json.try_decode<Family>(json.encode(family)) == family
 }
 

@@ -1,5 +1,6 @@
 // Short ways to write a family in a test. Each person is named for their id, as in "P3".
-import ./family { Family, Founding }
+import random
+import ./family { Family, Founding, Register }
 import ./person { Id, Person, Sex, Year }
 
 pub fn woman(
@@ -27,27 +28,79 @@ pub fn family_of(people: [Person]) -> Family {
   Family("Test", people, Founding { founder: people[0].id, year: people[0].born })
 }
 
-// The makings of one generated person. The numbers are small, so that twins, deaths in the same
-// year and marriages between cousins all come up often.
-pub data Seed { sex: Sex, gap: u8, life: u8, renounces: u8, mother: u8, father: u8 }
+// The makings of a generated family, of up to 17 people.
+pub data Seed { luck: u32, size: u8 }
 
-pub fn grown_from(seeds: [Seed]) -> Family {
-  var people: List<Person> = [man(1, 0, [], died: 4)]
-  for seed in seeds[..min(seeds.size, 16)] {
-    born = people[people.size - 1].born + Int(seed.gap % 3)
-    possible = people.filter(it => it.born < born and born <= (it.died else born) + 1)
-    picked = [seed.mother, seed.father].filter_map(
-      pick => possible.get(Int(pick) % (possible.size + 1))?.id
-    )
-    life = (Int(seed.life) + 5) % 10
-    delay = (Int(seed.renounces) + 12) % 24
-    people.push(Person {
-      ..man(people.size + 1, born, Set.of(picked).keys()),
-      sex: seed.sex,
-      died: if life < 9 { born + life } else { none },
-      renounced: if delay <= life { born + delay } else { none },
-    })
+// A possible family, as it might be entered or found in a file. Anyone may be its founder, and
+// neither the ids nor the list follow the order of birth.
+pub fn Seed.register(self) -> Register {
+  var rng = random.new(@luck)
+  var ids = List.filled_by(Int(@size % 17) + 1, i => 3 * i - 6)
+  rng.shuffle(edit ids)
+
+  start = [0, -9, -999_999, 999_940][rng.below(4)]
+  var people: List<Person> = [man(ids[0], start, [], died: start + 4)]
+  for id in ids[1..] { people.push(born_after(people, id, edit rng)) }
+
+  // An early founder is likelier, since they leave more heirs.
+  able = people.filter(it => it.died != it.born and it.renounced != it.born)
+  founder = copy able[rng.below(1 + rng.below(min(able.size, 6)))]
+  reign_ends = min(founder.renounced else founder.died else 999_999, founder.born + 5)
+  year = founder.born + rng.below(reign_ends - founder.born)
+
+  rng.shuffle(edit people)
+  Register { name: "Test", founding: Founding { founder: founder.id, year }, people }
+}
+
+// The numbers are small, so that twins, deaths in the same year and marriages between cousins all
+// come up often.
+fn born_after(elders: [Person], id: Id, edit rng: random.Rng) -> Person {
+  born = elders[elders.size - 1].born + rng.below(3)
+  possible = elders.filter(it => it.born < born and born <= (it.died else born) + 1)
+  var parents = Set<Id>()
+  for _ in 0..2 {
+    if possible.get(rng.below(possible.size + 1)) is some(parent) { parents.add(parent.id) }
   }
 
-  family_of(people)
+  (life, delay) = (rng.below(10), rng.below(24))
+  Person {
+    ..man(id, born, parents.keys()),
+    sex: Sex.all[rng.below(3)],
+    died: if life < 9 { born + life } else { none },
+    renounced: if delay <= life { born + delay } else { none },
+  }
+}
+
+pub fn Seed.family(self) -> Family {
+  Register { name, founding, people } = @register()
+  Family(name, people, founding)
+}
+
+// Every year from before the first birth until after the last death.
+pub fn Seed.years(self) -> List<Int> {
+  births = @register().people.map(it => Int(it.born)).sorted()
+  List.filled_by(births[births.size - 1] - births[0] + 12, i => births[0] - 1 + i)
+}
+
+test "the generated families often have each of the awkward shapes" {
+  var seen = Map<Text, Int>()
+  for luck in 0..200 {
+    Register { founding, people, .. } = Seed { luck: u32(luck), size: u8(luck) }.register()
+    Founding { founder: id, year } = founding else panic("it has no founder")
+    founder = people.first_where(it => it.id == id) else panic("its founder is missing")
+    is_sibling = people.map(it => it.id != id and it.parents.any(p => founder.parents.has(p)))
+    for (shape, is_there) in [
+      ("a founder with parents", not founder.parents.is_empty()),
+      ("a founder with siblings", is_sibling.has(true)),
+      ("a child born before the founding", people.any(it => it.parents.has(id) and it.born < year)),
+      ("a child entered before a parent", people.any(it => it.parents.any(p => p > it.id))),
+      ("a list that's out of order", people != people.sorted_by(it => it.born)),
+      ("a founding below zero", year < 0),
+      ("a life across zero", people.any(it => it.born < 0 and (it.died else 1) > 0)),
+    ] {
+      seen.get_or_insert(shape, 0) += Int(is_there)
+    }
+  }
+
+  expect seen.keys().filter(shape => (seen.get(shape) else 0) < 10) == []
 }

@@ -1,7 +1,8 @@
 // Compares the rules with a slow model, which steps through every year and writes out every path of
 // descent. The claims don't cover the order of the line, so this is what checks it.
 import ./custom { Custom }
-import ./helpers { Seed, grown_from }
+import ./family { Founding, Register }
+import ./helpers { Seed }
 import ./person { Id, Person }
 import ./succession { Court, Succession }
 
@@ -17,11 +18,12 @@ fn every_descent(people: [Person], head: Id, prefers_sons: Bool) -> List<Id> {
   descents
 }
 
+// `crowned` begins with the founder.
 fn claimants(people: [Person], custom: Custom, crowned: [Id], year: Int) -> List<Id> {
-  blood = every_descent(people, 1, false)
+  blood = every_descent(people, crowned[0], false)
   by_age = people
     .filter(it => blood.has(it.id) and it.born <= year)
-    .filter(it => year < (it.died else 999) and year < (it.renounced else 999))
+    .filter(it => [it.died, it.renounced].all(end => not (end is some(ended) and ended <= year)))
     .sorted_by(it => (it.born, it.id))
     .map(it => it.id)
 
@@ -30,18 +32,26 @@ fn claimants(people: [Person], custom: Custom, crowned: [Id], year: Int) -> List
   by_age.sorted_by(id => order.find(id) else panic("the founder was crowned"))
 }
 
-test "every year's ruler and line agree with the model" (seeds: List<Seed>, custom: Custom) {
-  family = grown_from(seeds)
-  succession = Succession(family, custom)
-  var ruler: Id? = 1, crowned: List<Id> = [1]
-  for year in 0..45 {
-    waiting = claimants(family.people.values(), custom, crowned, year)
-    if not waiting.any(id => id == ruler) {
-      ruler = waiting.first()
-      if ruler is some(id) { crowned.push(id) }
-    }
+test "every year's ruler and line agree with the model" (seed: Seed) {
+  Register { founding, people, .. } = seed.register()
+  Founding { founder, year: founded } = founding else panic("it has no founder")
+  for custom in Custom.all {
+    succession = Succession(seed.family(), custom)
+    var ruler: Id? = founder, crowned: List<Id> = [founder]
+    for year in seed.years() {
+      if year < founded {
+        expect succession.ruler_in(year) is none
+        continue
+      }
 
-    heirs = claimants(family.people.values(), custom, crowned, year).filter(id => id != ruler)
-    expect succession.court_in(year) == Court { ruler, heirs }
+      waiting = claimants(people, custom, crowned, year)
+      if not waiting.any(id => id == ruler) {
+        ruler = waiting.first()
+        if ruler is some(id) { crowned.push(id) }
+      }
+
+      heirs = claimants(people, custom, crowned, year).filter(id => id != ruler)
+      expect succession.court_in(year) == Court { ruler, heirs }
+    }
   }
 }

@@ -1,6 +1,6 @@
 import ./custom { Custom }
 import ./family { Family }
-import ./helpers { Seed, family_of, grown_from, man, woman }
+import ./helpers { Seed, family_of, man, woman }
 
 fn parting_of(family: Family) -> Parting? {
   first_parting(Succession(family, :eldest_child), Succession(family, :sons_first))
@@ -32,22 +32,23 @@ test "different lines of heirs aren't a parting while the same person reigns" {
   expect parting_of(family_of([man(1, 0, []), woman(2, 20, [1]), man(3, 22, [1])])) is none
 }
 
-test "the monarch who is marked is the last that both customs crown before they part" (
-  seeds: List<Seed>,
-  first: Custom,
-  second: Custom,
-) {
-  family = grown_from(seeds)
-  (one, other) = (Succession(family, first), Succession(family, second))
-  var last_shared = 1
-  for year in 0..45 {
-    if one.ruler_in(year) != other.ruler_in(year) {
-      expect first_parting(one, other) == Parting { year, last_shared }
-      return
+test "the parting and the reunion are those that a walk through every year finds" (seed: Seed) {
+  successions = Custom.all.map(custom => Succession(seed.family(), custom))
+  years = seed.years()
+  for one in successions {
+    for other in successions {
+      year = years.first_where(it => one.ruler_in(it) != other.ruler_in(it)) else {
+        expect first_parting(one, other) is none
+        continue
+      }
+
+      shared = years.filter(it => it < year).filter_map(it => one.ruler_in(it))
+      parting = Parting { year, last_shared: shared[shared.size - 1] }
+      expect first_parting(one, other) == parting
+
+      reigning = years.filter(it => it > year and one.ruler_in(it) is not none)
+      expect first_reunion(one, other, parting)
+        == reigning.first_where(it => one.ruler_in(it) == other.ruler_in(it))
     }
-
-    last_shared = one.ruler_in(year) else last_shared
   }
-
-  expect first_parting(one, other) is none
 }
