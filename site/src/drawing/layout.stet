@@ -25,10 +25,16 @@ type Plan {
 
 pub fn lay_out(family: Family) -> List<Card> {
   plan = Plan(family)
-  var cards = List<Card>()
-  for root in plan.roots { pack(edit cards, plan.branch(root)) }
 
-  cards
+  // The youngest come first, so that each branch is ready when its parent needs it. This doesn't
+  // recurse, since a file can have more generations than the stack has room for.
+  var branches = Map<Id, List<Card>>()
+  for id in reverse family.people.keys() {
+    branch = plan.branch(id, edit branches)
+    branches[id] = branch
+  }
+
+  side_by_side(plan.roots, edit branches)
 }
 
 fn Plan.new(family: Family) -> Plan {
@@ -81,11 +87,9 @@ fn Plan.partner_of(self, id: Id) -> Id? {
 }
 
 // The cards for `head` and their consorts, centered over those of their children's branches.
-fn Plan.branch(self, head: Id) -> List<Card> {
+fn Plan.branch(self, head: Id, edit branches: Map<Id, List<Card>>) -> List<Card> {
   children: List<Id> = @beneath.get(head) else []
-  var cards = List<Card>()
-  for child in children { pack(edit cards, @branch(child)) }
-
+  cards = side_by_side(children, edit branches)
   household = @household(head)
   shifted(household, center(cards.filter(card => children.has(card.id))) - center(household))
     + cards
@@ -101,6 +105,17 @@ fn Plan.household(self, head: Id) -> List<Card> {
     width = card_width(@family.person(id))
     cards.push(Card { id, row: @row(id), left, width })
     left += width + couple_gap
+  }
+
+  cards
+}
+
+// Takes these people's branches out of `branches`, and packs them from left to right.
+fn side_by_side(heads: [Id], edit branches: Map<Id, List<Card>>) -> List<Card> {
+  var cards = List<Card>()
+  for head in heads {
+    branch = branches.swap_remove(head) else panic("a branch hangs in one place")
+    pack(edit cards, branch)
   }
 
   cards

@@ -12,26 +12,38 @@ pub table Custom  | label: Str {
 // renounced have ranks too, since their children's claims run through them. `rulers` lists those
 // who have worn the crown so far, from the founder on.
 pub fn Custom.ranks(self, family: Family, rulers: [Id]) -> Map<Id, Int> {
+  if self == :oldest_relative { return ranks_by_age(family) }
+  founder = family.founding?.founder else return Map()
+  @ranks_by_branch(family, rulers.reversed() + [founder])
+}
+
+fn ranks_by_age(family: Family) -> Map<Id, Int> {
   var ranks = Map<Id, Int>()
-  if self == :oldest_relative {
-    for id, _ in family.people {
-      if family.blood.has(id) { ranks[id] = ranks.size }
-    }
-  } else {
-    for ruler in reverse rulers { @rank_branch(family, ruler, edit ranks) }
-    if family.founding is some(founding) { @rank_branch(family, founding.founder, edit ranks) }
+  for id, _ in family.people {
+    if family.blood.has(id) { ranks[id] = ranks.size }
   }
 
   ranks
 }
 
-// Ranks `head`, and then each child's whole branch in turn. Someone who is reached again through a
-// second parent keeps the better rank that they already have.
-fn Custom.rank_branch(self, family: Family, head: Id, edit ranks: Map<Id, Int>) {
-  if ranks.has(head) { return }
-  ranks[head] = ranks.size
+// Ranks each head, and then each child's whole branch in turn. Someone who is reached again through
+// a second parent keeps the better rank that they already have. This doesn't recurse, since a file
+// can have more generations than the stack has room for.
+fn Custom.ranks_by_branch(self, family: Family, heads: [Id]) -> Map<Id, Int> {
+  var ranks = Map<Id, Int>(), waiting: List<Id> = heads
+  while not waiting.is_empty() {
+    head = waiting.remove(0)
+    if ranks.has(head) { continue }
+    ranks[head] = ranks.size
+    waiting = @children_in_turn(family, head) + waiting
+  }
 
-  var children = family.children(head)
-  if self == :sons_first { children.sort_by(id => family.person(id).sex != :male) }
-  for child in children { @rank_branch(family, child, edit ranks) }
+  ranks
+}
+
+fn Custom.children_in_turn(self, family: Family, parent: Id) -> List<Id> {
+  children = family.children(parent)
+  if self != :sons_first { return children }
+  children.filter(id => family.person(id).sex == :male)
+    + children.filter(id => family.person(id).sex != :male)
 }

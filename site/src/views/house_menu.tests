@@ -1,5 +1,6 @@
 import test_tabs { BrowserTab, css, open_tab }
 import ../reading { fill_and_save, is_crowned, line, numbers_in, rulers, select, year_shown }
+import ../rules/helpers { family_of, man }
 
 with test_tabs
 
@@ -88,4 +89,13 @@ test "a child can be added to a house whose file has the largest id" {
   fill_and_save(tab, [("Name", "Ida"), ("Born", "25")])
   tab.reload()
   expect rulers(tab) == ["Queen Una"] and line(tab, "gold") == "Ida"
+}
+
+test "a file with more generations than the stack has room for opens" {
+  set_time_limit(120s)
+  generations = 6000
+  descendants = List.filled_by(generations, i => man(i + 1, i + 1, [i], died: i + 2))
+  tab = open_tab("/")
+  open_file(tab, json.encode(family_of([man(0, 0, [])] + descendants)))
+  expect rulers(tab) == ["King P0"] and tab.count(css(".descent")) == generations
 }
