@@ -2,6 +2,7 @@
 // rest of the page never meets a missing parent or someone who is their own ancestor.
 import json { Json }
 import ./person { Id, Person, Year }
+import ./possible { is_possible }
 import ./problem { Problem, longest_name }
 
 pub data Founding { founder: Id, year: Year }
@@ -12,7 +13,9 @@ pub type Family {
   pub readonly people: Map<Id, Person> = Map(),  // The eldest is first.
   pub readonly blood: Set<Id> = Set(),
 }
+  claim is_possible(@name, @people.values(), @founding)
   claim every id, person in @people { person.id == id }
+  claim is_eldest_first(@people.values())
   // Every parent is in the family, and is older than their child.
   claim every _, child in @people {
     every id in child.parents { @people.get(id) is some(parent) and parent.born < child.born }
@@ -23,40 +26,96 @@ pub type Family {
     @blood.has(id) == (@founding?.founder == id or person.parents.any(parent => @blood.has(parent)))
   }
 
+// Of two who share a year, the elder is the one who was entered first.
+pub spec fn is_elder(one: Person, other: Person) -> Bool {
+  one.born < other.born or (one.born == other.born and one.id < other.id)
+}
+
+pub spec fn is_eldest_first(people: [Person]) -> Bool {
+  every later in 0..people.size {
+    every earlier in 0..later { is_elder(people[earlier], people[later]) }
+  }
+}
+
 pub fn Family.empty() -> Family { Family { name: "A new house", founding: none } }
 
 pub fn Family.new(name: Str, people: [Person], founding: Founding?) -> Family {
+  // A possible family is accepted just as it was entered, and an impossible one is refused.
+  claim succeeds == is_possible(name, people, founding)
+  claim if succeeds { result.name == name and result.founding == founding }
+  claim if succeeds {
+    every person in people { result.people.get(person.id) == person }
+  }
+
+  claim if succeeds {
+    every _, person in result.people { people.has(person) }
+  }
+
   check_name(name)
   for person in people {
     check_life(person)
     check_parents(person, people)
   }
 
-  if not people.is_empty() or founding is not none { check_founding(founding, people) }
+  check_founding(founding, people)
 
-  var family = Family { name, founding }
-  for person in people.sorted_by(it => it.seniority()) { family.admit(person) }
+  by_id = index_by_id(people.sorted_by(it => it.seniority()))
+  if not people.all(child => child.parents.all(id => by_id.has(id))) { fail Problem.tangled_ids }
 
-  family
+  prove possible.have_own_ids(people)
+  prove every person in people { by_id.get(person.id) == person }
+  prove every _, person in by_id { people.has(person) }
+  prove every child in people { possible.has_listed_parents(child, people) }
+  proof possible.order_is_ignored(name, people, by_id.values(), founding)
+  Family { name, founding, people: by_id, blood: blood_of(by_id, founding?.founder) }
 }
 
-// Parents are admitted before their children, so it's already known who is of the blood.
-fn Family.admit(edit self, person: Person) {
-  if @people.has(person.id) { fail Problem.tangled_ids }
-  if not person.parents.all(id => @people.get(id) is some(parent) and parent.born < person.born) {
-    fail Problem.tangled_ids
+fn index_by_id(people: [Person]) -> Map<Id, Person> {
+  claim succeeds == possible.have_own_ids(people)
+  claim if succeeds { result.values() == people }
+  claim if succeeds {
+    every id, person in result { person.id == id }
   }
 
-  if @is_founder(person.id) or person.parents.any(id => @blood.has(id)) { @blood.add(person.id) }
-  @people[person.id] = person
+  var by_id = Map<Id, Person>()
+  for person in people {
+    if by_id.has(person.id) { fail Problem.tangled_ids }
+    by_id[person.id] = person
+  }
+
+  by_id
+}
+
+// Parents come before their children, so it's already known whether they're of the blood.
+fn blood_of(people: Map<Id, Person>, founder: Id?) -> Set<Id> {
+  proved require is_eldest_first(people.values())
+  proved require every _, child in people {
+    every id in child.parents { people.get(id) is some(parent) and parent.born < child.born }
+  }
+
+  claim every id in result { people.has(id) }
+  claim every id, person in people {
+    result.has(id) == (founder == id or person.parents.any(parent => result.has(parent)))
+  }
+
+  var blood = Set<Id>()
+  for id, person in people {
+    if founder == id or person.parents.any(parent => blood.has(parent)) { blood.add(id) }
+  }
+
+  blood
 }
 
 fn check_name(name: Str) {
+  claim succeeds == possible.is_fit_name(name)
+
   if name.is_blank() { fail Problem.no_name }
   if name.char_count() > longest_name { fail Problem.long_name }
 }
 
 fn check_life(person: Person) {
+  claim succeeds == possible.has_possible_life(person)
+
   check_name(person.name)
   if person.died is some(died) and died < person.born { fail Problem.dies_before_birth(person) }
   if person.renounced is some(year) and not person.born <= year <= (person.died else year) {
@@ -65,6 +124,8 @@ fn check_life(person: Person) {
 }
 
 fn check_parents(child: Person, people: [Person]) {
+  claim succeeds == possible.has_possible_parents(child, people)
+
   if child.parents.size > 2 { fail Problem.too_many_parents(child) }
   if child.parents is [first, second] and first == second { fail Problem.tangled_ids }
   for parent in people {
@@ -77,6 +138,11 @@ fn check_parents(child: Person, people: [Person]) {
 }
 
 fn check_founding(founding: Founding?, people: [Person]) {
+  claim if possible.have_own_ids(people) {
+    succeeds == possible.is_possible_founding(founding, people)
+  }
+
+  if people.is_empty() and founding is none { return }
   Founding { founder, year } = founding else fail Problem.no_founder
   person = people.first_where(it => it.id == founder) else fail Problem.no_founder
   if not person.is_living(year) or person.has_renounced(year) {

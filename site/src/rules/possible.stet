@@ -1,0 +1,68 @@
+// Says which families are possible, for the sake of the claims. It shares no helper or limit with
+// the checks in family.stet, so that one slip can't change both.
+import ./family { Founding }
+import ./person { Person }
+
+pub spec fn is_possible(name: Str, people: [Person], founding: Founding?) -> Bool {
+  is_fit_name(name)
+    and have_own_ids(people)
+    and (every person in people { has_possible_life(person) })
+    and (every child in people { has_possible_parents(child, people) })
+    and (every child in people { has_listed_parents(child, people) })
+    and is_possible_founding(founding, people)
+}
+
+pub spec fn is_fit_name(name: Str) -> Bool { not name.is_blank() and name.char_count() <= 40 }
+
+pub spec fn have_own_ids(people: [Person]) -> Bool {
+  every later in 0..people.size {
+    every earlier in 0..later { people[earlier].id != people[later].id }
+  }
+}
+
+pub spec fn has_possible_life(person: Person) -> Bool {
+  is_fit_name(person.name)
+    and (if person.died is some(died) { person.born <= died } else { true })
+    and (if person.renounced is some(year) { person.born <= year } else { true })
+    and not (person.died is some(died) and person.renounced is some(year) and died < year)
+}
+
+pub spec fn has_possible_parents(child: Person, people: [Person]) -> Bool {
+  child.parents.size <= 2
+    and (child.parents.size < 2 or child.parents[0] != child.parents[1])
+    and every parent in people {
+      not child.parents.has(parent.id) or could_bear(parent, child)
+    }
+}
+
+spec fn could_bear(parent: Person, child: Person) -> Bool {
+  parent.born < child.born and if parent.died is some(died) { child.born - died <= 1 } else { true }
+}
+
+pub spec fn has_listed_parents(child: Person, people: [Person]) -> Bool {
+  every id in child.parents { people.any(parent => parent.id == id) }
+}
+
+pub spec fn is_possible_founding(founding: Founding?, people: [Person]) -> Bool {
+  Founding { founder, year } = founding else return people.is_empty()
+  people.any(person => person.id == founder and could_be_crowned(person, year))
+}
+
+pub spec fn could_be_crowned(person: Person, year: Int) -> Bool {
+  person.born <= year
+    and (if person.died is some(died) { year < died } else { true })
+    and (if person.renounced is some(renounced) { year < renounced } else { true })
+}
+
+pub proof fn order_is_ignored(name: Str, one: [Person], other: [Person], founding: Founding?) {
+  require is_permutation(one, other), is_possible(name, one, founding)
+  claim is_possible(name, other, founding)
+
+  prove every person in one { other.has(person) }
+  prove every person in other { one.has(person) }
+  prove have_own_ids(other)
+  prove every person in other { has_possible_life(person) }
+  prove every child in other { has_possible_parents(child, other) }
+  prove every child in other { has_listed_parents(child, other) }
+  prove is_possible_founding(founding, other)
+}
