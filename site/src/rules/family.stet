@@ -2,7 +2,7 @@
 // rest of the page never meets a missing parent or someone who is their own ancestor.
 import json { Json }
 import ./person { Id, Person, Year }
-import ./possible { is_possible }
+import ./possible { is_possible, orphaned }
 import ./problem { Problem, longest_name }
 
 pub data Founding { founder: Id, year: Year }
@@ -42,14 +42,7 @@ pub fn Family.empty() -> Family { Family { name: "A new house", founding: none }
 pub fn Family.new(name: Str, people: [Person], founding: Founding?) -> Family {
   // A possible family is accepted just as it was entered, and an impossible one is refused.
   claim succeeds == is_possible(name, people, founding)
-  claim if succeeds { result.name == name and result.founding == founding }
-  claim if succeeds {
-    every person in people { result.people.get(person.id) == person }
-  }
-
-  claim if succeeds {
-    every _, person in result.people { people.has(person) }
-  }
+  claim if succeeds { result.is_as_entered(name, people, founding) }
 
   check_name(name)
   for person in people {
@@ -68,6 +61,13 @@ pub fn Family.new(name: Str, people: [Person], founding: Founding?) -> Family {
   prove every child in people { possible.has_listed_parents(child, people) }
   proof possible.order_is_ignored(name, people, by_id.values(), founding)
   Family { name, founding, people: by_id, blood: blood_of(by_id, founding?.founder) }
+}
+
+spec fn Family.is_as_entered(self, name: Str, people: [Person], founding: Founding?) -> Bool {
+  @name == name
+    and @founding == founding
+    and (every person in people { @people.get(person.id) == person })
+    and every _, person in @people { people.has(person) }
 }
 
 fn index_by_id(people: [Person]) -> Map<Id, Person> {
@@ -198,6 +198,9 @@ fn Family.number_of(self, id: Id) -> Id {
 
 // Adds the person, or replaces the one with their id. With `crowned`, they become the founder.
 pub fn Family.with_person(self, person: Person, crowned: Year? = none) -> Family {
+  claim succeeds == @could_have(person, crowned)
+  claim if succeeds { result.differs_only_by(self, person, crowned) }
+
   founding = if crowned is some(year) {
     some(Founding { founder: person.id, year })
   } else {
@@ -207,15 +210,58 @@ pub fn Family.with_person(self, person: Person, crowned: Year? = none) -> Family
   Family(@name, @people.values().filter(it => it.id != person.id) + [person], founding)
 }
 
+pub spec fn Family.could_have(self, person: Person, crowned: Year?) -> Bool {
+  others = @people.values().filter(it => it.id != person.id)
+  is_possible(@name, others + [person], @founding_after(person, crowned))
+}
+
+// This family has `person` just as they were given, and is otherwise as it was `before`.
+pub spec fn Family.differs_only_by(self, before: Family, person: Person, crowned: Year?) -> Bool {
+  @name == before.name
+    and @founding == before.founding_after(person, crowned)
+    and @people.get(person.id) == person
+    and every id: Id { id == person.id or @people.get(id) == before.people.get(id) }
+}
+
+spec fn Family.founding_after(self, person: Person, crowned: Year?) -> Founding? {
+  year = crowned else return @founding
+  Founding { founder: person.id, year }
+}
+
 // Their children stay in the family, with one parent fewer.
 pub fn Family.without(self, id: Id) -> Family {
-  var others = @people.values().filter(it => it.id != id)
-  for edit other in others { other.parents.retain(parent => parent != id) }
+  // Only the founder can't be removed, unless they're the last.
+  claim fails == (@is_founder(id) and @people.keys().any(other => other != id))
+  claim if succeeds { result.name == @name }
+  claim if succeeds { result.founding == @founding or result.people.is_empty() }
+  claim if succeeds {
+    every other, _ in result.people { other != id and @people.has(other) }
+  }
 
+  claim if succeeds {
+    every other, person in @people {
+      other == id or result.people.get(other) == orphaned(person, id)
+    }
+  }
+
+  others = @people.values()
+    .filter(it => it.id != id)
+    .map(it => Person { ..it, parents: it.parents.filter(parent => parent != id) })
+
+  prove identical(others, @people.values().filter(it => it.id != id).map(it => orphaned(it, id)))
+  proof possible.removal_is_possible(@name, @people.values(), @founding, id, others)
   Family(@name, others, if others.is_empty() { none } else { @founding })
 }
 
-pub fn Family.renamed(self, name: Str) -> Family { Family(name, @people.values(), @founding) }
+pub fn Family.renamed(self, name: Str) -> Family {
+  claim succeeds == possible.is_fit_name(name)
+  claim if succeeds { result.name == name and result.founding == @founding }
+  claim if succeeds {
+    every id: Id { result.people.get(id) == @people.get(id) }
+  }
+
+  Family(name, @people.values(), @founding)
+}
 
 // This is how a family is saved. It's read back through `Family.new`, so a file that was changed by
 // hand meets the same checks as the form.
@@ -226,10 +272,18 @@ pub Register is Json
 
 pub Family is StandIn {
   fn stand_in(self) -> Register {
+    claim result.name == @name and result.founding == @founding
+    claim is_permutation(result.people, @people.values())
+
     Register { name: @name, founding: @founding, people: @people.values() }
   }
 
   fn from_stand_in(take register: Register) -> Family? {
+    claim (result is not none) == is_possible(register.name, register.people, register.founding)
+    claim if result is some(family) {
+      family.is_as_entered(register.name, register.people, register.founding)
+    }
+
     Family(register.name, register.people, register.founding) catch _ { return none }
   }
 }

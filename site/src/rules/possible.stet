@@ -1,7 +1,7 @@
 // Says which families are possible, for the sake of the claims. It shares no helper or limit with
 // the checks in family.stet, so that one slip can't change both.
 import ./family { Founding }
-import ./person { Person }
+import ./person { Id, Person }
 
 pub spec fn is_possible(name: Str, people: [Person], founding: Founding?) -> Bool {
   is_fit_name(name)
@@ -65,4 +65,48 @@ pub proof fn order_is_ignored(name: Str, one: [Person], other: [Person], foundin
   prove every child in other { has_possible_parents(child, other) }
   prove every child in other { has_listed_parents(child, other) }
   prove is_possible_founding(founding, other)
+}
+
+pub spec fn orphaned(child: Person, lost: Id) -> Person {
+  Person { ..child, parents: child.parents.filter(parent => parent != lost) }
+}
+
+// Those who are left after a removal are still a possible family, unless they've lost their
+// founder.
+pub proof fn removal_is_possible(
+  name: Str,
+  people: [Person],
+  founding: Founding?,
+  id: Id,
+  left: [Person],
+) {
+  spec kept = people.filter(it => it.id != id)
+
+  require is_possible(name, people, founding)
+  require identical(left, kept.map(it => orphaned(it, id)))
+
+  claim every person in people { person.id == id or left.has(orphaned(person, id)) }
+  claim every person in left { person.id != id and people.any(it => it.id == person.id) }
+  claim is_possible(name, left, founding) == (founding?.founder != id)
+
+  prove every at in 0..left.size {
+    identical(left[at], orphaned(kept[at], id)) and people.has(kept[at])
+  }
+
+  prove every person in people { person.id == id or left.has(orphaned(person, id)) }
+  prove have_own_ids(kept)
+  prove have_own_ids(left)
+  prove every person in left { has_possible_life(person) }
+  prove every at in 0..left.size { has_possible_parents(left[at], left) } by {
+    prove has_possible_parents(kept[at], kept)
+    prove has_possible_parents(left[at], kept)
+  }
+
+  prove every at in 0..left.size { has_listed_parents(left[at], left) } by {
+    prove has_listed_parents(kept[at], people)
+    prove has_listed_parents(left[at], kept)
+  }
+
+  prove is_possible_founding(founding, kept) == (founding?.founder != id)
+  prove is_possible_founding(founding, left) == (founding?.founder != id)
 }
