@@ -17,6 +17,11 @@ pub data PersonDraft {
 }
 
 pub fn PersonDraft.of(family: Family, id: Id) -> PersonDraft {
+  // The form starts out saying just what the family does.
+  claim result.original == family.person(id)
+  claim result.name == family.person(id).name and result.describes(family.person(id))
+  claim result.crowns(if family.is_founder(id) { family.founding?.year } else { none })
+
   person = family.person(id)
   PersonDraft {
     original: person,
@@ -31,13 +36,53 @@ pub fn PersonDraft.of(family: Family, id: Id) -> PersonDraft {
   }
 }
 
+// The person's sex, parents and dates are what the form says.
+pub spec fn PersonDraft.describes(self, person: Person) -> Bool {
+  person.id == (@original?.id else 0)
+    and person.sex == @sex
+    and person.parents == @parents
+    and spells(@born, person.born)
+    and spells(@died, person.died)
+    and spells(@renounced, person.renounced)
+}
+
+pub spec fn PersonDraft.crowns(self, year: Year?) -> Bool {
+  if @is_founder { year is not none and spells(@crowned, year) } else { year is none }
+}
+
+spec fn spells(text: Str, year: Year?) -> Bool {
+  if year is some(number) { unicode.trim(text).to_int() == Int(number) } else { text.is_blank() }
+}
+
 // The family as it would be with this person in it.
 pub fn PersonDraft.applied_to(self, family: Family) -> Family {
+  claim if @person() returns person and @crowning() returns crowned {
+    if @original is some(original) {
+      succeeds
+        == (family.people.get(original.id) == original and family.could_have(person, crowned))
+    } else {
+      succeeds == family.could_add(person, crowned)
+    }
+  }
+
+  claim if succeeds and @original is none { result.adds_only(family, @person(), @crowning()) }
+  claim if succeeds and @original is not none {
+    result.differs_only_by(family, @person(), @crowning())
+  }
+
   if @original is some(original) and family.people.get(original.id) != original {
     fail Problem.changed_elsewhere(original)
   }
 
-  person = Person {
+  if @original is none { return family.with_newcomer(@person(), @crowning()) }
+  family.with_person(@person(), @crowning())
+}
+
+fn PersonDraft.person(self) -> Person {
+  claim every person: Person { succeeds or not @describes(person) }
+  claim if succeeds { result.name == unicode.trim(@name) and @describes(result) }
+
+  Person {
     id: @original?.id else 0,
     name: unicode.trim(@name),
     sex: @sex,
@@ -46,13 +91,20 @@ pub fn PersonDraft.applied_to(self, family: Family) -> Family {
     renounced: read_optional_year(@renounced, "renunciation"),
     parents: @parents,
   }
-
-  crowned: Year? = if @is_founder { read_year(@crowned, "crowning") } else { none }
-  if @original is none { return family.with_newcomer(person, crowned) }
-  family.with_person(person, crowned)
 }
 
-fn written(year: Year?) -> Text { year.map(it => "{it}") else "" }
+fn PersonDraft.crowning(self) -> Year? {
+  claim every year: Year? { succeeds or not @crowns(year) }
+  claim if succeeds { @crowns(result) }
+
+  if @is_founder { read_year(@crowned, "crowning") } else { none }
+}
+
+fn written(year: Year?) -> Text {
+  claim spells(result, year)
+
+  year.map(it => "{it}") else ""
+}
 
 fn read_year(text: Str, occasion: Str) -> Year {
   number = unicode.trim(text).to_int() else fail Problem.not_a_year(occasion)

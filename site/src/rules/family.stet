@@ -5,6 +5,8 @@ import ./person { Id, Person, Year }
 import ./possible { is_possible, orphaned }
 import ./problem { Problem, longest_name }
 
+part newcomer
+
 pub data Founding { founder: Id, year: Year }
 
 pub type Family {
@@ -168,32 +170,6 @@ pub fn Family.children(self, parent: Id) -> List<Id> {
   }
 
   children
-}
-
-// Adds someone new, whose own id is ignored. They get one after everyone else's, since that's what
-// makes them the younger of two who share a year.
-pub fn Family.with_newcomer(self, person: Person, crowned: Year? = none) -> Family {
-  if (@people.keys().max() else 0).checked_add(1) is some(id) {
-    return @with_person(Person { ..person, id }, crowned)
-  }
-
-  // A file can give someone the largest id that there is.
-  @renumbered().with_person(Person { ..@renumber(person), id: @people.size + 1 }, crowned)
-}
-
-// The same family, with ids that count from 1 in the order that they had.
-fn Family.renumbered(self) -> Family {
-  founding = @founding.map(it => Founding { ..it, founder: @number_of(it.founder) })
-  Family(@name, @people.values().map(person => @renumber(person)), founding)
-}
-
-fn Family.renumber(self, person: Person) -> Person {
-  Person { ..person, id: @number_of(person.id), parents: person.parents.map(id => @number_of(id)) }
-}
-
-// A stranger gets 0, so that they're never taken for one of the family.
-fn Family.number_of(self, id: Id) -> Id {
-  if @people.has(id) { @people.keys().count(other => other <= id) } else { 0 }
 }
 
 // Adds the person, or replaces the one with their id. With `crowned`, they become the founder.
