@@ -1,6 +1,11 @@
 // The three customs, and the order in which each would offer the crown.
 import ./family { Family }
 import ./person { Id }
+import ./precedence {
+  birth_year, years_left, branches, children_of, is_met_first, is_older, precedes,
+}
+
+part proofs/custom
 
 pub table Custom  | label: Str {
   eldest_child    | "Eldest child first"
@@ -8,19 +13,39 @@ pub table Custom  | label: Str {
   oldest_relative | "Oldest living relative"
 }
 
-// Gives everyone of the blood a rank, counting from 0. The dead, the unborn and those who have
+// Gives everyone of the blood a rank, where less is better. The dead, the unborn and those who have
 // renounced have ranks too, since their children's claims run through them. `rulers` lists those
 // who have worn the crown so far, from the founder on.
 pub fn Custom.ranks(self, family: Family, rulers: [Id]) -> Map<Id, Int> {
+  claim every id in family.blood { result.has(id) }
+  claim every one, earlier in result {
+    every other, later in result {
+      if one != other and earlier <= later { precedes(family, self, rulers, one, other) }
+    }
+  }
+
   if self == :oldest_relative { return ranks_by_age(family) }
   founder = family.founding?.founder else return Map()
-  @ranks_by_branch(family, rulers.reversed() + [founder])
+  ranks = @ranks_by_branch(family, rulers.reversed() + [founder])
+  prove every id in family.blood { ranks.has(id) } by { blood_is_ranked(family, self, ranks, id) }
+  ranks
 }
 
 fn ranks_by_age(family: Family) -> Map<Id, Int> {
+  claim every id in family.blood { result.has(id) }
+  claim every one, earlier in result {
+    every other, later in result {
+      if one != other and earlier <= later { is_older(family, one, other) }
+    }
+  }
+
+  people = family.people.values()
   var ranks = Map<Id, Int>()
-  for id, _ in family.people {
-    if family.blood.has(id) { ranks[id] = ranks.size }
+  for at, person in people {
+    invariant every done in people[..at] { ranks.has(done.id) or not family.blood.has(done.id) }
+    invariant every id, rank in ranks { 0 <= rank < at and people[rank].id == id }
+
+    if family.blood.has(person.id) { ranks[person.id] = at }
   }
 
   ranks
@@ -30,20 +55,43 @@ fn ranks_by_age(family: Family) -> Map<Id, Int> {
 // a second parent keeps the better rank that they already have. This doesn't recurse, since a file
 // can have more generations than the stack has room for.
 fn Custom.ranks_by_branch(self, family: Family, heads: [Id]) -> Map<Id, Int> {
+  claim follows(result, branches(family, self, heads))
+  claim every head in heads { result.has(head) }
+  claim leaves_nobody_behind(family, self, result, [])
+
   var ranks = Map<Id, Int>(), waiting: List<Id> = heads
-  while not waiting.is_empty() {
-    head = waiting.remove(0)
-    if ranks.has(head) { continue }
-    ranks[head] = ranks.size
-    waiting = @children_in_turn(family, head) + waiting
+  spec var met: [Id] = []
+  while waiting.first() is some(head) {
+    invariant met + branches(family, self, waiting) == branches(family, self, heads)
+    invariant follows(ranks, met)
+    invariant leaves_nobody_behind(family, self, ranks, waiting)
+    invariant every id in heads { ranks.has(id) or waiting.has(id) }
+    decreases branches(family, self, waiting).size
+
+    proof first_branch(family, self, waiting)
+    if ranks.has(head) {
+      proof branches_are_ranked(family, self, ranks, waiting, [head])
+      proof meeting_again(ranks, met, branches(family, self, [head]))
+      spec met = met + branches(family, self, [head])
+      waiting.remove(0)
+    } else {
+      spec before = ranks
+      ranks[head] = ranks.size
+      proof ranking_leaves_nobody_behind(family, self, before, ranks, waiting)
+      proof meeting_anew(before, ranks, met, head)
+      spec met = met + [head]
+      waiting = @children_in_turn(family, head) + waiting[1..]
+    }
   }
 
   ranks
 }
 
 fn Custom.children_in_turn(self, family: Family, parent: Id) -> List<Id> {
+  claim result == children_of(family, self, parent)
+
   children = family.children(parent)
   if self != :sons_first { return children }
-  children.filter(id => family.person(id).sex == :male)
-    + children.filter(id => family.person(id).sex != :male)
+  children.filter(id => family.people.get(id)?.sex is some(:male))
+    + children.filter(id => family.people.get(id)?.sex is not some(:male))
 }

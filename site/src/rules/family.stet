@@ -164,6 +164,8 @@ pub fn Family.is_founded(self, year: Int) -> Bool {
 
 // The eldest is first.
 pub fn Family.children(self, parent: Id) -> List<Id> {
+  claim result == @people.values().filter(it => it.parents.has(parent)).map(it => it.id)
+
   var children = List<Id>()
   for id, person in @people {
     if person.parents.has(parent) { children.push(id) }

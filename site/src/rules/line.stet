@@ -2,6 +2,7 @@
 import ./custom { Custom }
 import ./family { Family }
 import ./person { Id }
+import ./precedence { precedes }
 
 // This says who is eligible for the sake of the claims. It shares no helper with `is_eligible`, so
 // that one slip can't change both.
@@ -31,6 +32,13 @@ pub fn heirs(family: Family, custom: Custom, rulers: [Id], year: Int) -> List<Id
 
   // Nobody is in it twice, however many branches they descend through.
   claim every id: Id { result.count(it => it == id) <= 1 }
+
+  // It's in the custom's order.
+  claim every later in 0..result.size {
+    every earlier in 0..later {
+      precedes(family, custom, rulers, result[earlier], result[later])
+    }
+  }
 
   ranks = custom.ranks(family, rulers)
   waiting = family.people.keys().filter(id => is_eligible(family, id, year) and not rulers.has(id))

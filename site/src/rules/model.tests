@@ -1,5 +1,5 @@
 // Compares the rules with a slow model, which steps through every year and writes out every path of
-// descent. The claims don't cover the order of the line, so this is what checks it.
+// descent. It's a second opinion on the order that precedence.stet defines.
 import ./custom { Custom }
 import ./family { Founding, Register }
 import ./helpers { Seed }
