@@ -4,6 +4,9 @@ import ./custom { Custom }
 import ./family { Family }
 import ./line { heirs, is_eligible, may_reign }
 import ./person { Id }
+import ./precedence { birth_year, precedes }
+
+part proofs/succession
 
 // A reign, or with no ruler, a time when the throne is empty. `until` is the year in which the next
 // era begins, and the last era has none.
@@ -42,6 +45,35 @@ pub type Succession {
   claim every year: Int {
     if @family.is_founded(year) { @eras.any(era => era.covers(year)) }
   }
+  // Nobody reigns before the founding, and every era lasts at least a year.
+  claim every era in @eras { @family.is_founded(era.from) and era.covers(era.from) }
+  // The founder reigns first.
+  claim if @family.founding is some(founding) {
+    @eras.first() is some(first) and first.ruler == founding.founder and first.from == founding.year
+  }
+  // A vacant throne goes to the head of the line.
+  claim every era in @eras {
+    goes_by_custom(@family, @custom, crowned_before(@eras, era.from), era)
+  }
+
+// Those whose reigns began before `year`, from the founder on.
+spec fn crowned_before(eras: [Era], year: Int) -> [Id] {
+  eras.filter(era => era.from < year).filter_map(era => era.ruler)
+}
+
+spec fn goes_by_custom(family: Family, custom: Custom, rulers: [Id], era: Era) -> Bool {
+  heir = era.ruler else return true
+  heads_the_line(family, custom, rulers, heir, era.from)
+}
+
+// The custom puts `heir` before everyone else who may reign in `year`.
+spec fn heads_the_line(family: Family, custom: Custom, rulers: [Id], heir: Id, year: Int) -> Bool {
+  every other: Id {
+    if other != heir and may_reign(family, other, year) {
+      precedes(family, custom, rulers, heir, other)
+    }
+  }
+}
 
 // Each era is over by the time that any later one begins.
 spec fn are_apart(eras: [Era]) -> Bool {
@@ -62,7 +94,22 @@ pub fn Succession.new(family: Family, custom: Custom) -> Succession {
     // Past rulers are gone for good, so leaving them out of the line passes nobody over.
     invariant every id in rulers { is_spent(family, id, year) }
 
+    invariant rulers == crowned_before(eras, year)
+    invariant year >= founded
+    invariant every era in eras { family.is_founded(era.from) and era.covers(era.from) }
+    invariant every era in eras {
+      goes_by_custom(family, custom, crowned_before(eras, era.from), era)
+    }
+
+    invariant if eras.first() is some(first) {
+      first.ruler == family.founding?.founder and first.from == founded
+    } else {
+      year == founded
+    }
+
     era = era_from(family, custom, rulers, year)
+    proof founder_is_first(family, custom, rulers, era)
+    proof crowning_keeps_the_past(eras, era)
     if era.ruler is some(ruler) { rulers.push(ruler) }
     eras.push(era)
     year = era.until else return Succession { family, custom, eras }
@@ -82,7 +129,7 @@ spec fn runs_its_course(family: Family, era: Era) -> Bool {
 fn era_from(family: Family, custom: Custom, rulers: [Id], year: Int) -> Era {
   proved require every id in rulers { is_spent(family, id, year) }
   claim is_rightful(family, result) and runs_its_course(family, result)
-  claim result.from == year
+  claim result.from == year and goes_by_custom(family, custom, rulers, result)
   claim if result.until is some(end) { end > year }
 
   if heirs(family, custom, rulers, year).first() is some(heir) {
@@ -115,7 +162,32 @@ pub fn Succession.ruler_in(self, year: Int) -> Id? {
     every id: Id { not may_reign(@family, id, year) }
   }
 
+  claim if not @family.is_founded(year) { result is none }
+  claim if @family.founding is some(founding) and year == founding.year {
+    result == founding.founder
+  }
+
   @eras.first_where(era => era.covers(year))?.ruler
+}
+
+// How the crown that the page shows gets from one year to the next.
+pub proof fn crown_passes_by_custom(succession: Succession, year: Int) {
+  spec family = succession.family
+
+  require family.is_founded(year)
+
+  // A monarch who may still reign keeps it.
+  claim if succession.ruler_in(year - 1) is some(monarch) and may_reign(family, monarch, year) {
+    succession.ruler_in(year) == monarch
+  }
+
+  // Whoever is newly crowned was the head of the line.
+  claim if succession.ruler_in(year) is some(heir) and succession.ruler_in(year - 1) != heir {
+    heads_the_line(family, succession.custom, crowned_before(succession.eras, year), heir, year)
+  }
+
+  one_ruler_a_year(succession, year - 1)
+  one_ruler_a_year(succession, year)
 }
 
 // The page draws its crowns and its lines of heirs from this.
@@ -128,14 +200,24 @@ pub fn Succession.court_in(self, year: Int) -> Court {
 
   claim every id: Id { result.heirs.count(it => it == id) <= 1 }
 
-  rulers = @eras.filter(era => era.from <= year).filter_map(era => era.ruler)
-  ruler = @ruler_in(year)
-
-  // Everyone who has been crowned by now is either on the throne or gone for good.
-  prove every era in @eras {
-    if era.covers(year) { era.ruler == ruler }
+  claim every later in 0..result.heirs.size {
+    every earlier in 0..later {
+      precedes(
+        @family,
+        @custom,
+        crowned_before(@eras, year + 1),
+        result.heirs[earlier],
+        result.heirs[later],
+      )
+    }
   }
 
+  rulers = @eras.filter(era => era.from <= year).filter_map(era => era.ruler)
+  ruler = @ruler_in(year)
+  prove rulers == crowned_before(@eras, year + 1)
+
+  // Everyone who has been crowned by now is either on the throne or gone for good.
+  proof one_ruler_a_year(self, year)
   prove every id in rulers { ruler == id or is_spent(@family, id, year) }
   Court { ruler, heirs: heirs(@family, @custom, rulers, year) }
 }
