@@ -170,24 +170,27 @@ pub fn Succession.ruler_in(self, year: Int) -> Id? {
   @eras.first_where(era => era.covers(year))?.ruler
 }
 
-// How the crown that the page shows gets from one year to the next.
-pub proof fn crown_passes_by_custom(succession: Succession, year: Int) {
-  spec family = succession.family
-
-  require family.is_founded(year)
-
-  // A monarch who may still reign keeps it.
-  claim if succession.ruler_in(year - 1) is some(monarch) and may_reign(family, monarch, year) {
+// A monarch keeps the crown for as long as they may reign.
+pub proof fn nobody_is_unseated(succession: Succession, earlier: Int, year: Int) {
+  require earlier <= year
+  claim if succession.ruler_in(earlier) is some(monarch)
+      and may_reign(succession.family, monarch, year) {
     succession.ruler_in(year) == monarch
   }
 
-  // Whoever is newly crowned was the head of the line.
+  one_ruler_a_year(succession, year)
+}
+
+// Whoever wears the crown this year, and didn't last year, was the head of the line.
+pub proof fn nobody_is_passed_over(succession: Succession, year: Int) {
+  require succession.family.is_founded(year)
+
+  spec rulers = crowned_before(succession.eras, year)
   claim if succession.ruler_in(year) is some(heir) and succession.ruler_in(year - 1) != heir {
-    heads_the_line(family, succession.custom, crowned_before(succession.eras, year), heir, year)
+    heads_the_line(succession.family, succession.custom, rulers, heir, year)
   }
 
   one_ruler_a_year(succession, year - 1)
-  one_ruler_a_year(succession, year)
 }
 
 // The page draws its crowns and its lines of heirs from this.

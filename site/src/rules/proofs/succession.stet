@@ -1,6 +1,6 @@
 part of succession
 
-proof fn one_ruler_a_year(succession: Succession, year: Int) {
+pub proof fn one_ruler_a_year(succession: Succession, year: Int) {
   claim every era in succession.eras {
     if era.covers(year) { era.ruler == succession.ruler_in(year) }
   }
