@@ -17,6 +17,10 @@ pub data PersonDraft {
 }
 
 pub fn PersonDraft.of(family: Family, id: Id) -> PersonDraft {
+  require family.people.has(id)
+  claim never panics
+  claim terminates
+
   // The form starts out saying just what the family does.
   claim result.original == family.person(id)
   claim result.name == family.person(id).name and result.describes(family.person(id))
@@ -56,6 +60,8 @@ spec fn spells(text: Str, year: Year?) -> Bool {
 
 // The family as it would be with this person in it.
 pub fn PersonDraft.applied_to(self, family: Family) -> Family {
+  claim never panics
+  claim terminates
   claim if @person() returns person and @crowning() returns crowned {
     if @original is some(original) {
       succeeds

@@ -42,6 +42,9 @@ pub spec fn is_eldest_first(people: [Person]) -> Bool {
 pub fn Family.empty() -> Family { Family { name: "A new house", founding: none } }
 
 pub fn Family.new(name: Str, people: [Person], founding: Founding?) -> Family {
+  claim never panics
+  claim terminates
+
   // A possible family is accepted just as it was entered, and an impossible one is refused.
   claim succeeds == is_possible(name, people, founding)
   claim if succeeds { result.is_as_entered(name, people, founding) }
@@ -176,6 +179,8 @@ pub fn Family.children(self, parent: Id) -> List<Id> {
 
 // Adds the person, or replaces the one with their id. With `crowned`, they become the founder.
 pub fn Family.with_person(self, person: Person, crowned: Year? = none) -> Family {
+  claim never panics
+  claim terminates
   claim succeeds == @could_have(person, crowned)
   claim if succeeds { result.differs_only_by(self, person, crowned) }
 
@@ -208,6 +213,9 @@ spec fn Family.founding_after(self, person: Person, crowned: Year?) -> Founding?
 
 // Their children stay in the family, with one parent fewer.
 pub fn Family.without(self, id: Id) -> Family {
+  claim never panics
+  claim terminates
+
   // Only the founder can't be removed, unless they're the last.
   claim fails == (@is_founder(id) and @people.keys().any(other => other != id))
   claim if succeeds { result.name == @name }
@@ -232,6 +240,8 @@ pub fn Family.without(self, id: Id) -> Family {
 }
 
 pub fn Family.renamed(self, name: Str) -> Family {
+  claim never panics
+  claim terminates
   claim succeeds == possible.is_fit_name(name)
   claim if succeeds { result.name == name and result.founding == @founding }
   claim if succeeds {
@@ -257,6 +267,8 @@ pub Family is StandIn {
   }
 
   fn from_stand_in(take register: Register) -> Family? {
+    claim never panics
+    claim terminates
     claim (result is not none) == is_possible(register.name, register.people, register.founding)
     claim if result is some(family) {
       family.is_as_entered(register.name, register.people, register.founding)

@@ -23,6 +23,8 @@ pub spec fn Family.adds_only(self, before: Family, person: Person, crowned: Year
 
 // A file can give someone the largest id that there is, and only then is the family renumbered.
 fn Family.making_room_for(self, person: Person) -> (Family, Person) {
+  claim never panics
+  claim terminates
   claim every id, _ in result.0.people { id < result.1.id }
   claim if @people.has(Int.max_value()) {
     identical(result.0, @renumbered())
@@ -40,6 +42,8 @@ fn Family.making_room_for(self, person: Person) -> (Family, Person) {
 
 // The same family, with ids that count from 1 in the order that they had.
 fn Family.renumbered(self) -> Family {
+  claim never panics
+  claim terminates
   claim not result.people.has(Int.max_value())
   claim result.is_as_entered(
     @name,

@@ -11,6 +11,8 @@ pub data Parting { year: Int, last_shared: Id }
 
 pub fn first_parting(one: Succession, other: Succession) -> Parting? {
   require one.family.founding == other.family.founding
+  claim never panics
+  claim terminates
   claim if result is some(parting) { one.ruler_in(parting.year) != other.ruler_in(parting.year) }
   claim every earlier: Int {
     (result is some(parting) and parting.year <= earlier)
@@ -77,6 +79,8 @@ pub proof fn marked_monarch_is_gone(one: Succession, other: Succession) {
 
 // The first year after the parting in which one person wears both crowns.
 pub fn first_reunion(one: Succession, other: Succession, parting: Parting) -> Int? {
+  claim never panics
+  claim terminates
   claim if result is some(year) { year > parting.year and share_a_monarch(one, other, year) }
   claim if one.ruler_in(parting.year) != other.ruler_in(parting.year) {
     every year: Int {

@@ -83,6 +83,9 @@ spec fn are_apart(eras: [Era]) -> Bool {
 }
 
 pub fn Succession.new(family: Family, custom: Custom) -> Succession {
+  claim never panics
+  claim terminates
+
   founded = family.founding?.year else return Succession { family, custom, eras: [] }
   var eras = List<Era>(), rulers = List<Id>(), year: Int = founded
   loop {
@@ -157,6 +160,8 @@ fn next_royal_birth(family: Family, year: Int) -> Int? {
 pub data Court { ruler: Id?, heirs: List<Id> }
 
 pub fn Succession.ruler_in(self, year: Int) -> Id? {
+  claim never panics
+  claim terminates
   claim if result is some(ruler) { may_reign(@family, ruler, year) }
   claim if result is none and @family.is_founded(year) {
     every id: Id { not may_reign(@family, id, year) }
@@ -195,6 +200,8 @@ pub proof fn nobody_is_passed_over(succession: Succession, year: Int) {
 
 // The page draws its crowns and its lines of heirs from this.
 pub fn Succession.court_in(self, year: Int) -> Court {
+  claim never panics
+  claim terminates
   claim result.ruler == @ruler_in(year)
   claim every id in result.heirs { may_reign(@family, id, year) and result.ruler != id }
   claim every id: Id {
