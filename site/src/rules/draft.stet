@@ -22,8 +22,10 @@ pub fn PersonDraft.of(family: Family, id: Id) -> PersonDraft {
   claim terminates
 
   // The form starts out saying just what the family does.
-  claim result.original == family.person(id)
-  claim result.name == family.person(id).name and result.describes(family.person(id))
+  claim family.people.get(id) is some(person)
+    and result.original == person
+    and result.name == person.name
+    and result.describes(person)
   claim result.crowns(if family.is_founder(id) { family.founding?.year } else { none })
 
   person = family.person(id)

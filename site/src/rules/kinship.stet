@@ -4,9 +4,21 @@ import ./person { Id, Sex }
 
 // Gives the person and each of their ancestors, with the fewest generations that lead up to each.
 pub fn ancestry(family: Family, id: Id) -> Map<Id, Int> {
+  require family.people.has(id)
+  claim never panics
+  claim terminates
+  claim every _, generations in result { 0 <= generations <= result.size }
+
   var found = Map<Id, Int>(), waiting = Deque<(Id, Int)>()
   waiting.push_back((id, 0))
   while waiting.pop_front() is some((next, generations)) {
+    invariant every queued in waiting.items() {
+      family.people.has(queued.0) and 0 <= queued.1 <= found.size
+    }
+
+    invariant every _, steps in found { 0 <= steps <= found.size }
+    decreases (Int.max_value() - found.size, waiting.size)
+
     if found.has(next) { continue }
     found[next] = generations
     for parent in family.person(next).parents { waiting.push_back((parent, generations + 1)) }
@@ -17,8 +29,12 @@ pub fn ancestry(family: Family, id: Id) -> Map<Id, Int> {
 
 // What `id` is to `other`. Direct descent counts first, and then their nearest shared ancestor.
 pub fn kinship(family: Family, id: Id, other: Id) -> Text {
+  require family.people.has(id) and family.people.has(other)
+  claim never panics
+  claim terminates
+
   theirs = ancestry(family, other)
-  var ties = List<(Int, Int)>()
+  var ties = List<(Size, Size)>()
   for ancestor, down in ancestry(family, id) {
     if theirs.get(ancestor) is some(up) { ties.push((up, down)) }
   }
@@ -28,7 +44,7 @@ pub fn kinship(family: Family, id: Id, other: Id) -> Text {
 }
 
 // The relative is reached by going `up` to a shared ancestor, and then `down`.
-fn name_tie(up: Int, down: Int, sex: Sex) -> Text {
+fn name_tie(up: Size, down: Size, sex: Sex) -> Text {
   match (up, down) {
     (0, _) => grand(down) + by_sex(sex, "daughter", "son", "child")
     (_, 0) => grand(up) + by_sex(sex, "mother", "father", "parent")

@@ -17,6 +17,10 @@ pub fn span(era: Era) -> Text {
 
 // How an era comes about, as in "Succeeds her father Edmer in 452, aged 26."
 pub fn accession(succession: Succession, era: Era) -> Text {
+  require if era.ruler is some(id) { succession.family.people.has(id) }
+  claim never panics
+  claim terminates
+
   family = succession.family
   previous = succession.ruler_in(era.from - 1).map(id => family.person(id))
   ruler = family.person(era.ruler else return vacancy(previous, era.from))
@@ -43,6 +47,8 @@ fn departure(person: Person) -> Text {
 
 // How an era begins and how it ends.
 pub fn entry(succession: Succession, era: Era) -> Text {
+  require if era.ruler is some(id) { succession.family.people.has(id) }
+
   opening = accession(succession, era)
   (some(id), some(until)) = (era.ruler, era.until) else return opening
   ending = if succession.family.person(id).died == until { "Dies" } else { "Abdicates" }
@@ -50,6 +56,9 @@ pub fn entry(succession: Succession, era: Era) -> Text {
 }
 
 pub fn chronicle(succession: Succession) -> Text {
+  claim never panics
+  claim terminates
+
   var text = "{succession.family.name}: {succession.custom.label}"
   for era in succession.eras {
     text += "\n{span(era)}  {ruler_name(succession.family, era.ruler)}. {entry(succession, era)}"
@@ -67,12 +76,18 @@ pub fn parting_headline(family: Family, parting: Parting) -> Text {
 
 // Whom a custom has on the throne in `year`, as in "Sons first crowns Osric."
 pub fn verdict(succession: Succession, year: Int) -> Text {
+  claim never panics
+  claim terminates
+
   name = succession.ruler_in(year).map(id => succession.family.person(id).name) else "nobody"
   "{succession.custom.label} crowns {name}."
 }
 
 // The births, renunciations and deaths of one year.
 pub fn news(family: Family, year: Int) -> Text {
+  claim never panics
+  claim terminates
+
   people = family.people.values()
   births = people.filter(it => it.born == year).map(it => "{it.name} is born.")
   renunciations = people.filter(it => it.renounced == year).map(it => "{it.name} renounces.")
@@ -92,6 +107,9 @@ pub fn biography(family: Family, person: Person) -> Text {
 
 // Where someone stands at court, or why they have no place there.
 pub fn standing(family: Family, court: Court, person: Person, year: Int) -> Text {
+  claim never panics
+  claim terminates
+
   if court.ruler == person.id { return "Wears the crown" }
   if court.heirs.find(person.id) is some(place) { return "{ordinal(place + 1)} in line" }
   if year < person.born { return "Not yet born" }

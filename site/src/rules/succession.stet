@@ -3,14 +3,14 @@
 import ./custom { Custom }
 import ./family { Family }
 import ./line { heirs, is_eligible, may_reign }
-import ./person { Id }
+import ./person { Id, Year }
 import ./precedence { birth_year, precedes }
 
 part proofs/succession
 
 // A reign, or with no ruler, a time when the throne is empty. `until` is the year in which the next
 // era begins, and the last era has none.
-pub data Era { ruler: Id?, key from: Int, until: Int? }
+pub data Era { ruler: Id?, key from: Year, until: Year? }
 
 pub fn Era.covers(self, year: Int) -> Bool {
   @from <= year and not (@until is some(until) and until <= year)
@@ -87,7 +87,7 @@ pub fn Succession.new(family: Family, custom: Custom) -> Succession {
   claim terminates
 
   founded = family.founding?.year else return Succession { family, custom, eras: [] }
-  var eras = List<Era>(), rulers = List<Id>(), year: Int = founded
+  var eras = List<Era>(), rulers = List<Id>(), year: Year = founded
   loop {
     invariant every era in eras { era.until is some(end) and end <= year }
     invariant every past: Int {
@@ -129,7 +129,7 @@ spec fn runs_its_course(family: Family, era: Era) -> Bool {
 }
 
 // The era that begins when the throne falls vacant in `year`.
-fn era_from(family: Family, custom: Custom, rulers: [Id], year: Int) -> Era {
+fn era_from(family: Family, custom: Custom, rulers: [Id], year: Year) -> Era {
   proved require every id in rulers { is_spent(family, id, year) }
   claim is_rightful(family, result) and runs_its_course(family, result)
   claim result.from == year and goes_by_custom(family, custom, rulers, result)
@@ -143,7 +143,7 @@ fn era_from(family: Family, custom: Custom, rulers: [Id], year: Int) -> Era {
 }
 
 // The first year after `year` in which someone is born who is then eligible.
-fn next_royal_birth(family: Family, year: Int) -> Int? {
+fn next_royal_birth(family: Family, year: Int) -> Year? {
   claim if result is some(first) { first > year }
   claim every id, person in family.people {
     if person.born > year and may_reign(family, id, person.born) {
