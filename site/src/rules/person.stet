@@ -41,6 +41,9 @@ pub fn Person.claim_ends(self) -> Year? {
 
 // The same person with their life cut short, so that a later renunciation never happens.
 pub fn Person.dying_in(self, year: Year) -> Person {
+  claim result == Person { ..self, died: year, renounced: result.renounced }
+  claim result.renounced == if @renounced is some(then) and then > year { none } else { @renounced }
+
   Person { ..self, died: year, renounced: if @has_renounced(year) { @renounced } else { none } }
 }
 

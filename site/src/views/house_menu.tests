@@ -61,6 +61,26 @@ test "the writer's own house isn't replaced without asking, and Undo brings it b
   expect tab.is_visible("Ashby") and rulers(tab) == ["King Aldric"]
 }
 
+test "a file doesn't replace a sample that was edited without asking" {
+  tab = open_tab("/")
+  select(tab, "Aldric")
+  tab.click("Dies in 430")
+  for (answer, ruler) in [("Cancel", "King Edmer"), ("Replace", "King P1")] {
+    open_file(tab, json.encode(family_of([man(1, 0, [])])))
+    tab.click(answer)
+    expect rulers(tab) == [ruler]
+  }
+}
+
+test "a house that's renamed keeps its people" {
+  tab = open_tab("/")
+  pick(tab, "Sample: an empty throne")
+  pick(tab, "Rename…")
+  fill_and_save(tab, [("Name of the house", "Ashby")])
+  expect tab.is_visible("Ashby") and rulers(tab) == ["Queen Morwen"]
+  expect tab.count(css(".member")) == 8
+}
+
 test "a downloaded house opens in another browser" {
   tab = open_tab("/")
   select(tab, "Aldric")

@@ -53,6 +53,7 @@ test "a death or a renunciation can be tried in the year that's shown" {
   select(tab, "Edmer")
   tab.click("Renounces in 430")
   expect rulers(tab) == ["Queen Maren"]
+  expect tab.is_visible("Son of Aldric and Isaude. Born in 404, renounces in 430, dies in 452.")
   select(tab, "Corvin")
   tab.click("Dies in 430")
   expect tab.is_visible("Son of Aldric and Isaude. Born in 410, dies in 430.")
