@@ -20,4 +20,17 @@ test "the nearer of two ties is the one that's named" {
   expect kinship(family, 4, 2) == "son"
 }
 
+test "direct descent is named even when another tie is nearer" {
+  // P5 is P2's great-grandson, and also his half brother.
+  family = family_of([
+    man(1, 0, []),
+    man(2, 20, [1]),
+    man(3, 40, [2]),
+    woman(4, 60, [3]),
+    man(5, 80, [1, 4]),
+  ])
+  expect kinship(family, 5, 2) == "great-grandson"
+}
+
+expect name_tie(1, 3, :female) == "great-niece"
 expect name_tie(0, 6, :male) == "4× great-grandson"

@@ -59,4 +59,5 @@ test "a life includes the year of birth, and not the year of death" {
   expect [9, 10, 12, 13].map(year => ada.is_living(year)) == [false, true, true, false]
   expect not ada.has_renounced(11) and ada.has_renounced(12)
   expect ada.claim_ends() == 12
+  expect ada.lifespan() == "10–13" and Person { ..ada, died: none }.lifespan() == "born 10"
 }

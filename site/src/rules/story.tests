@@ -1,3 +1,4 @@
+import ./helpers { family_of, man }
 import ./samples { Sample }
 
 test "each era says how it came about" {
@@ -21,6 +22,21 @@ test "a parting names its cause" {
     == "The claims part in 497, at the abdication of Queen Elspeth."
   expect parting_headline(Sample.thorne.family(), Parting { year: 120, last_shared: 3 })
     == "The claims part in 120, over the throne left empty at the death of King Garrick."
+}
+
+test "a monarch who renounces in the year of their death is said to die" {
+  succession = Succession(family_of([man(1, 0, [], died: 30, renounced: 30)]), :eldest_child)
+  expect succession.eras.map(era => entry(succession, era)) == [
+    "Founds the house in 0, at birth. Dies after 30 years.",
+    "Nobody is eligible at the death of King P1 in 30.",
+  ]
+}
+
+test "someone has been born in the year of their birth" {
+  family = family_of([man(1, 0, []), man(2, 20, [1], died: 20), man(3, 20, [])])
+  court = Succession(family, :eldest_child).court_in(20)
+  expect [2, 3].map(id => standing(family, court, family.person(id), 20))
+    == ["Has died", "Not descended from the founder"]
 }
 
 test "everyone has a place, or a reason for having none" {

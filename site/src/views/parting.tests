@@ -1,5 +1,5 @@
 import test_tabs { css, open_tab }
-import ../reading { is_crowned, line, numbers_in, rulers }
+import ../reading { fill_and_save, is_crowned, line, numbers_in, rulers, select }
 
 with test_tabs
 
@@ -43,4 +43,27 @@ test "choosing the rival swaps the crowns, and comparing again ends the comparis
   tab.click("Compare with Eldest child first")
   expect rulers(tab) == ["King Osric"]
   expect tab.count(css(".crown.silver, .parting, .fateful, .fork")) == 0
+}
+
+test "two crowns on one head stand side by side" {
+  tab = open_tab("/")
+  tab.click("Compare with Sons first")
+  gold = numbers_in(tab, ".crown.gold", "style")
+  expect numbers_in(tab, ".crown.silver", "style") == [gold[0] + 36.0, gold[1]]
+}
+
+test "each line's heirs are named as kin of its own monarch" {
+  tab = open_tab("/")
+  tab.click("Compare with Sons first")
+  tab.click("Go to 452")
+  expect tab.texts(css(".line li:first-child small")) == ["daughter", "sister"]
+}
+
+test "the parting names those who are crowned in its own year, however briefly" {
+  tab = open_tab("/")
+  tab.click("Compare with Sons first")
+  select(tab, "Maren")
+  tab.click("Edit")
+  fill_and_save(tab, [("Dies", "453")])
+  expect tab.has_text(css(".parting"), "Eldest child first crowns Maren. Sons first crowns Osric.")
 }

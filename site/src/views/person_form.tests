@@ -1,5 +1,5 @@
 import test_tabs { css, open_tab }
-import ../reading { fill_and_save, line, rulers }
+import ../reading { fill_and_save, line, rulers, select }
 
 with test_tabs
 
@@ -87,4 +87,12 @@ test "Enter picks a parent who matches, and speaks up about one who doesn't" {
   tab.press("enter")
   tab.click("Save")
   expect line(tab, "gold").starts_with("Edmer Hob Maren")
+}
+
+test "nobody is offered as their own parent" {
+  tab = open_tab("/")
+  select(tab, "Edmer")
+  tab.click("Edit")
+  tab.type("Parents", "ed")
+  expect tab.texts(css("[role=option]")) == ["Tancred (402–455)"]
 }

@@ -30,6 +30,13 @@ test "the chronicle can be copied" {
     """
 }
 
+test "the rival's button copies the rival's chronicle" {
+  tab = open_tab("/")
+  tab.click("Compare with Sons first")
+  tab.click("Copy the chronicle of Sons first")
+  expect (tab.copied() else "").contains("452–468  King Osric.")
+}
+
 test "the roll lists everyone, and a name opens their form" {
   tab = open_tab("/")
   tab.click("Family roll")

@@ -1,5 +1,5 @@
 import test_tabs { css, open_tab, wait }
-import ../reading { fill_and_save, is_crowned, numbers_in, rulers, year_shown }
+import ../reading { fill_and_save, is_crowned, numbers_in, rulers, select, year_shown }
 
 with test_tabs
 
@@ -72,4 +72,18 @@ test "a long history plays in strides, which never step over a coronation" {
   expect year_shown(tab) == "441"
   wait(1s)
   expect year_shown(tab) == "452"
+}
+
+test "the years run on past a last renunciation, and its empty throne is marked" {
+  tab = open_tab("/")
+  for name in ["Odile", "Bram"] {
+    select(tab, name)
+    tab.click("Edit")
+    fill_and_save(tab, [("Renounces", "600")])
+  }
+
+  tab.type("Year", "608")
+  expect year_shown(tab) == "608" and tab.texts(css(".band .vacant")) == ["empty"]
+  tab.click("Undo")
+  expect rulers(tab) == ["King Bram"] and tab.count(css(".band .vacant")) == 0
 }
