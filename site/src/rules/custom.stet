@@ -62,8 +62,9 @@ fn Custom.ranks_by_branch(self, family: Family, heads: [Id]) -> Map<Id, Int> {
   var ranks = Map<Id, Int>(), waiting: List<Id> = heads
   spec var met: [Id] = []
   while waiting.first() is some(head) {
-    invariant met + branches(family, self, waiting) == branches(family, self, heads)
+    // `met` is how far the full walk of every path has got, and the ranks keep to its order.
     invariant follows(ranks, met)
+    invariant met + branches(family, self, waiting) == branches(family, self, heads)
     invariant leaves_nobody_behind(family, self, ranks, waiting)
     invariant every id in heads { ranks.has(id) or waiting.has(id) }
     decreases branches(family, self, waiting).size

@@ -60,7 +60,6 @@ pub fn Family.new(name: Str, people: [Person], founding: Founding?) -> Family {
   by_id = index_by_id(people.sorted_by(it => it.seniority()))
   if not people.all(child => child.parents.all(id => by_id.has(id))) { fail Problem.tangled_ids }
 
-  prove possible.have_own_ids(people)
   prove every person in people { by_id.get(person.id) == person }
   prove every _, person in by_id { people.has(person) }
   prove every child in people { possible.has_listed_parents(child, people) }

@@ -16,7 +16,6 @@ pub fn ancestry(family: Family, id: Id) -> Map<Id, Int> {
       family.people.has(queued.0) and 0 <= queued.1 <= found.size
     }
 
-    invariant every _, steps in found { 0 <= steps <= found.size }
     decreases (Int.max_value() - found.size, waiting.size)
 
     if found.has(next) { continue }

@@ -85,14 +85,6 @@ pub proof fn numbers_keep_order(family: Family, one: Id, other: Id) {
     (family.number_of(one) < family.number_of(other)) == (one < other)
       and (family.number_of(one) == family.number_of(other)) == (one == other)
   }
-
-  counts_keep_order(family.people.keys(), min(one, other), max(one, other))
-}
-
-proof fn counts_keep_order(ids: [Id], low: Id, high: Id) {
-  require low <= high
-  claim ids.count(id => id <= low) + Int(low < high and ids.has(high))
-    <= ids.count(id => id <= high)
 }
 
 proof fn renumbering_is_possible(family: Family, people: [Person]) {
@@ -109,16 +101,12 @@ proof fn renumbering_is_possible(family: Family, people: [Person]) {
         one == other
       }
     }
-  } by {
-    numbers_keep_order(family, one, other)
   }
 
   prove every at in 0..people.size {
     family.people.has(before[at].id) and people[at].id == family.number_of(before[at].id)
   }
 
-  prove possible.have_own_ids(people)
-  prove every person in people { possible.has_possible_life(person) }
   prove every at in 0..people.size { possible.has_possible_parents(people[at], people) } by {
     prove possible.has_possible_parents(before[at], before)
   }
@@ -126,6 +114,4 @@ proof fn renumbering_is_possible(family: Family, people: [Person]) {
   prove every at in 0..people.size { possible.has_listed_parents(people[at], people) } by {
     prove possible.has_listed_parents(before[at], before)
   }
-
-  prove possible.is_possible_founding(family.renumbered_founding(), people)
 }

@@ -58,13 +58,7 @@ pub proof fn order_is_ignored(name: Str, one: [Person], other: [Person], foundin
   require is_permutation(one, other), is_possible(name, one, founding)
   claim is_possible(name, other, founding)
 
-  prove every person in one { other.has(person) }
-  prove every person in other { one.has(person) }
-  prove have_own_ids(other)
-  prove every person in other { has_possible_life(person) }
-  prove every child in other { has_possible_parents(child, other) }
   prove every child in other { has_listed_parents(child, other) }
-  prove is_possible_founding(founding, other)
 }
 
 pub spec fn orphaned(child: Person, lost: Id) -> Person {
@@ -93,7 +87,6 @@ pub proof fn removal_is_possible(
     identical(left[at], orphaned(kept[at], id)) and people.has(kept[at])
   }
 
-  prove every person in people { person.id == id or left.has(orphaned(person, id)) }
   prove have_own_ids(kept)
   prove have_own_ids(left)
   prove every person in left { has_possible_life(person) }

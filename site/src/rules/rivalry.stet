@@ -70,7 +70,6 @@ pub proof fn marked_monarch_is_gone(one: Succession, other: Succession) {
         not may_reign(one.family, parting.last_shared, parting.year)
       }
     } by {
-      prove other.ruler_in(crowned) == parting.last_shared
       nobody_is_unseated(one, crowned, parting.year)
       nobody_is_unseated(other, crowned, parting.year)
     }

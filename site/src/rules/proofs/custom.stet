@@ -29,10 +29,7 @@ proof fn stays_due(family: Family, ahead: [Id], waiting: [Id], id: Id, year: Int
   require ahead.has(id) or is_due(family, waiting, id, year)
   claim is_due(family, ahead + waiting, id, year)
 
-  if ahead.size > 0 and ahead[0] != id {
-    stays_due(family, ahead[1..], waiting, id, year)
-    prove (ahead + waiting)[1..] == ahead[1..] + waiting
-  }
+  if ahead.size > 0 and ahead[0] != id { stays_due(family, ahead[1..], waiting, id, year) }
 }
 
 proof fn ranking_leaves_nobody_behind(
@@ -116,10 +113,7 @@ proof fn branches_join(family: Family, custom: Custom, ahead: [Id], behind: [Id]
   claim branches(family, custom, ahead + behind)
     == branches(family, custom, ahead) + branches(family, custom, behind)
 
-  if ahead.size > 0 {
-    branches_join(family, custom, ahead[1..], behind)
-    prove (ahead + behind)[1..] == ahead[1..] + behind
-  }
+  if ahead.size > 0 { branches_join(family, custom, ahead[1..], behind) }
 }
 
 // Those in `met` have ranks, in the order in which they were first met.

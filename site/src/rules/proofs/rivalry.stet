@@ -24,7 +24,6 @@ proof fn meet_at_a_handover(one: Succession, other: Succession, apart: Int, met:
   } else {
     moves_between_eras(one, met)
     moves_between_eras(other, met)
-    prove handovers(one, other).has(met)
   }
 }
 

@@ -16,7 +16,6 @@ proof fn founder_is_first(family: Family, custom: Custom, rulers: [Id], era: Era
   }
 
   if family.founding is some(founding) and rulers.is_empty() and era.from == founding.year {
-    prove may_reign(family, founding.founder, era.from)
     if era.ruler is some(ruler) { founder_is_eldest(family, founding.founder, ruler) }
   }
 }
