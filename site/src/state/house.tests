@@ -37,6 +37,21 @@ test "a form doesn't overwrite someone whom another tab has changed" {
   expect one.is_visible("Aldric was changed in another tab. Cancel, and look again.")
 }
 
+test "a founder's form doesn't take back a crowning that another tab has moved" {
+  (one, other) = (open_tab("/"), open_tab("/"))
+  for tab in [one, other] {
+    select(tab, "Aldric")
+    tab.click("Edit")
+  }
+
+  fill_and_save(other, [("Crowned", "410")])
+  wait(1s)
+  fill_and_save(one, [("Name", "Alaric")])
+  wait(1s)
+  expect other.texts(css(".reign p")) == ["Founds the house in 410, aged 30."]
+  expect one.is_visible("The founding was changed in another tab. Cancel, and look again.")
+}
+
 test "the page says so if the saved house can't be read" {
   tab = open_tab("/")
   tab.store(:unsent, "house", "not a house")
