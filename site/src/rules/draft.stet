@@ -16,6 +16,11 @@ pub data PersonDraft {
   crowned: Text = "",
 }
 
+// The first person in a house is its founder.
+pub fn PersonDraft.blank(family: Family) -> PersonDraft {
+  PersonDraft { is_founder: family.people.is_empty() }
+}
+
 pub fn PersonDraft.of(family: Family, id: Id) -> PersonDraft {
   require family.people.has(id)
   claim never panics
@@ -84,6 +89,26 @@ pub fn PersonDraft.applied_to(self, family: Family) -> Family {
 
   if @original is none { return family.with_newcomer(@person(), @crowning()) }
   family.with_person(@person(), @crowning())
+}
+
+// The harm would be for a form to replace a founding that its writer never saw. The house was
+// `seen` when the form was opened, and is `latest` when it's saved.
+pub proof fn unseen_founding_is_kept(seen: Family, latest: Family, id: Id, typed: PersonDraft) {
+  spec start = if seen.people.has(id) { PersonDraft.of(seen, id) } else { PersonDraft.blank(seen) }
+  spec may_renumber = latest.people.has(Int.max_value())
+
+  require latest.founding != seen.founding
+
+  claim if start.filled_in(typed).applied_to(latest) returns saved {
+    saved.founding?.year == latest.founding?.year
+      and (saved.founding?.founder == latest.founding?.founder or may_renumber)
+  }
+}
+
+// This form, with every field that the writer can change taken from `typed`.
+spec fn PersonDraft.filled_in(self, typed: PersonDraft) -> PersonDraft {
+  PersonDraft { name, sex, born, died, renounced, parents, is_founder, crowned, .. } = typed
+  PersonDraft { ..self, name, sex, born, died, renounced, parents, is_founder, crowned }
 }
 
 fn PersonDraft.person(self) -> Person {

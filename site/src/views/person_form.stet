@@ -10,7 +10,7 @@ import ../state/playback
 var opened: PersonDraft? = none
 
 pub fn add_person(parents: [Id] = []) {
-  open(PersonDraft { parents, is_founder: house.family.people.is_empty() })
+  open(PersonDraft { ..PersonDraft.blank(house.family), parents })
 }
 
 pub fn edit_person(id: Id) { open(PersonDraft.of(house.family, id)) }
