@@ -1,11 +1,12 @@
 // A person as they stand in the form, where a year may be blank or mistyped.
 import unicode
-import ./family { Family }
+import ./family { Family, Founding }
 import ./person { Id, Person, Sex, Year }
 import ./problem { Problem }
 
 pub data PersonDraft {
   original: Person? = none,  // This is none for someone new.
+  original_founding: Founding?,
   name: Text = "",
   sex: Sex = :female,
   born: Text = "",
@@ -18,7 +19,9 @@ pub data PersonDraft {
 
 // The first person in a house is its founder.
 pub fn PersonDraft.blank(family: Family) -> PersonDraft {
-  PersonDraft { is_founder: family.people.is_empty() }
+  claim result.original is none and result.original_founding == family.founding
+
+  PersonDraft { original_founding: family.founding, is_founder: family.people.is_empty() }
 }
 
 pub fn PersonDraft.of(family: Family, id: Id) -> PersonDraft {
@@ -31,11 +34,13 @@ pub fn PersonDraft.of(family: Family, id: Id) -> PersonDraft {
     and result.original == person
     and result.name == person.name
     and result.describes(person)
+  claim result.original_founding == family.founding
   claim result.crowns(if family.is_founder(id) { family.founding?.year } else { none })
 
   person = family.person(id)
   PersonDraft {
     original: person,
+    original_founding: family.founding,
     name: person.name,
     sex: person.sex,
     born: written(person.born),
@@ -70,7 +75,9 @@ pub fn PersonDraft.applied_to(self, family: Family) -> Family {
   claim never panics
   claim terminates
   claim if @person() returns person and @crowning() returns crowned {
-    if @original is some(original) {
+    if @is_founder and family.founding != @original_founding {
+      fails
+    } else if @original is some(original) {
       succeeds
         == (family.people.get(original.id) == original and family.could_have(person, crowned))
     } else {
@@ -84,7 +91,11 @@ pub fn PersonDraft.applied_to(self, family: Family) -> Family {
   }
 
   if @original is some(original) and family.people.get(original.id) != original {
-    fail Problem.changed_elsewhere(original)
+    fail Problem.changed_elsewhere(original.name)
+  }
+
+  if @is_founder and family.founding != @original_founding {
+    fail Problem.changed_elsewhere("The founding")
   }
 
   if @original is none { return family.with_newcomer(@person(), @crowning()) }

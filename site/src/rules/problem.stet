@@ -15,7 +15,7 @@ pub type Problem =
   | founder_cannot_reign(Person)
   | no_founder
   | tangled_ids
-  | changed_elsewhere(Person)
+  | changed_elsewhere(what: Text)
 
 pub fn Problem.explain(self) -> Text {
   match self {
@@ -36,6 +36,6 @@ pub fn Problem.explain(self) -> Text {
         + "death or renunciation."
     :no_founder => "The house needs its founder. Make someone else the founder first."
     :tangled_ids => "Someone is listed twice, or has a parent who isn't listed."
-    :changed_elsewhere(who) => "{who.name} was changed in another tab. Cancel, and look again."
+    :changed_elsewhere(what) => "{what} was changed in another tab. Cancel, and look again."
   }
 }
