@@ -52,6 +52,22 @@ test "a founder's form doesn't take back a crowning that another tab has moved" 
   expect one.is_visible("The founding was changed in another tab. Cancel, and look again.")
 }
 
+test "a child isn't given to a stranger who has their removed parent's id" {
+  (one, other) = (open_tab("/"), open_tab("/"))
+  select(one, "Bram")
+  one.click("Add a child")
+  select(other, "Bram")
+  other.click("Remove")
+  other.click("Add a person")
+  fill_and_save(other, [("Name", "Hob"), ("Born", "420")])
+  wait(1s)
+  fill_and_save(one, [("Name", "Ida"), ("Born", "520")])
+  wait(1s)
+  other.click("Family roll")
+  expect other.texts(css("tr:has([aria-label='Edit Ida']) > *")) == []
+  expect one.is_visible("Bram was changed in another tab. Cancel, and look again.")
+}
+
 test "the page says so if the saved house can't be read" {
   tab = open_tab("/")
   tab.store(:unsent, "house", "not a house")
