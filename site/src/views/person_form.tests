@@ -1,5 +1,9 @@
-import test_tabs { css, open_tab }
+import json
+import test_tabs { css, open_tab, wait }
 import ../reading { fill_and_save, line, rulers, select }
+import ../rules/family { Family }
+import ../rules/helpers { man }
+import ../rules/samples { Sample }
 
 with test_tabs
 
@@ -95,4 +99,40 @@ test "nobody is offered as their own parent" {
   tab.click("Edit")
   tab.type("Parents", "ed")
   expect tab.texts(css("[role=option]")) == ["Tancred (402–455)"]
+}
+
+test "whatever another tab does, a form shows and saves only the parent who was picked" {
+  set_time_limit(120s)
+  varrow = Sample.varrow.family()
+  (elsewhere, still_has_her) = each(
+    (varrow.without(22), true),
+    (varrow.without(5), false),
+    (varrow.without(5).with_person(man(5, 400, [])), false),
+    (Sample.thorne.family(), false),
+    (Family.empty().with_person(man(5, 400, []), crowned: 400), false),
+  )
+
+  tab = open_tab("/")
+  if each("from her portrait", "from the list") == "from her portrait" {
+    select(tab, "Rosamund")
+    tab.click("Add a child")
+  } else {
+    tab.click("Add a person")
+    tab.type("Parents", "Rosamund")
+    tab.press("enter")
+  }
+
+  tab.store(:unsent, "house", json.encode(elsewhere))
+  wait(1s)
+  fill_and_save(tab, [("Name", "Ida"), ("Born", "429")])
+  if not still_has_her {
+    expect tab.is_visible("Rosamund was changed in another tab. Cancel, and look again.")
+    expect tab.has_text(css(".parents"), "Rosamund (407–471)")
+    tab.press_in("Parents", "backspace")
+    tab.click("Save")
+  }
+
+  tab.press_in(css("[data-name=Ida]"), "enter")
+  descent = if still_has_her { "Daughter of Rosamund. " } else { "" }
+  expect tab.texts(css(".life")) == ["{descent}Born in 429."]
 }
