@@ -12,7 +12,7 @@ pub data PersonDraft {
   born: Text = "",
   died: Text = "",
   renounced: Text = "",
-  parents: List<Id> = [],
+  parents: List<Person> = [],  // As they were when picked, since an id can pass to a stranger.
   is_founder: Bool = false,
   crowned: Text = "",
 }
@@ -34,7 +34,7 @@ pub fn PersonDraft.of(family: Family, id: Id) -> PersonDraft {
     and result.original == person
     and result.name == person.name
     and result.describes(person)
-  claim result.original_founding == family.founding
+  claim result.original_founding == family.founding and result.is_up_to_date(family)
   claim result.crowns(if family.is_founder(id) { family.founding?.year } else { none })
 
   person = family.person(id)
@@ -46,7 +46,7 @@ pub fn PersonDraft.of(family: Family, id: Id) -> PersonDraft {
     born: written(person.born),
     died: written(person.died),
     renounced: written(person.renounced),
-    parents: person.parents,
+    parents: person.parents.map(parent => family.person(parent)),
     is_founder: family.is_founder(id),
     crowned: if family.is_founder(id) { written(family.founding?.year) } else { "" },
   }
@@ -56,7 +56,7 @@ pub fn PersonDraft.of(family: Family, id: Id) -> PersonDraft {
 pub spec fn PersonDraft.describes(self, person: Person) -> Bool {
   person.id == (@original?.id else 0)
     and person.sex == @sex
-    and person.parents == @parents
+    and person.parents == @parents.map(parent => parent.id)
     and spells(@born, person.born)
     and spells(@died, person.died)
     and spells(@renounced, person.renounced)
@@ -70,16 +70,22 @@ spec fn spells(text: Str, year: Year?) -> Bool {
   if year is some(number) { unicode.trim(text).to_int() == Int(number) } else { text.is_blank() }
 }
 
+// Nothing that the form shows, or would replace, has changed since the writer saw it.
+pub spec fn PersonDraft.is_up_to_date(self, family: Family) -> Bool {
+  (if @original is some(original) { family.people.get(original.id) == original } else { true })
+    and (not @is_founder or family.founding == @original_founding)
+    and every parent in @parents { family.people.get(parent.id) == parent }
+}
+
 // The family as it would be with this person in it.
 pub fn PersonDraft.applied_to(self, family: Family) -> Family {
   claim never panics
   claim terminates
   claim if @person() returns person and @crowning() returns crowned {
-    if @is_founder and family.founding != @original_founding {
+    if not @is_up_to_date(family) {
       fails
-    } else if @original is some(original) {
-      succeeds
-        == (family.people.get(original.id) == original and family.could_have(person, crowned))
+    } else if @original is not none {
+      succeeds == family.could_have(person, crowned)
     } else {
       succeeds == family.could_add(person, crowned)
     }
@@ -96,6 +102,10 @@ pub fn PersonDraft.applied_to(self, family: Family) -> Family {
 
   if @is_founder and family.founding != @original_founding {
     fail Problem.changed_elsewhere("The founding")
+  }
+
+  if @parents.first_where(it => family.people.get(it.id) != it) is some(parent) {
+    fail Problem.changed_elsewhere(parent.name)
   }
 
   if @original is none { return family.with_newcomer(@person(), @crowning()) }
@@ -133,7 +143,7 @@ fn PersonDraft.person(self) -> Person {
     born: read_year(@born, "birth"),
     died: read_optional_year(@died, "death"),
     renounced: read_optional_year(@renounced, "renunciation"),
-    parents: @parents,
+    parents: @parents.map(parent => parent.id),
   }
 }
 

@@ -9,7 +9,7 @@ import ../state/playback
 
 var opened: PersonDraft? = none
 
-pub fn add_person(parents: [Id] = []) {
+pub fn add_person(parents: [Person] = []) {
   open(PersonDraft { ..PersonDraft.blank(house.family), parents })
 }
 
@@ -96,11 +96,16 @@ view YearField(label: Str, hint: Str, edit text: Text) {
 }
 
 // `unpicked` is whatever was left typed in the field when the writer moved on.
-view Parents(child: Id?, edit parents: List<Id>, edit unpicked: Text) {
+view Parents(child: Id?, edit parents: List<Person>, edit unpicked: Text) {
   var search = ""
   live matches = house.family.people.values().filter(candidate => {
     candidate.id != child and unicode.lower(candidate.name).contains(unicode.lower(@search.trim()))
   })
+
+  fn parent_for(option: Option) -> Person? {
+    id = try option.value.to_int()
+    @parents.first_where(it => it.id == id) else house.family.people.get(id)
+  }
 
   <div class="parents" on.keydown.enter={@unpicked = @search}>
     <label for="parents">"Parents"</label>
@@ -108,11 +113,11 @@ view Parents(child: Id?, edit parents: List<Id>, edit unpicked: Text) {
       id="parents"
       placeholder="Choose up to two"
       no_options="Nobody has that name yet."
-      chosen={@parents.filter_map(id => house.family.people.get(id).map(it => option_for(it)))}
+      chosen={@parents.map(option_for)}
       options={@matches.map(option_for)}
       on.search={@search = value}
       on.blur={@unpicked = @search}
-      on.change={@parents = value.filter_map(option => option.value.to_int())}
+      on.change={@parents = value.filter_map(option => parent_for(option))}
     />
   </div>
 }

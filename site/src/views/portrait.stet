@@ -30,7 +30,7 @@ pub view Portrait(person: Person) {
     }
     <div class="buttons">
       <button class="small" on.click={person_form.edit_person(person.id)}>"Edit"</button>
-      <button class="small" on.click={person_form.add_person([person.id])}>"Add a child"</button>
+      <button class="small" on.click={person_form.add_person([person])}>"Add a child"</button>
       <button class="small icon" aria-label="Remove" data-tip="Remove" on.click={remove(person)}>
         <Icon name={icons.trash}/>
       </button>
