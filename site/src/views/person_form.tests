@@ -93,6 +93,18 @@ test "Enter picks a parent who matches, and speaks up about one who doesn't" {
   expect line(tab, "gold").starts_with("Edmer Hob Maren")
 }
 
+test "a second Enter saves without the parent who wasn't picked" {
+  tab = open_tab("/")
+  tab.click("Add a person")
+  for (label, text) in [("Name", "Hob"), ("Born", "425"), ("Parents", "Zed")] {
+    tab.type(label, text)
+  }
+
+  tab.press("enter")
+  tab.press("enter")
+  expect tab.count(css("[data-name=Hob]")) == 1
+}
+
 test "nobody is offered as their own parent" {
   tab = open_tab("/")
   select(tab, "Edmer")
