@@ -93,16 +93,18 @@ test "Enter picks a parent who matches, and speaks up about one who doesn't" {
   expect line(tab, "gold").starts_with("Edmer Hob Maren")
 }
 
-test "a second Enter saves without the parent who wasn't picked" {
+test "however it's saved, a form warns once of a parent who wasn't picked, and then goes without" {
   tab = open_tab("/")
   tab.click("Add a person")
   for (label, text) in [("Name", "Hob"), ("Born", "425"), ("Parents", "Zed")] {
     tab.type(label, text)
   }
 
-  tab.press("enter")
-  tab.press("enter")
-  expect tab.count(css("[data-name=Hob]")) == 1
+  for saved in [0, 1] {
+    control = each("Save", "Parents", "Name")
+    if control == "Save" { tab.click(control) } else { tab.press_in(control, "enter") }
+    expect tab.count(css("[data-name=Hob]")) == saved
+  }
 }
 
 test "nobody is offered as their own parent" {
