@@ -38,11 +38,12 @@ view PersonForm(start: PersonDraft) {
   var entry = start
   var complaint: Text? = none
   var unpicked = ""
+  var warned_of = ""
 
   fn save() {
-    if not @unpicked.is_blank() {
+    if not @unpicked.is_blank() and @unpicked != @warned_of {
       @complaint = "“{@unpicked}” wasn't picked from the list of parents. Pick them, or save again to go without."
-      @unpicked = ""
+      @warned_of = @unpicked
       return
     }
 
