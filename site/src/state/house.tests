@@ -1,3 +1,4 @@
+import json
 import test_tabs { css, open_tab, wait }
 import ../reading { fill_and_save, line, rulers, select }
 
@@ -66,6 +67,15 @@ test "a child isn't given to a stranger who has their removed parent's id" {
   other.click("Family roll")
   expect other.texts(css("tr:has([aria-label='Edit Ida']) > *")) == []
   expect one.is_visible("Bram was changed in another tab. Cancel, and look again.")
+}
+
+test "a tab that missed another's save doesn't write over it" {
+  tab = open_tab("/")
+  elsewhere = json.encode(Sample.thorne.family().renamed("Ashby"))
+  tab.store(:unsent, "house", elsewhere, is_heard: false)
+  select(tab, "Aldric")
+  tab.click("Dies in 430")
+  expect tab.stored(:unsent, "house") == elsewhere
 }
 
 test "the page says so if the saved house can't be read" {
