@@ -37,3 +37,9 @@ pub fn fill_and_save(tab: BrowserTab, fields: [(Str, Str)]) {
 }
 
 pub fn select(tab: BrowserTab, name: Str) { tab.click(css(".member[data-name='{name}']")) }
+
+// Picks an item from the house's menu.
+pub fn pick(tab: BrowserTab, item: Str) {
+  tab.click(css(".house-name"))
+  tab.click(item)
+}

@@ -1,6 +1,6 @@
 import json
-import test_tabs { css, open_tab, wait }
-import ../reading { fill_and_save, line, rulers, select }
+import test_tabs { BrowserTab, css, open_tab, wait }
+import ../reading { fill_and_save, line, pick, rulers, select }
 
 with test_tabs
 
@@ -69,13 +69,51 @@ test "a child isn't given to a stranger who has their removed parent's id" {
   expect one.is_visible("Bram was changed in another tab. Cancel, and look again.")
 }
 
-test "a tab that missed another's save doesn't write over it" {
+type Change = what_if | removal | form | renaming | replacement | undo | redo
+
+// A tab in which every kind of change can be made.
+fn open_busy_tab() -> BrowserTab {
   tab = open_tab("/")
+  select(tab, "Sabeth")
+  for button in ["Renounces in 430", "Dies in 430", "Undo"] { tab.click(button) }
+
+  tab
+}
+
+fn make(tab: BrowserTab, change: Change) {
+  match change {
+    :what_if => tab.click("Dies in 430")
+    :removal => tab.click("Remove")
+    :form => {
+      tab.click("Edit")
+      fill_and_save(tab, [("Name", "Sabine")])
+    }
+    :renaming => {
+      pick(tab, "Rename…")
+      fill_and_save(tab, [("Name of the house", "Sabine")])
+    }
+    :replacement => {
+      pick(tab, "Start a new house")
+      tab.click("Replace")
+    }
+    :undo => tab.click("Undo")
+    :redo => tab.click("Redo")
+  }
+}
+
+test "a tab that missed another's save doesn't write over it" {
+  set_time_limit(120s)
+  tab = open_busy_tab()
   elsewhere = json.encode(Sample.thorne.family().renamed("Ashby"))
   tab.store(:unsent, "house", elsewhere, is_heard: false)
-  select(tab, "Aldric")
-  tab.click("Dies in 430")
+  change = Change.all[each(0..Change.all.size)]
+  make(tab, change)
   expect tab.stored(:unsent, "house") == elsewhere
+  expect tab.texts(css(".house-name")) == ["Ashby"]
+  expect tab.is_visible("Another tab has just changed the house. Look, and try again.")
+  expect not tab.has_text(css("body"), "was removed")
+  if change == :form { expect tab.value("Name") == "Sabine" }
+  if change == :renaming { expect tab.value("Name of the house") == "Sabine" }
 }
 
 test "the page says so if the saved house can't be read" {

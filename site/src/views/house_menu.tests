@@ -1,13 +1,8 @@
 import test_tabs { BrowserTab, css, open_tab }
-import ../reading { fill_and_save, is_crowned, line, numbers_in, rulers, select, year_shown }
+import ../reading { fill_and_save, is_crowned, line, numbers_in, pick, rulers, select, year_shown }
 import ../rules/helpers { family_of, man }
 
 with test_tabs
-
-fn pick(tab: BrowserTab, item: Str) {
-  tab.click(css(".house-name"))
-  tab.click(item)
-}
 
 fn open_file(tab: BrowserTab, contents: [u8]) {
   pick(tab, "Open a file…")
