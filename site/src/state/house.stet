@@ -1,6 +1,7 @@
 // The family that's open, which is saved in the browser, and the changes to it that can be undone.
 import storage
 import extra/undo
+import widgets/toasts
 import ../rules/family { Family }
 import ../rules/samples { Sample }
 
@@ -15,20 +16,37 @@ pub live is_unreadable = @saved.is_unreadable
 pub live can_undo = @history.can_undo()
 pub live can_redo = @history.can_redo()
 
-pub fn change_to(changed: Family) {
-  if changed == @family { return }
+// Returns false, and says why, if another tab has changed the house and this one hadn't yet heard.
+fn save(changed: Family) -> ignorable Bool {
+  shown = copy @family
+  is_saved = @saved.change(newest => {
+    if newest != shown { return false }
+    newest = copy changed
+    true
+  })
+
+  if not is_saved {
+    @history.clear()
+    toasts.show("Another tab has just changed the house. Look, and try again.")
+  }
+
+  is_saved
+}
+
+pub fn change_to(changed: Family) -> ignorable Bool {
+  if changed == @family { return true }
   @history.record(@family)
-  @saved.set(changed)
+  save(changed)
 }
 
 pub fn step_back() {
   var earlier = copy @family
-  if @history.undo(edit earlier) { @saved.set(earlier) }
+  if @history.undo(edit earlier) { save(earlier) }
 }
 
 pub fn step_forward() {
   var later = copy @family
-  if @history.redo(edit later) { @saved.set(later) }
+  if @history.redo(edit later) { save(later) }
 }
 
 // Whether the writer would lose anything if the family were replaced.

@@ -116,9 +116,25 @@ test "a tab that missed another's save doesn't write over it" {
   if change == :renaming { expect tab.value("Name of the house") == "Sabine" }
 }
 
+test "while the browser is full, changes go on in the page, and they're saved once there's room" {
+  tab = open_busy_tab()
+  tab.set_storage_full(true)
+  make(tab, :form)
+  make(tab, :renaming)
+  expect tab.has_text(css("body"), "Your changes couldn't be saved on this device.")
+  expect tab.texts(css(".house-name, .portrait h3")) == ["Sabine", "Sabine"]
+  tab.set_storage_full(false)
+  make(tab, :what_if)
+  tab.reload()
+  expect tab.texts(css(".house-name, .dead .name")) == ["Sabine", "Sabine"]
+}
+
 test "the page says so if the saved house can't be read" {
   tab = open_tab("/")
   tab.store(:unsent, "house", "not a house")
   tab.reload()
   expect tab.is_visible("Your saved house couldn't be read, so this is a sample.")
+  select(tab, "Aldric")
+  tab.click("Dies in 430")
+  expect rulers(tab) == ["King Edmer"] and tab.stored(:unsent, "house.unread") == "not a house"
 }

@@ -73,8 +73,7 @@ view RenameDialog() {
       return
     }
 
-    house.change_to(renamed)
-    @asking = :nothing
+    if house.change_to(renamed) { @asking = :nothing }
   }
 
   <dialog.Dialog aria-label="Rename the house" on.close={@asking = :nothing}>

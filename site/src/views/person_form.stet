@@ -52,8 +52,7 @@ view PersonForm(start: PersonDraft) {
       return
     }
 
-    house.change_to(changed)
-    @opened = none
+    if house.change_to(changed) { @opened = none }
   }
 
   <form on.submit={save()}>

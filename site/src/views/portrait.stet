@@ -66,7 +66,7 @@ fn remove(unwanted: Person) {
     return toasts.show(problem.explain())
   }
 
+  if not house.change_to(smaller) { return }
   toasts.show("{unwanted.name} was removed. Undo brings them back.")
-  house.change_to(smaller)
   selection.clear()
 }

@@ -75,6 +75,7 @@ test "removing someone takes their branch out of the line, until it's undone" {
   select(tab, "Edmer")
   tab.click("Remove")
   expect line(tab, "gold") == "Rosamund Sabeth Corvin Wystan"
+  expect tab.is_visible("Edmer was removed. Undo brings them back.")
   tab.click("Undo")
   expect line(tab, "gold") == "Edmer Maren Osric Rosamund Sabeth Corvin Wystan"
 }
