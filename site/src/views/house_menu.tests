@@ -1,4 +1,4 @@
-import test_tabs { BrowserTab, css, open_tab }
+import test_tabs { BrowserTab, css, open_tab, wait }
 import ../reading { fill_and_save, is_crowned, line, numbers_in, pick, rulers, select, year_shown }
 import ../rules/helpers { family_of, man }
 
@@ -65,6 +65,29 @@ test "a file doesn't replace a sample that was edited without asking" {
     tab.click(answer)
     expect rulers(tab) == [ruler]
   }
+}
+
+test "a house that has only a name isn't replaced without asking" {
+  tab = open_tab("/")
+  pick(tab, "Start a new house")
+  pick(tab, "Rename…")
+  fill_and_save(tab, [("Name of the house", "Ashby")])
+  pick(tab, "Sample: an empty throne")
+  expect tab.is_visible("Replace Ashby?")
+}
+
+test "agreeing to replace one house doesn't replace another that has taken its place" {
+  tab = open_tab("/")
+  select(tab, "Aldric")
+  tab.click("Dies in 430")
+  pick(tab, "Start a new house")
+  tab.store(:unsent, "house", json.encode(Sample.thorne.family().renamed("Ashby")))
+  wait(1s)
+  tab.click("Replace")
+  wait(1s)
+  expect tab.is_visible("Replace Ashby?")
+  tab.click("Replace")
+  expect tab.is_visible("Crown a founder")
 }
 
 test "a house that's renamed keeps its people" {
