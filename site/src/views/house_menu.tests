@@ -67,27 +67,27 @@ test "a file doesn't replace a sample that was edited without asking" {
   }
 }
 
-test "a house that has only a name isn't replaced without asking" {
+test "no work is replaced until the writer has been asked about that very house" {
+  varrow = Sample.varrow.family()
+  work = each(Family.empty().renamed("Ashby"), varrow.renamed("Ashby"), varrow.without(22))
+  comes_while_asking = each(false, true)
   tab = open_tab("/")
-  pick(tab, "Start a new house")
-  pick(tab, "Rename…")
-  fill_and_save(tab, [("Name of the house", "Ashby")])
+  tab.store(
+    :unsent,
+    "house",
+    json.encode(if comes_while_asking { varrow.without(21) } else { work }),
+  )
   pick(tab, "Sample: an empty throne")
-  expect tab.is_visible("Replace Ashby?")
-}
+  if comes_while_asking {
+    tab.store(:unsent, "house", json.encode(work))
+    tab.click("Replace")
+    wait(1s)
+  }
 
-test "agreeing to replace one house doesn't replace another that has taken its place" {
-  tab = open_tab("/")
-  select(tab, "Aldric")
-  tab.click("Dies in 430")
-  pick(tab, "Start a new house")
-  tab.store(:unsent, "house", json.encode(Sample.thorne.family().renamed("Ashby")))
-  wait(1s)
+  expect tab.is_visible("Replace {work.name}?")
+  expect tab.stored(:unsent, "house") == json.encode(work)
   tab.click("Replace")
-  wait(1s)
-  expect tab.is_visible("Replace Ashby?")
-  tab.click("Replace")
-  expect tab.is_visible("Crown a founder")
+  expect rulers(tab) == ["Queen Morwen"]
 }
 
 test "a house that's renamed keeps its people" {
