@@ -51,5 +51,5 @@ pub fn step_forward() {
 
 // Whether the writer would lose anything if the family were replaced.
 pub fn has_own_work() -> Bool {
-  not @family.people.is_empty() and Sample.all.all(sample => sample.family() != @family)
+  @family != Family.empty() and Sample.all.all(sample => sample.family() != @family)
 }

@@ -42,7 +42,10 @@ pub view HouseMenu() {
 action open(other: Family) {
   skip if running
 
-  if house.has_own_work() {
+  // If another tab changes the house while this asks, it asks again.
+  var asked_about: Family? = none
+  while house.has_own_work() and house.family != asked_about {
+    asked_about = house.family
     is_sure = await dialog.confirm(
       "Replace {house.family.name}?",
       detail: "This browser keeps one house at a time. To keep this one too, download it first.",
