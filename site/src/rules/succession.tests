@@ -68,3 +68,10 @@ test "sons first retraces the Tudors, down to James, who descends from Margaret 
   expect outline(family, :sons_first) == "P1 1457, P4 1509, P7 1547, P5 1553, P6 1558, P12 1603"
   expect Succession(family, :sons_first).court_in(1566).heirs == [10, 12, 9, 11]
 }
+
+test "a dynasty of two thousand reigns is worked out in good time" {
+  set_time_limit(30s)
+  kings = List.filled_by(2000, i => man(i, i, if i == 0 { [] } else { [i - 1] }, died: i + 1))
+  succession = Succession(family_of(kings), :eldest_child)
+  expect succession.eras.filter_map(era => era.ruler) == kings.map(king => king.id)
+}
