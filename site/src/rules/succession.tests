@@ -69,9 +69,15 @@ test "sons first retraces the Tudors, down to James, who descends from Margaret 
   expect Succession(family, :sons_first).court_in(1566).heirs == [10, 12, 9, 11]
 }
 
-test "a dynasty of two thousand reigns is worked out in good time" {
-  set_time_limit(30s)
-  kings = List.filled_by(2000, i => man(i, i, if i == 0 { [] } else { [i - 1] }, died: i + 1))
-  succession = Succession(family_of(kings), :eldest_child)
+test "two thousand reigns are worked out in good time, in a deep tree or a wide one" {
+  set_time_limit(60s)
+  custom = each(Custom.eldest_child, Custom.sons_first, Custom.oldest_relative)
+  sons_each = each(1, 2000)
+  kings = List.filled_by(2000, i => {
+    fathers: List<Id> = if i == 0 { [] } else { [(i - 1) / sons_each] }
+    man(i, i.ceil_div(sons_each), fathers, died: i + 1)
+  })
+
+  succession = Succession(family_of(kings), custom)
   expect succession.eras.filter_map(era => era.ruler) == kings.map(king => king.id)
 }
