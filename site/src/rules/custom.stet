@@ -59,40 +59,77 @@ fn Custom.ranks_by_branch(self, family: Family, heads: [Id]) -> Map<Id, Int> {
   claim every head in heads { result.has(head) }
   claim leaves_nobody_behind(family, self, result, [])
 
-  var ranks = Map<Id, Int>(), waiting: List<Id> = heads
+  children = children_by_parent(family)
+  var ranks = Map<Id, Int>(), waiting = Deque<Id>.of(heads)
   spec var met: [Id] = []
-  while waiting.first() is some(head) {
+  while waiting.first() is some(next) {
     // `met` is how far the full walk of every path has got, and the ranks keep to its order.
     invariant follows(ranks, met)
-    invariant met + branches(family, self, waiting) == branches(family, self, heads)
-    invariant leaves_nobody_behind(family, self, ranks, waiting)
-    invariant every id in heads { ranks.has(id) or waiting.has(id) }
-    decreases branches(family, self, waiting).size
+    invariant met + branches(family, self, waiting.items()) == branches(family, self, heads)
+    invariant leaves_nobody_behind(family, self, ranks, waiting.items())
+    invariant every id in heads { ranks.has(id) or waiting.items().has(id) }
+    decreases branches(family, self, waiting.items()).size
 
-    proof first_branch(family, self, waiting)
+    head = copy next
+    spec queued = waiting.items()
+    proof first_branch(family, self, queued)
+    waiting.pop_front()
     if ranks.has(head) {
-      proof branches_are_ranked(family, self, ranks, waiting, [head])
+      proof branches_are_ranked(family, self, ranks, queued, [head])
       proof meeting_again(ranks, met, branches(family, self, [head]))
       spec met = met + branches(family, self, [head])
-      waiting.remove(0)
     } else {
       spec before = ranks
       ranks[head] = ranks.size
-      proof ranking_leaves_nobody_behind(family, self, before, ranks, waiting)
+      proof ranking_leaves_nobody_behind(family, self, before, ranks, queued)
       proof meeting_anew(before, ranks, met, head)
       spec met = met + [head]
-      waiting = @children_in_turn(family, head) + waiting[1..]
+      in_turn = @in_turn(family, children.get(head) else [])
+      prove in_turn == children_of(family, self, head)
+      put_first(edit waiting, in_turn)
     }
   }
 
   ranks
 }
 
-fn Custom.children_in_turn(self, family: Family, parent: Id) -> List<Id> {
-  claim result == children_of(family, self, parent)
+fn children_by_parent(family: Family) -> Map<Id, List<Id>> {
+  claim every parent: Id {
+    (result.get(parent) else [])
+      == family.people.values().filter(it => it.parents.has(parent)).map(it => it.id)
+  }
 
-  children = family.children(parent)
+  people = family.people.values()
+  var children = Map<Id, List<Id>>()
+  for at, child in people {
+    invariant every parent: Id {
+      (children.get(parent) else [])
+        == people[..at].filter(it => it.parents.has(parent)).map(it => it.id)
+    }
+
+    spec before = children
+    for done, parent in child.parents {
+      invariant every id: Id {
+        (children.get(id) else [])
+          == (before.get(id) else []) + if child.parents[..done].has(id) { [child.id] } else { [] }
+      }
+
+      children.get_or_insert(parent, []).push(child.id)
+    }
+  }
+
+  children
+}
+
+// Puts one parent's children, who come eldest first, in the order in which they inherit.
+fn Custom.in_turn(self, family: Family, children: [Id]) -> List<Id> {
   if self != :sons_first { return children }
   children.filter(id => family.people.get(id)?.sex is some(:male))
     + children.filter(id => family.people.get(id)?.sex is not some(:male))
+}
+
+fn put_first(edit waiting: Deque<Id>, ids: [Id]) {
+  claim waiting.items() == ids + old waiting.items()
+
+  for id in reverse ids { waiting.push_front(id) }
 }

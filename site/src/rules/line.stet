@@ -41,6 +41,7 @@ pub fn heirs(family: Family, custom: Custom, rulers: [Id], year: Int) -> List<Id
   }
 
   ranks = custom.ranks(family, rulers)
-  waiting = family.people.keys().filter(id => is_eligible(family, id, year) and not rulers.has(id))
+  crowned = Set.of(rulers)
+  waiting = family.people.keys().filter(id => is_eligible(family, id, year) and not crowned.has(id))
   waiting.sorted_by(id => ranks.get(id) else panic("everyone of the blood has a rank"))
 }
