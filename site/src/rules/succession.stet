@@ -85,6 +85,7 @@ spec fn are_apart(eras: [Era]) -> Bool {
 pub fn Succession.new(family: Family, custom: Custom) -> Succession {
   claim never panics
   claim terminates
+  claim identical(result.family, family) and result.custom == custom
 
   founded = family.founding?.year else return Succession { family, custom, eras: [] }
   var eras = List<Era>(), rulers = List<Id>(), year: Year = founded
