@@ -79,6 +79,14 @@ test "a family reads back as it was saved" (seed: Seed) {
   expect json.try_decode<Family>(json.encode(family)) == family
 }
 
+test "a file keeps the text that writers already have" {
+  family = family_of([woman(1, -5, [], died: 60, renounced: 40), man(2, 20, [1])])
+  text = `{"name":"Test","founding":{"founder":1,"year":-5},"people":[`
+    + `{"id":1,"name":"P1","sex":"female","born":-5,"died":60,"renounced":40,"parents":[]},`
+    + `{"id":2,"name":"P2","sex":"male","born":20,"parents":[1]}]}`
+  expect json.encode(family) == text and json.try_decode<Family>(text) == family
+}
+
 test "an impossible family isn't read" {
   text = json.encode(small_family())
   expect json.try_decode<Family>(text.replace(`"born":45`, `"born":15`)) is none
