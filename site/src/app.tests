@@ -1,5 +1,10 @@
+import json
 import test_tabs { css, open_tab }
-import ./reading { is_crowned, rulers, select }
+import ./reading { is_crowned, line, rulers, select }
+import ./rules/custom { Custom }
+import ./rules/helpers { Seed }
+import ./rules/rivalry { first_parting }
+import ./rules/succession { Succession }
 
 with test_tabs
 
@@ -33,6 +38,34 @@ test "the keys skip, play and undo" {
   expect rulers(tab) == ["King Aldric"]
   tab.press("p")
   expect tab.is_visible("Pause")
+}
+
+test "the page draws the crowns, the lines and the parting that the rules give" {
+  set_time_limit(120s)
+
+  // Each pair of customs gets a family of its own.
+  seed = Seed { luck: u32(each(10..16)), size: 12 }
+  family = seed.family()
+  gold = Succession(family, Custom.all[seed.luck % 3])
+  silver = Succession(family, Custom.all.filter(it => it != gold.custom)[seed.luck % 2])
+  tab = open_tab("/")
+  tab.click(gold.custom.label)
+  tab.click("Compare with {silver.custom.label}")
+  tab.store(:unsent, "house", json.encode(family))
+  expect tab.texts(css(".member:has(.fateful) .name")).join(" ")
+    == (first_parting(gold, silver).map(it => "P{it.last_shared}") else "")
+
+  events = family.people.values()
+    .flat_map(it => [it.born, it.renounced else it.born, it.died else it.born])
+  for year in seed.years()
+      .filter(it => family.is_founded(it) and events.any(event => it <= event)) {
+    tab.type("Year", "{year}")
+    for (metal, court) in [("gold", gold.court_in(year)), ("silver", silver.court_in(year))] {
+      expect line(tab, metal) == court.heirs.map(id => "P{id}").join(" ")
+      expect tab.has_text(css(".reign.{metal}"), "The throne is empty") == (court.ruler is none)
+      if court.ruler is some(id) { expect is_crowned(tab, metal, "P{id}") }
+    }
+  }
 }
 
 test "random use never breaks the page" {
