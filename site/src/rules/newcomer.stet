@@ -107,9 +107,7 @@ proof fn renumbering_is_possible(family: Family, people: [Person]) {
     family.people.has(before[at].id) and people[at].id == family.number_of(before[at].id)
   }
 
-  prove every at in 0..people.size { possible.has_possible_parents(people[at], people) } by {
-    prove possible.has_possible_parents(before[at], before)
-  }
+  prove every at in 0..people.size { possible.has_possible_parents(people[at], people) }
 
   prove every at in 0..people.size { possible.has_listed_parents(people[at], people) } by {
     prove possible.has_listed_parents(before[at], before)
