@@ -40,14 +40,20 @@ test "the keys skip, play and undo" {
   expect tab.is_visible("Pause")
 }
 
+fn seed_that_parts(one: Custom, other: Custom) -> Seed {
+  seeds = List.filled_by(200, luck => Seed { luck: u32(luck), size: u8(14 + Int(one)) })
+  seeds.first_where(seed => {
+    first_parting(Succession(seed.family(), one), Succession(seed.family(), other)) is not none
+  }) else panic("no generated family parts these customs")
+}
+
 test "the page draws the crowns, the lines and the parting that the rules give" {
   set_time_limit(120s)
-
-  // Each pair of customs gets a family of its own.
-  seed = Seed { luck: u32(each(10..16)), size: 12 }
+  chosen = Custom.all[each(0..3)]
+  rival = Custom.all.filter(it => it != chosen)[each(0..2)]
+  seed = seed_that_parts(chosen, rival)
   family = seed.family()
-  gold = Succession(family, Custom.all[seed.luck % 3])
-  silver = Succession(family, Custom.all.filter(it => it != gold.custom)[seed.luck % 2])
+  (gold, silver) = (Succession(family, chosen), Succession(family, rival))
   tab = open_tab("/")
   tab.click(gold.custom.label)
   tab.click("Compare with {silver.custom.label}")
