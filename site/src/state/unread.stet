@@ -1,0 +1,1 @@
+// Saved texts that couldn't be read as a house.
