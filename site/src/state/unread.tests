@@ -1,5 +1,6 @@
+import random
 import test_tabs { BrowserTab, css, open_tab, wait }
-import ../reading { rulers, select }
+import ../reading { fill_and_save, pick, rulers, select }
 
 with test_tabs
 
@@ -34,4 +35,72 @@ test "a house that can't be read stays on offer until its discarding is confirme
   tab.reload()
   expect tab.count(css(".unread")) == 0 and tab.stored_keys(:unsent) == ["house"]
   expect tab.texts(css("[data-name=Aldric] .dates")) == ["380–430"]
+}
+
+type Event = damage | unheard_damage | change | undo | reload | canceled_discard | discard
+
+test "whatever happens in two tabs, each offers just the texts that haven't been discarded" {
+  set_time_limit(120s)
+  var rng = random.new(each(1, 2, 3))
+  var events = Event.all[..] + Event.all
+  rng.shuffle(edit events)
+
+  // An earlier visit has set these two aside.
+  var owed: List<Text> = ["", "\{\"name\": \"Æ👑\",\r\n\t"]
+  tabs = [open_tab("/"), open_tab("/")]
+  tabs[0].store(:unsent, "house.unread", owed[0])
+  tabs[0].store(:unsent, "house.unread.2", owed[1])
+  for tab in tabs { tab.reload() }
+
+  for step, event in events {
+    tab = tabs[rng.below(2)]
+    match event {
+      :damage | :unheard_damage => {
+        // The test mustn't itself write over a text that's owed.
+        if owed.has(tab.stored(:unsent, "house") else "none") { rename(tab, "Before {step}") }
+        owed.push("damage {step}")
+        tab.store(:unsent, "house", "damage {step}", is_heard: event == :damage)
+        if event == :unheard_damage { rename(tab, "After {step}") }
+      }
+      :change => rename(tab, "House {step}")
+      :undo => tab.press("control+z")
+      :reload => tab.reload()
+      :canceled_discard => discard_first(tab, "Cancel")
+      :discard => {
+        unwanted = copy offered(tab)[0]
+        discard_first(tab, "Discard")
+        owed.retain(text => text != unwanted)
+      }
+    }
+
+    wait(1s)
+    for either in tabs { expect offered(either).sorted() == owed.sorted() }
+  }
+}
+
+fn rename(tab: BrowserTab, name: Str) {
+  pick(tab, "Rename…")
+  fill_and_save(tab, [("Name of the house", name)])
+}
+
+test "in a full browser, the text is still offered, and discarding it keeps what's on the page" {
+  tab = open_tab("/")
+  tab.store(:unsent, "house", "not a house")
+  tab.reload()
+  tab.set_storage_full(true)
+  select(tab, "Aldric")
+  tab.click("Dies in 430")
+  expect offered(tab) == ["not a house"]
+  discard_first(tab, "Discard")
+  expect offered(tab) == [] and rulers(tab) == ["King Edmer"]
+}
+
+test "a discard doesn't touch a house that another tab has saved while it asked" {
+  (one, other) = (open_tab("/"), open_tab("/"))
+  one.store(:unsent, "house", "not a house")
+  one.click("Discard…")
+  rename(other, "Ashby")
+  one.click("Discard")
+  one.reload()
+  expect offered(one) == [] and one.texts(css(".house-name")) == ["Ashby"]
 }
