@@ -3,12 +3,18 @@ import widgets/toasts
 import widgets/tooltips
 import ./state/house
 import ./state/keys
+import ./state/unread
 import ./views/customs { Customs }
 import ./views/heraldry { CrownIcon }
 import ./views/person_form { PersonDialog }
 import ./views/records { Records }
 import ./views/stage { Stage }
 import ./views/toolbar { Toolbar }
+import ./views/unread_warnings { UnreadWarnings }
+
+// A house that couldn't be read is only erased once the writer has said yes.
+claim before unread.erase(_) { dialog.confirm returned true }
+claim never uses Storage.set except [unread.erase, house.save]
 
 view Page() {
   <div class="page" on.keydown={keys.press(event)}>
@@ -19,11 +25,7 @@ view Page() {
       }
       <Toolbar/>
     </header>
-    if house.is_unreadable {
-      <p class="alert warning" role="alert">
-        "Your saved house couldn't be read, so this is a sample."
-      </p>
-    }
+    <UnreadWarnings/>
     <main class="hall">
       <Stage/>
       <Customs/>

@@ -5,11 +5,17 @@ import widgets/toasts
 import ../rules/family { Family }
 import ../rules/samples { Sample }
 
+pub const storage_key = "house"
+
 var history = undo.History<Family>.new(200)
 
 // Undo mustn't take back what another tab has done.
-live saved =
-  storage.slot("house", Sample.varrow.family(), area: :unsent, on.outside_change: @history.clear())
+live saved = storage.slot(
+  storage_key,
+  Sample.varrow.family(),
+  area: :unsent,
+  on.outside_change: @history.clear(),
+)
 
 pub live family = @saved.value
 pub live is_unreadable = @saved.is_unreadable
@@ -38,6 +44,9 @@ pub fn change_to(changed: Family) -> ignorable Bool {
   @history.record(@family)
   save(changed)
 }
+
+// Saves the house that was on the page, once the unreadable text in its place has been erased.
+pub fn restore(shown: Family) { @saved.set(shown) }
 
 pub fn step_back() {
   var earlier = copy @family

@@ -50,7 +50,10 @@ test "whatever happens in two tabs, each offers just the texts that haven't been
   tabs = [open_tab("/"), open_tab("/")]
   tabs[0].store(:unsent, "house.unread", owed[0])
   tabs[0].store(:unsent, "house.unread.2", owed[1])
-  for tab in tabs { tab.reload() }
+  for tab in tabs {
+    tab.set_frame_rate(4)
+    tab.reload()
+  }
 
   for step, event in events {
     tab = tabs[rng.below(2)]
@@ -103,4 +106,13 @@ test "a discard doesn't touch a house that another tab has saved while it asked"
   one.click("Discard")
   one.reload()
   expect offered(one) == [] and one.texts(css(".house-name")) == ["Ashby"]
+}
+
+test "a tab that missed another's save doesn't offer to discard the house that was saved" {
+  tab = open_tab("/")
+  tab.store(:unsent, "house", "not a house")
+  tab.store(:unsent, "house.unread", "not a house")
+  tab.store(:unsent, "house", `{"name":"Ashby","people":[]}`, is_heard: false)
+  discard_first(tab, "Discard")
+  expect offered(tab) == [] and tab.stored(:unsent, "house") == `{"name":"Ashby","people":[]}`
 }
