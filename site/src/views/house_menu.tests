@@ -137,3 +137,41 @@ test "a file with more generations than the stack has room for opens" {
   open_file(tab, json.encode(family_of([man(0, 0, [])] + descendants)))
   expect rulers(tab) == ["King P0"] and tab.count(css(".descent")) == generations
 }
+
+const ash = `{"name":"Ash","founding":{"founder":1,"year":20},"people":[`
+  + `{"id":1,"name":"Ada","sex":"female","born":0,"died":50},`
+  + `{"id":2,"name":"Ben","sex":"male","born":25,"died":70,"parents":[1]}]}`
+
+// Opens a file that should be refused, and returns what the page says of it.
+fn refusal(tab: BrowserTab, text: Str) -> Text {
+  before = (tab.stored(:unsent, "house"), tab.is_disabled("Undo"))
+  open_file(tab, text)
+  expect (tab.stored(:unsent, "house"), tab.is_disabled("Undo")) == before
+  expect tab.count(css("dialog[open]")) == 0
+  said = tab.texts(css("[data-kind=error]")).join(" ")
+  tab.click("Dismiss")
+  said
+}
+
+test "a file that's written by hand opens" {
+  tab = open_tab("/")
+  open_file(tab, ash)
+  expect tab.texts(css(".chronicle li")).map(it => it.words().list()[..3].join(" "))
+    == ["20–50 Queen Ada", "50–70 King Ben", "from 70 The"]
+}
+
+test "a file with a field that the page doesn't know is refused, and the field is named" {
+  set_time_limit(120s)
+  tab = open_tab("/")
+  tab.store(:unsent, "house", json.encode(Sample.varrow.family().renamed("Ashby")))
+  expect refusal(tab, ash.replace(`"died":50`, `"dies":50`)).contains("“dies”")
+  expect refusal(tab, ash.replace(`"parents"`, `"parent"`)).contains("“parent”")
+  expect refusal(tab, ash.replace(`"year":20`, `"year":20,"place":"x"`)).contains("“place”")
+  expect refusal(tab, ash.replace(`"Ash"`, `"Ash","notes":"x"`)).contains("“notes”")
+  expect tab.texts(css(".house-name")) == ["Ashby"]
+}
+
+test "a file with an impossible family gets the form's complaint" {
+  said = refusal(open_tab("/"), ash.replace(`"died":70`, `"died":24`))
+  expect said.contains("Ben can't die before being born in 25.")
+}
