@@ -116,3 +116,15 @@ test "a tab that missed another's save doesn't offer to discard the house that w
   discard_first(tab, "Discard")
   expect offered(tab) == [] and tab.stored(:unsent, "house") == `{"name":"Ashby","people":[]}`
 }
+
+test "a house that an earlier visit saved over, losing a field that it didn't know, is offered" {
+  tab = open_tab("/")
+  tab.store(:unsent, "house.replaced", `{"name":"Ashby","people":[],"notes":"x"}`)
+  expect offered(tab) == [`{"name":"Ashby","people":[],"notes":"x"}`]
+  discard_first(tab, "Discard")
+  expect tab.stored_keys(:unsent) == []
+
+  // This one could be read, and lost nothing but its null.
+  tab.store(:unsent, "house.replaced", `{"name":"Ashby","people":[],"founding":null}`)
+  expect offered(tab) == []
+}

@@ -175,3 +175,51 @@ test "a file with an impossible family gets the form's complaint" {
   said = refusal(open_tab("/"), ash.replace(`"died":70`, `"died":24`))
   expect said.contains("Ben can't die before being born in 25.")
 }
+
+test "no field is ignored, whichever is misspelt and wherever one is added, in a file or a save" {
+  set_time_limit(120s)
+  whole = json.encode(family_of([man(1, 0, [], died: 60, renounced: 50), man(2, 20, [1])]))
+  var variants = List<Text>()
+  for at in 0..whole.size {
+    if whole[at..].starts_with(`":`) { variants.push("{whole[..at]}_odd{whole[at..]}") }
+    if whole[at] == '}' { variants.push("{whole[..at]},\"_odd\":null{whole[at..]}") }
+  }
+
+  expect variants.size == 21
+  tab = open_tab("/")
+  is_file = each(true, false)
+  for text in variants {
+    if is_file {
+      expect refusal(tab, text).contains("_odd”")
+    } else {
+      tab.store(:unsent, "house", text)
+      expect tab.texts(css(".house-name")) == ["House of Varrow"] and tab.count(css(".unread")) == 1
+    }
+  }
+}
+
+test "a file and the form make the same complaint" {
+  set_time_limit(120s)
+  tab = open_tab("/")
+  tab.store(:unsent, "house", ash)
+  for (name, label, typed, before, after) in [
+    ("Ben", "Name", " ", `"Ben"`, `" "`),
+    ("Ben", "Name", "b".repeat(41), "Ben", "b".repeat(41)),
+    ("Ben", "Born", "0", `"born":25`, `"born":0`),
+    ("Ben", "Born", "52", `"born":25`, `"born":52`),
+    ("Ben", "Born", "", `"born":25,`, ""),
+    ("Ben", "Dies", "1000000", `"died":70`, `"died":1000000`),
+    ("Ben", "Renounces", "71", `"died":70`, `"died":70,"renounced":71`),
+    ("Ben", "Renounces", "30.5", `"died":70`, `"died":70,"renounced":30.5`),
+    ("Ada", "Crowned", "50", `"year":20`, `"year":50`),
+    ("Ada", "Crowned", "-1000000", `"year":20`, `"year":-1000000`),
+  ] {
+    select(tab, name)
+    tab.click("Edit")
+    fill_and_save(tab, [(label, typed)])
+    complaint = copy tab.texts(css("form .alert"))[0]
+    tab.click("Cancel")
+    select(tab, name)
+    expect refusal(tab, ash.replace(before, after)).contains(complaint)
+  }
+}
