@@ -67,7 +67,7 @@ pub fn Family.new(name: Str, people: [Person], founding: Founding?) -> Family {
   Family { name, founding, people: by_id, blood: blood_of(by_id, founding?.founder) }
 }
 
-spec fn Family.is_as_entered(self, name: Str, people: [Person], founding: Founding?) -> Bool {
+pub spec fn Family.is_as_entered(self, name: Str, people: [Person], founding: Founding?) -> Bool {
   @name == name
     and @founding == founding
     and (every person in people { @people.get(person.id) == person })

@@ -3,6 +3,7 @@ import storage
 import extra/undo
 import widgets/toasts
 import ../rules/family { Family }
+import ../rules/house_file { try_read_house }
 import ../rules/samples { Sample }
 
 pub const storage_key = "house"
@@ -13,6 +14,7 @@ var history = undo.History<Family>.new(200)
 live saved = storage.slot(
   storage_key,
   Sample.varrow.family(),
+  from_text: try_read_house,
   area: :unsent,
   on.outside_change: @history.clear(),
 )

@@ -1,9 +1,8 @@
 // Saved texts that couldn't be read as a house. They may be weeks of work, so each is kept until
 // the writer discards it.
-import json
 import storage
 import widgets/dialog
-import ../rules/family { Family }
+import ../rules/house_file { try_read_house }
 import ./house
 
 pub var texts = List<Text>()
@@ -21,17 +20,19 @@ fn look_again() {
 }
 
 // Such a text stays under the house's key until the next save. The slot then moves it to the first
-// of "house.unread", "house.unread.2" and so on that's free.
+// of "house.unread", "house.unread.2" and so on that's free. Until unknown fields were refused, a
+// house that had one was saved over, and its text was moved to "house.replaced".
 fn places() -> List<Text> {
   Storage.keys(:unsent).filter(place => {
     place.starts_with("{house.storage_key}.unread")
       or (place == house.storage_key and house.is_unreadable and is_unreadable(place))
+      or (place == "{house.storage_key}.replaced" and is_unreadable(place))
   })
 }
 
 // This looks for itself, since the tab may have missed another's save.
 fn is_unreadable(place: Str) -> Bool {
-  Storage.get(:unsent, place) is some(text) and json.try_decode<Family>(text) is none
+  Storage.get(:unsent, place) is some(text) and try_read_house(text) is none
 }
 
 pub action discard(text: Text) {

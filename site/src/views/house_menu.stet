@@ -8,6 +8,7 @@ import widgets/dialog
 import widgets/menus { Menu, MenuItem }
 import widgets/toasts
 import ../rules/family { Family }
+import ../rules/house_file { Refusal, read_house }
 import ../rules/samples { Sample }
 import ../state/house
 import ../state/playback
@@ -95,11 +96,11 @@ action read_file(file: File) {
   skip if running
 
   @asking = :nothing
-  if await Files.read_text(file) is some(text) and json.try_decode<Family>(text) is some(found) {
-    open(found)
-  } else {
-    toasts.show("That file doesn't hold a house that this page can read.", kind: :error)
+  found = read_house(await Files.read_text(file) else fail Refusal.not_a_house) catch refusal {
+    return toasts.show(refusal.explain(), kind: :error)
   }
+
+  open(found)
 }
 
 view FileDialog() {

@@ -1,0 +1,43 @@
+import ./helpers { Seed }
+import ./samples { Sample }
+
+test "every house that the page writes is read back as it was" (seed: Seed) {
+  for family in [seed.family(), Family.empty(), Sample.varrow.family(), Sample.thorne.family()] {
+    text = json.encode(family)
+    expect read_house(text) == family and try_read_house(text) == family
+  }
+}
+
+test "a field may be left out, or be null, wherever the family can do without it" {
+  ada = `{"id":1,"name":"Ada","sex":"female","born":0`
+  start = `{"name":"Ash","founding":{"founder":1,"year":20.0},"people":[` + ada
+  plain = read_house(start + "}]}")
+  expect plain.people.values().map(it => it.lifespan()) == ["born 0"]
+  nulls = start + `,"died":null,"renounced":null,"parents":null}]}`
+  expect read_house(nulls) == plain and try_read_house(nulls) == plain
+  expect read_house(`{"name":"A new house","people":[]}`) == Family.empty()
+}
+
+test "a field is only known in its own place" {
+  expect read_house(`{"name":"A","people":[],"born":1}`) fails :unknown_field("born")
+  expect read_house(`{"name":"A","people":[{"year":1}]}`) fails :unknown_field("year")
+  expect read_house(`{"founding":{"name":"A"}}`) fails :unknown_field("name")
+  expect read_house(`{"name":"A","people":[],"":1,"":2}`) fails :unknown_field("")
+}
+
+test "what isn't shaped like a house is no house" {
+  text = each("", "[]", "\{}", `{"name":"A","people":[3]}`, `{"people":[{"born":1,"born":2}]}`)
+  expect read_house(text) fails :not_a_house
+}
+
+test "a house with one letter changed is read just if the library's strict reader takes it" (
+  seed: Seed,
+  place: u16,
+  letter: u8,
+) {
+  whole = json.encode(seed.family())
+  at = Int(place) % whole.size
+  text = "{whole[..at]}{["a", "e", "s", "7", "-", ""][Int(letter) % 6]}{whole[at + 1..]}"
+  strict = some(json.decode_strict<Family>(text)) catch _ { none }
+  expect try_read_house(text) == strict and (some(read_house(text)) catch _ { none }) == strict
+}
