@@ -1,5 +1,9 @@
 // Helpers for the page tests, which mostly read back what the page shows.
-import test_tabs { BrowserTab, css }
+import json
+import test_tabs { BoundingBox, BrowserTab, css, open_blank_tab, wait }
+import ./rules/family { Family, Founding }
+import ./rules/helpers { man, woman }
+import ./rules/person { Person }
 
 pub fn rulers(tab: BrowserTab) -> List<Text> { tab.texts(css(".reign h2")) }
 
@@ -42,4 +46,33 @@ pub fn select(tab: BrowserTab, name: Str) { tab.click(css(".member[data-name='{n
 pub fn pick(tab: BrowserTab, item: Str) {
   tab.click(css(".house-name"))
   tab.click(item)
+}
+
+pub const long_names: List<Text> = [
+  "Aurelius the Bold",
+  "Aurelius the Younger",
+  "Margaret Beaufort",
+  "W".repeat(40),
+  "ÆTHELWÜLF ÖDÖN MÖÐWÆN",
+]
+
+// Opens the page in 49, when Ada reigns and her heirs have these names.
+pub fn open_with_heirs(names: [Text], width: Int) -> BrowserTab {
+  ada = Person { ..woman(0, 0, [], died: 50), name: "Ada" }
+  heirs = List.filled_by(names.size, i => Person { ..man(i + 1, 22, [0]), name: names[i] })
+  family = Family("Test", [ada][..] + heirs, Founding { founder: 0, year: 20 })
+  tab = open_blank_tab()
+  tab.resize(width, 800)
+  tab.visit("/")
+  tab.store(:unsent, "house", json.encode(family))
+  tab.reload()
+  wait(1s)
+  tab
+}
+
+pub fn is_inside(inner: BoundingBox, outer: BoundingBox) -> Bool {
+  outer.x <= inner.x
+    and inner.x + inner.width <= outer.x + outer.width
+    and outer.y <= inner.y
+    and inner.y + inner.height <= outer.y + outer.height
 }

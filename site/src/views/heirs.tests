@@ -1,5 +1,5 @@
-import test_tabs { css, open_tab, wait }
-import ../reading { line, numbers_in }
+import test_tabs { BoundingBox, BrowserTab, css, open_tab, wait }
+import ../reading { is_inside, line, long_names, numbers_in, open_with_heirs }
 
 with test_tabs
 
@@ -44,4 +44,23 @@ test "each card in the tree shows its place in each line" {
   expect tab.texts(css("[data-name=Rosamund] .place.gold")) == ["4"]
   expect tab.texts(css("[data-name=Rosamund] .place.silver")) == ["6"]
   expect tab.count(css(".member .place")) == 14
+}
+
+// Scrolls along the line, and finds each name whole, on a card of its own.
+fn expect_whole_names(tab: BrowserTab, names: [Text]) {
+  expect tab.texts(css(".line b")) == names
+  expect not tab.overflows_horizontally(css(".line b, html"))
+  strip = tab.bounding_box(css(".line ol"))
+  unfaded = BoundingBox { ..strip, width: strip.width - 32.0 }
+  for i in 0..names.size {
+    tab.scroll_by(css(".line ol"), tab.bounding_boxes(css(".line li"))[i].x - strip.x, 0.0)
+    cards = tab.bounding_boxes(css(".heir"))
+    name = tab.bounding_boxes(css(".line b"))[i]
+    expect is_inside(name, cards[i]) and is_inside(name, unfaded)
+    expect cards.count(card => card.overlaps(cards[i])) == 1
+  }
+}
+
+test "the line tells Aurelius the Bold from Aurelius the Younger" {
+  expect_whole_names(open_with_heirs(long_names, each(1280, 390)), long_names)
 }
