@@ -56,6 +56,14 @@ pub const long_names: List<Text> = [
   "ÆTHELWÜLF ÖDÖN MÖÐWÆN",
 ]
 
+// Names of this length, in narrow and wide letters from many scripts, with spaces and without.
+pub fn odd_names(length: Int) -> List<Text> {
+  var names: List<Text> = ["Al de Wm ".repeat(5).first_bytes(length - 1) + "y"]
+  for letter in "iOWÆ@—ǄЩ王ﷺ⸻👑".chars { names.push("{letter}".repeat(length)) }
+
+  names
+}
+
 // Opens the page in 49, when Ada reigns and her heirs have these names.
 pub fn open_with_heirs(names: [Text], width: Int) -> BrowserTab {
   ada = Person { ..woman(0, 0, [], died: 50), name: "Ada" }

@@ -1,5 +1,5 @@
 import test_tabs { BoundingBox, BrowserTab, css, open_tab, wait }
-import ../reading { is_inside, line, long_names, numbers_in, open_with_heirs }
+import ../reading { is_inside, line, long_names, numbers_in, odd_names, open_with_heirs }
 
 with test_tabs
 
@@ -63,4 +63,10 @@ fn expect_whole_names(tab: BrowserTab, names: [Text]) {
 
 test "the line tells Aurelius the Bold from Aurelius the Younger" {
   expect_whole_names(open_with_heirs(long_names, each(1280, 390)), long_names)
+}
+
+test "the line shows a name whole, whatever its letters and length" {
+  set_time_limit(120s)
+  names = odd_names(each(9, 24, 40))
+  expect_whole_names(open_with_heirs(names, each(1280, 390, 320)), names)
 }
