@@ -3,14 +3,16 @@
 h3 { display: grid; flex: none; width: 11.1rem; margin: 0; color: var(--metal); font-size: 1rem; line-height: 1.25 }
 h3 small { color: var(--dim); font: .66rem var(--font-sans); letter-spacing: .12em; text-transform: uppercase }
 
-ol, .nobody { flex: 1 1 auto; height: 3.9rem; margin: 0; padding: 0 }
-ol { position: relative; overflow: auto hidden; list-style: none; scrollbar-width: thin }
+ol, .nobody { flex: 1 1 0; min-height: 3.9rem; margin: 0; padding: .6rem 0 }
+ol { display: grid; grid-template-columns: max-content; overflow: auto hidden; list-style: none; scrollbar-width: thin }
 
-/* The line fades out at its end, to show that it scrolls. */
+/* The line fades out at its end, to show that it scrolls. The last heir can be scrolled clear of that. */
 ol { mask-image: linear-gradient(to left, #0003, black 2rem) }
+li:last-child::after { content: ""; position: absolute; inset: 0 -2rem 0 100% }
 .nobody { align-content: center; color: var(--dim); font-style: italic }
 
-li { position: absolute; top: .6rem; width: 8.4rem; margin: 0; padding-inline: .45rem .15rem; transition: translate .7s ease-in-out; animation: arrive .7s }
+/* The cards all start in one cell, so each is as large as the longest name needs, and a place in line is one width. */
+li { position: relative; display: grid; grid-area: 1 / 1; min-width: 8.4rem; max-width: 15.5rem; margin: 0; padding-inline: .45rem .15rem; transition: translate .7s ease-in-out; animation: arrive .7s }
 
 .heir {
   position: relative;
@@ -19,8 +21,9 @@ li { position: absolute; top: .6rem; width: 8.4rem; margin: 0; padding-inline: .
   justify-content: start;
   gap: .35rem;
   width: 100%;
-  height: 2.7rem;
-  padding: 0 .3rem 0 .5rem;
+  height: auto;
+  min-height: 2.7rem;
+  padding: .15rem .3rem .15rem .5rem;
   border: 1px solid var(--night-line);
   border-radius: 8px;
   color: var(--ivory);
@@ -41,10 +44,9 @@ li:first-child .heir { border-color: var(--metal) }
   text-align: center;
 }
 
-.who { display: grid; line-height: 1.2 }
-.who > * { overflow: hidden; text-overflow: ellipsis; white-space: nowrap }
-.who b { font-family: var(--font-heading); font-size: .98rem }
-.who small { color: var(--dim); font-size: .7rem }
+.who { display: grid; flex: 1; line-height: 1.2 }
+.who b { font-family: var(--font-heading); font-size: .98rem; white-space: normal; overflow-wrap: anywhere }
+.who small { contain: inline-size; overflow: hidden; color: var(--dim); font-size: .7rem; text-overflow: ellipsis; white-space: nowrap }
 
 @keyframes arrive { from { opacity: 0; transform: translateY(60%) } }
 
