@@ -1,5 +1,5 @@
 import test_tabs { BoundingBox, BrowserTab, css, open_blank_tab, open_tab, wait }
-import ../reading { is_inside, rulers, year_shown }
+import ../reading { is_inside, pick, rulers, year_shown }
 
 with test_tabs
 
@@ -70,4 +70,51 @@ test "pressing a monarch's name brings that crown into sight" {
   tab.type("Year", "497")
   wait(1s)
   expect is_in_sight(tab, ".crown.gold") and is_in_sight(tab, "[data-name=Avelin] .plate")
+}
+
+test "in any window and at any zoom, what she looks for comes into sight, at that zoom" {
+  set_time_limit(120s)
+  (width, height, zooms) = each((390, 800, 1), (320, 480, 0), (800, 240, 1), (1280, 800, 2))
+  tab = open_at_size(width, height)
+  tab.click("Compare with Oldest living relative")
+  tab.type("Year", "490")
+  for _ in 0..zooms { tab.click("Zoom in") }
+
+  size = tab.bounding_box(css(".chart")).width
+  for metal in ["silver", "gold", "silver"] {
+    tab.click(css(".reign.{metal} button"))
+    expect is_in_sight(tab, ".crown.{metal}", height)
+    expect is_in_sight(tab, ".member.{metal} .plate", height)
+  }
+
+  tab.press_in(css("[data-name=Bram]"), "shift")
+  for _ in 0..21 {
+    tab.press("shift+tab")
+    expect is_in_sight(tab, ".member:focus .plate", height)
+  }
+
+  expect (tab.bounding_box(css(".chart")).width - size).abs() < 0.1
+}
+
+test "an empty throne can be brought into sight too" {
+  tab = open_at_size(390, 800)
+  pick(tab, "Sample: an empty throne")
+  tab.type("Year", "119")
+  tab.click("Zoom in")
+  tab.click("Zoom in")
+  tab.press_in(css("[data-name=Wren]"), "tab")
+  expect not is_in_sight(tab, ".throne")
+  tab.click("The throne is empty")
+  expect is_in_sight(tab, ".throne") and is_in_sight(tab, ".crown")
+}
+
+test "a card that's clicked at the frame's edge doesn't move out from under the pointer" {
+  tab = open_at_size(390, 800)
+  before = tab.bounding_box(css("[data-name=Edmer] .plate"))
+  expect not is_in_sight(tab, "[data-name=Edmer] .plate")
+  tab.point_at(css("[data-name=Edmer] .plate"), before.width - 10.0, 20.0)
+  tab.pointer_down()
+  expect tab.bounding_box(css("[data-name=Edmer] .plate")) == before
+  tab.pointer_up()
+  expect tab.texts(css(".portrait h3")) == ["Edmer"]
 }
