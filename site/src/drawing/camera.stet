@@ -1,5 +1,6 @@
 // Decides what part of the tree to show when the whole of it would be too small to read.
 import extra/zoomable { Zoom }
+import extra/zoomable/zoom { Extent }
 import ./chart { Frame }
 
 pub const closest_zoom = 24.0
@@ -19,14 +20,37 @@ pub fn Viewport.opening_zoom(self) -> Zoom {
   Zoom.new(scale: if @fit() < too_small { min(readable / @fit(), closest_zoom) } else { 1.0 })
 }
 
-// Centers the view on `spot`, unless that's comfortably in sight already.
-pub fn Viewport.bring_into_sight(self, zoom: Zoom, spot: (Int, Int)) -> Zoom {
-  x = 0.5 + F64(spot.0 - @frame.left - @frame.width / 2) * @fit() / @width
-  y = 0.5 + F64(spot.1 - @frame.top - @frame.height / 2) * @fit() / @height
-  is_in_sight = max((x - zoom.x).abs(), (y - zoom.y).abs()) * zoom.scale < 0.35
-  if is_in_sight { return zoom }
+// Centers the view on `area`, unless all of it is comfortably in sight already.
+pub fn Viewport.bring_into_sight(self, zoom: Zoom, area: Frame) -> Zoom {
+  // A Zoom's x and y are shares of the picture, which is as wide as the box, and as tall as the
+  // drawing.
+  across = Extent(@width, @width)
+  down = Extent(@height, F64(@frame.height) * @fit())
+  x = Span.of(area.left - @frame.left, area.width, @frame.width, @fit(), across)
+  y = Span.of(area.top - @frame.top, area.height, @frame.height, @fit(), down)
+  if x.is_in_sight(zoom.x, zoom.scale) and y.is_in_sight(zoom.y, zoom.scale) { return zoom }
 
-  // The view stops at the drawing's edges.
-  edge = min(0.5 / zoom.scale, 0.5)
-  Zoom.new(zoom.scale, x.clamp(edge, 1.0 - edge), y.clamp(edge, 1.0 - edge))
+  Zoom.new(zoom.scale, x.centered(zoom.scale), y.centered(zoom.scale))
+}
+
+// One direction of an area, in shares of the picture.
+type Span { middle: F64, length: F64, extent: Extent }
+
+fn Span.of(start: Int, length: Int, whole: Int, fit: F64, extent: Extent) -> Span {
+  unit = fit / extent.picture
+  middle = 0.5 + (F64(start) + F64(length - whole) / 2.0) * unit
+  Span { middle, length: F64(length) * unit, extent }
+}
+
+// How much of the picture the box has room for.
+fn Span.room(self, scale: F64) -> F64 { @extent.frame / (@extent.picture * scale) }
+
+fn Span.is_in_sight(self, view: F64, scale: F64) -> Bool {
+  (@middle - view).abs() + @length / 2.0 < 0.4 * @room(scale)
+}
+
+// The view stops at the picture's edges.
+fn Span.centered(self, scale: F64) -> F64 {
+  edge = min(@room(scale) / 2.0, 0.5)
+  @middle.clamp(edge, 1.0 - edge)
 }

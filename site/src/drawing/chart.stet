@@ -5,6 +5,7 @@ import ./layout { Card, card_height, couple_gap, lay_out }
 
 const margin = 34
 const throne_room = 56
+const crown_height = 30
 
 // A small family is drawn in a frame of at least this size, so that its cards aren't blown up.
 const least_width = 640
@@ -64,4 +65,19 @@ fn fall(x: Int, y: Int, child: Card) -> Text {
 pub fn Chart.crown_spot(self, ruler: Id?) -> (Int, Int) {
   if ruler is some(id) and @cards.get(id) is some(card) { return (card.middle(), card.top()) }
   (@throne_x, 24)
+}
+
+pub fn card_area(card: Card) -> Frame {
+  Frame { left: card.left, top: card.top(), width: card.width, height: card_height }
+}
+
+// What has to be in sight to see a crown, and whoever or whatever it rests on.
+pub fn Chart.crown_area(self, ruler: Id?) -> Frame {
+  seat = if ruler is some(id) and @cards.get(id) is some(card) {
+    card_area(card)
+  } else {
+    Frame { left: @throne_x - throne_room / 2, top: 0, width: throne_room, height: card_height }
+  }
+
+  Frame { ..seat, top: seat.top - crown_height, height: seat.height + crown_height }
 }

@@ -6,7 +6,11 @@ p, h2 { margin: 0 }
 .year strong { font: 600 2.3rem/1 var(--font-heading); font-variant-numeric: lining-nums tabular-nums }
 
 .reign { flex: 1; min-width: 0; overflow-wrap: anywhere }
-.reign h2 { display: flex; align-items: center; gap: .4rem; color: var(--metal); font-size: 1.4rem }
+.reign h2 { color: var(--metal); font-size: 1.4rem }
+.reign button { display: flex; align-items: center; gap: .4rem; width: auto; color: inherit; font: inherit; text-align: start; cursor: pointer }
+.reign button span { text-decoration: underline 1px; text-underline-offset: .18em }
+.reign button:hover span { text-decoration-thickness: 2px }
+.reign button > :global(svg:last-child) { flex: none; width: .75em; height: .75em }
 .reign p { color: var(--dim); font-size: .85rem }
 
 @media (width < 40rem) {

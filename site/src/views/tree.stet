@@ -2,7 +2,7 @@
 import page
 import extra/zoomable { Zoom, Zoomable }
 import ../drawing/camera { Viewport, closest_zoom }
-import ../drawing/chart { Chart }
+import ../drawing/chart { Chart, Frame, card_area }
 import ../drawing/layout { Card, card_height }
 import ../rules/person { Person }
 import ../rules/story
@@ -12,31 +12,53 @@ import ../state/selection
 import ../state/years
 import ./heraldry { Arms, CrownShape, Throne }
 
+// A Zoomable has glided to its new view by then.
+const glide_time = 250ms
+
 live drawing = Chart(house.family)
+
+var zoom = Zoom.new()
+
+fn measure() -> Viewport? {
+  box = try page.rect(".tree")
+  Viewport { frame: @drawing.frame, width: box.width, height: box.height }
+}
+
+fn pan_to(area: Frame) {
+  viewport = measure() else return
+  @zoom = viewport.bring_into_sight(@zoom, area)
+}
+
+// Part of the tree may be outside the window, so this also scrolls the page to the element `id`.
+action seek(area: Frame, id: Text) {
+  restart if running
+
+  pan_to(area)
+  await sleep(glide_time)
+  Window.scroll_into_view(id)
+}
+
+pub fn show_crown(crown: Crown) {
+  ruler = crown.court.ruler
+  seek(@drawing.crown_area(ruler), if ruler is some(id) { "card-{id}" } else { "throne" })
+}
 
 pub view Tree() {
   live frame = @drawing.frame
-  live crown_spot = @drawing.crown_spot(crowns.all.first()?.court.ruler)
-  var zoom = Zoom.new()
-
-  fn measure() -> Viewport? {
-    box = try page.rect(".tree")
-    Viewport { frame: @frame, width: box.width, height: box.height }
-  }
+  live crown_area = @drawing.crown_area(crowns.all.first()?.court.ruler)
 
   task frame_each_house {
     restart on house.family.founding
 
     await next_draw()
     viewport = measure() else return
-    @zoom = viewport.bring_into_sight(viewport.opening_zoom(), @crown_spot)
+    @zoom = viewport.bring_into_sight(viewport.opening_zoom(), @crown_area)
   }
 
   task follow_crown {
     restart on crowns.all.first()?.court.ruler
 
-    viewport = measure() else return
-    @zoom = viewport.bring_into_sight(@zoom, @crown_spot)
+    pan_to(@crown_area)
   }
 
   <div class="tree">
@@ -54,6 +76,7 @@ pub view Tree() {
         }
         if crowns.all.any(crown => crown.court.ruler is none) {
           <g
+            id="throne"
             class="throne"
             role="img"
             aria-label="An empty throne"
@@ -71,7 +94,13 @@ pub view Tree() {
 view Member(person: Person, card: Card) {
   live worn = crowns.all.first_where(crown => crown.court.ruler == person.id)?.metal
 
+  // A click gives the focus too, and mustn't move the card out from under the pointer.
+  fn follow_focus() {
+    if page.exists(".member:focus-visible") { seek(card_area(card), "card-{person.id}") }
+  }
+
   <g
+    id="card-{person.id}"
     class="member"
     class.gold={@worn is some(:gold)}
     class.silver={@worn is some(:silver)}
@@ -84,6 +113,8 @@ view Member(person: Person, card: Card) {
     tabindex="0"
     aria-label="{person.name}, {person.lifespan()}"
     aria-pressed={selection.person?.id == person.id}
+    on.focus={follow_focus()}
+    on.blur={seek.stop()}
     on.click={selection.toggle(person.id)}
     on.keydown.enter={selection.toggle(person.id)}
     on.keydown.space.prevent={selection.toggle(person.id)}

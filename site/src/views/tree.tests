@@ -83,6 +83,7 @@ test "in any window and at any zoom, what she looks for comes into sight, at tha
   size = tab.bounding_box(css(".chart")).width
   for metal in ["silver", "gold", "silver"] {
     tab.click(css(".reign.{metal} button"))
+    wait(300ms)
     expect is_in_sight(tab, ".crown.{metal}", height)
     expect is_in_sight(tab, ".member.{metal} .plate", height)
   }
@@ -90,6 +91,7 @@ test "in any window and at any zoom, what she looks for comes into sight, at tha
   tab.press_in(css("[data-name=Bram]"), "shift")
   for _ in 0..21 {
     tab.press("shift+tab")
+    wait(300ms)
     expect is_in_sight(tab, ".member:focus .plate", height)
   }
 
