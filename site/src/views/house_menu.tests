@@ -1,14 +1,8 @@
 import test_tabs { BrowserTab, css, open_tab, wait }
-import ../reading { fill_and_save, is_crowned, line, numbers_in, pick, rulers, select, year_shown }
+import ../reading { fill_and_save, is_crowned, line, numbers_in, open_file, pick, rulers, select, year_shown }
 import ../rules/helpers { family_of, man }
 
 with test_tabs
-
-fn open_file(tab: BrowserTab, contents: [u8]) {
-  pick(tab, "Open a file…")
-  tab.add_file("house.json", "application/json", contents)
-  tab.drop_files(css(".drop-zone"), ["house.json"])
-}
 
 test "a house can be built from nothing" {
   tab = open_tab("/")
