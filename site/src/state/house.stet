@@ -5,10 +5,15 @@ import widgets/toasts
 import ../rules/family { Family }
 import ../rules/house_file { try_read_house }
 import ../rules/samples { Sample }
+import ./selection
 
 pub const storage_key = "house"
 
-var history = undo.History<Family>.new(200)
+// Each house that's opened gets a new number, which its edits keep. A name won't tell two apart.
+data Version { family: Family, house_number: Int }
+
+var house_number = 0
+var history = undo.History<Version>.new(200)
 
 // Undo mustn't take back what another tab has done.
 live saved = storage.slot(
@@ -24,39 +29,59 @@ pub live is_unreadable = @saved.is_unreadable
 pub live can_undo = @history.can_undo()
 pub live can_redo = @history.can_redo()
 
+fn current() -> Version { Version { family: @family, house_number: @house_number } }
+
 // Returns false, and says why, if another tab has changed the house and this one hadn't yet heard.
-fn save(changed: Family) -> ignorable Bool {
+fn save(changed: Version) -> ignorable Bool {
   shown = copy @family
+  selected = selection.person?.id
   is_saved = @saved.change(newest => {
     if newest != shown { return false }
-    newest = copy changed
+    newest = copy changed.family
     true
   })
 
   if not is_saved {
     @history.clear()
     toasts.show("Another tab has just changed the house. Look, and try again.")
+    return false
   }
 
-  is_saved
+  // Only a step that adds and removes nobody is sure to leave each id with its owner.
+  if changed.house_number != @house_number {
+    selection.clear()
+  } else if selected is some(id) and changed.family.people.size == shown.people.size {
+    selection.set(id)
+  }
+
+  @house_number = changed.house_number
+  true
+}
+
+fn step_to(changed: Version) -> ignorable Bool {
+  if changed.family == @family { return true }
+  @history.record(current())
+  save(changed)
 }
 
 pub fn change_to(changed: Family) -> ignorable Bool {
-  if changed == @family { return true }
-  @history.record(@family)
-  save(changed)
+  step_to(Version { family: changed, house_number: @house_number })
+}
+
+pub fn replace_with(other: Family) {
+  step_to(Version { family: other, house_number: @house_number + 1 })
 }
 
 // Saves the house that was on the page, once the unreadable text in its place has been erased.
 pub fn restore(shown: Family) { @saved.set(shown) }
 
 pub fn step_back() {
-  var earlier = copy @family
+  var earlier = current()
   if @history.undo(edit earlier) { save(earlier) }
 }
 
 pub fn step_forward() {
-  var later = copy @family
+  var later = current()
   if @history.redo(edit later) { save(later) }
 }
 

@@ -60,7 +60,7 @@ action open(other: Family) {
   playback.pause()
   selection.clear()
   years.reset()
-  house.change_to(other)
+  house.replace_with(other)
 }
 
 fn download() {
