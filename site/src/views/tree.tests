@@ -1,5 +1,5 @@
 import test_tabs { BoundingBox, BrowserTab, css, open_blank_tab, open_tab, wait }
-import ../reading { is_inside, pick, rulers, year_shown }
+import ../reading { is_inside, long_names, open_with_heirs, pick, rulers, year_shown }
 
 with test_tabs
 
@@ -119,4 +119,22 @@ test "a card that's clicked at the frame's edge doesn't move out from under the 
   expect tab.bounding_box(css("[data-name=Edmer] .plate")) == before
   tab.pointer_up()
   expect tab.texts(css(".portrait h3")) == ["Edmer"]
+}
+
+// The names that aren't wholly inside their cards.
+fn overflowing(tab: BrowserTab) -> List<Text> {
+  plates = tab.bounding_boxes(css(".plate"))
+  names = tab.texts(css(".member .name"))
+  var found = List<Text>()
+  for i, box in tab.bounding_boxes(css(".member .name")) {
+    if not is_inside(box, plates[i]) { found.push(names[i]) }
+  }
+
+  found
+}
+
+test "a name in wide letters stays inside its card" {
+  tab = open_with_heirs(long_names, each(1280, 390))
+  expect tab.texts(css(".member .name"))[1..] == long_names
+  expect overflowing(tab) == []
 }
