@@ -1,5 +1,8 @@
 import test_tabs { BoundingBox, BrowserTab, css, open_blank_tab, open_tab, wait }
-import ../reading { is_inside, long_names, open_with_heirs, pick, rulers, year_shown }
+import ../reading {
+  fill_and_save, is_inside, long_names, odd_names, open_with_heirs, pick, rulers, select,
+  year_shown,
+}
 
 with test_tabs
 
@@ -137,4 +140,27 @@ test "a name in wide letters stays inside its card" {
   tab = open_with_heirs(long_names, each(1280, 390))
   expect tab.texts(css(".member .name"))[1..] == long_names
   expect overflowing(tab) == []
+}
+
+test "every name stays inside its card, whatever its letters and length, and at any zoom" {
+  set_time_limit(120s)
+  tab = open_with_heirs(odd_names(each(9, 40)), each(1280, 390))
+  expect overflowing(tab) == []
+  tab.click("Zoom in")
+  expect overflowing(tab) == []
+  tab.click("Show all")
+  expect overflowing(tab) == []
+}
+
+test "a name stays inside its card when it's changed, and a narrow one isn't stretched" {
+  tab = open_tab("/")
+  select(tab, each("Edmer", "Liora"))
+  for name in ["⸻".repeat(5), "@".repeat(40), "Ж."] {
+    tab.click("Edit")
+    fill_and_save(tab, [("Name", name)])
+    wait(1s)
+    expect overflowing(tab) == []
+  }
+
+  expect tab.bounding_box(css("[data-name='Ж.'] .name")).width < 30.0
 }
