@@ -6,6 +6,7 @@ import ../rules/person { Id, Person }
 pub const card_height = 46
 pub const row_height = 86
 pub const couple_gap = 14
+pub const text_margins = 48  // The arms are on the left of the text, and a gap is on its right.
 const branch_gap = 18
 
 pub data Card { key id: Id, row: Int, left: Int, width: Int }
@@ -142,12 +143,12 @@ fn center(cards: [Card]) -> Int {
   (left + right) / 2
 }
 
-// Text can't be measured here, so a card's width is a generous guess from its letters.
+// Text can't be measured here, so a card's width is a guess from its letters.
 fn card_width(person: Person) -> Int {
   var name_width = 0
   for letter in person.name.chars { name_width += letter_width(letter) }
 
-  48 + max(name_width, 7 * person.lifespan().char_count())
+  text_margins + max(name_width, 7 * person.lifespan().char_count())
 }
 
 fn letter_width(letter: Char) -> Int {

@@ -15,6 +15,10 @@
 .member * { transition: fill .4s, stroke .4s, opacity .4s }
 .plate { fill: var(--ivory); stroke: transparent; stroke-width: 1.5 }
 .name { fill: #231f30; font: 600 16px var(--font-heading) }
+
+/* A name then has the same length at any zoom, so it only has to be measured once. */
+.name { text-rendering: geometricPrecision }
+
 .dates { fill: #57516a; font-size: 11.5px }
 
 .outsider .plate { fill: #4b5380 }

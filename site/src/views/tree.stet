@@ -1,9 +1,10 @@
 // The family tree, with each crown on its wearer.
+import browser
 import page
 import extra/zoomable { Zoom, Zoomable }
 import ../drawing/camera { Viewport, closest_zoom }
 import ../drawing/chart { Chart, Frame, card_area }
-import ../drawing/layout { Card, card_height }
+import ../drawing/layout { Card, card_height, text_margins }
 import ../rules/person { Person }
 import ../rules/story
 import ../state/crowns { Crown }
@@ -93,6 +94,7 @@ pub view Tree() {
 
 view Member(person: Person, card: Card) {
   live worn = crowns.all.first_where(crown => crown.court.ruler == person.id)?.metal
+  live is_outsider = not house.family.blood.has(person.id)
 
   // A click gives the focus too, and mustn't move the card out from under the pointer.
   fn follow_focus() {
@@ -106,7 +108,7 @@ view Member(person: Person, card: Card) {
     class.silver={@worn is some(:silver)}
     class.unborn={years.year < person.born}
     class.dead={person.born <= years.year and not person.is_living(years.year)}
-    class.outsider={not house.family.blood.has(person.id)}
+    class.outsider={@is_outsider}
     data-name={person.name}
     transform="translate({card.left} {card.top()})"
     role="button"
@@ -122,7 +124,8 @@ view Member(person: Person, card: Card) {
     <rect class="halo" x="-4" y="-4" width={card.width + 8} height={card_height + 8} rx="11"/>
     <rect class="plate" width={card.width} height={card_height} rx="8"/>
     <g class="arms" transform="translate(21 23)"><Arms person={person}/></g>
-    <text class="name" x="41" y="21">{person.name}</text>
+    // An outsider's name is in italics, which have other widths.
+    <Name key={(person.name, @is_outsider, card.width)} name={person.name} card_width={card.width}/>
     <text class="dates" x="41" y="37">{person.lifespan()}</text>
     for crown in crowns.all {
       place = crown.court.heirs.find(person.id) else continue
@@ -141,6 +144,26 @@ view Member(person: Person, card: Card) {
       <Ribbon kind="fateful" text="claims part" x={card.width / 2} y={card_height + 4}/>
     }
   </g>
+}
+
+// A card's width is a guess, so the name is measured as it's drawn, and narrowed if it doesn't fit.
+// The <svg> cuts off accents that are piled higher than the card.
+view Name(name: Str, card_width: Int) {
+  var is_too_wide = false
+  live room = card_width - text_margins
+
+  <svg width={card_width} height={card_height}>
+    <text
+      class="name"
+      x="41"
+      y="21"
+      textLength={if @is_too_wide { some(@room) } else { none }}
+      lengthAdjust="spacingAndGlyphs"
+      on.mount={@is_too_wide = element.get_computed_text_length() > F64(@room)}
+    >
+      {name}
+    </text>
+  </svg>
 }
 
 view Ribbon(kind: Literal, text: Str, x: Int, y: Int) {
