@@ -47,6 +47,20 @@ test "a brother who is born later doesn't unseat a queen" {
   expect succession.court_in(51) == Court { ruler: 2, heirs: [3] }
 }
 
+test "after a childless monarch, a late-born cousin in an elder branch comes before a brother" {
+  family = family_of([
+    man(1, 0, [], died: 50),                   // Gorm
+    man(2, 20, [1], died: 80, renounced: 40),  // Arn
+    man(3, 22, [1], died: 45),                 // Bo
+    man(4, 42, [3], died: 60),                 // Xan
+    man(5, 44, [3], died: 90),                 // Yor
+    man(6, 55, [2], died: 99),                 // Cai
+  ])
+
+  crowned = family.with_person(family.person(1), crowned: 20)
+  expect outline(crowned, :eldest_child) == "P1 20, P4 50, P6 60, empty 99"
+}
+
 expect Succession(Family.empty(), :eldest_child).eras.is_empty()
 
 test "sons first retraces the Tudors, down to James, who descends from Margaret twice" {
