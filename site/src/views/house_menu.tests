@@ -1,5 +1,7 @@
 import test_tabs { BrowserTab, css, open_tab, wait }
-import ../reading { fill_and_save, is_crowned, line, numbers_in, open_file, pick, rulers, select, year_shown }
+import ../reading {
+  fill_and_save, is_crowned, line, numbers_in, open_file, pick, rulers, select, year_shown,
+}
 import ../rules/helpers { family_of, man }
 
 with test_tabs
