@@ -3,7 +3,7 @@
 import json { Json }
 import ./person { Id, Person, Year }
 import ./possible { is_possible, orphaned }
-import ./problem { Problem, longest_name }
+import ./problem { Bar, Problem, longest_name }
 
 part newcomer
 
@@ -64,7 +64,9 @@ pub fn Family.new(name: Str, people: [Person], founding: Founding?) -> Family {
   prove every _, person in by_id { people.has(person) }
   prove every child in people { possible.has_listed_parents(child, people) }
   proof possible.order_is_ignored(name, people, by_id.values(), founding)
-  Family { name, founding, people: by_id, blood: blood_of(by_id, founding?.founder) }
+  blood = blood_of(by_id, founding?.founder)
+  if founding is some(it) { check_seizures(people, blood, it.year) }
+  Family { name, founding, people: by_id, blood }
 }
 
 pub spec fn Family.is_as_entered(self, name: Str, people: [Person], founding: Founding?) -> Bool {
@@ -154,6 +156,28 @@ fn check_founding(founding: Founding?, people: [Person]) {
   }
 }
 
+fn check_seizures(people: [Person], blood: Set<Id>, founded: Year) {
+  var seizers = Map<Year, Size>()
+  for at, person in people {
+    for year in person.seizes {
+      if year <= founded { fail Problem.seizes_too_early(person, year, founded) }
+      if bar_to(person, blood, year) is some(bar) {
+        fail Problem.seizer_not_eligible(person, year, bar)
+      }
+
+      if seizers.get(year) is some(first) { fail Problem.seized_twice(people[first], person, year) }
+      seizers[year] = at
+    }
+  }
+}
+
+fn bar_to(person: Person, blood: Set<Id>, year: Year) -> Bar? {
+  if not blood.has(person.id) { return :outsider }
+  if year < person.born { return :unborn }
+  if not person.is_living(year) { return :dead }
+  if person.has_renounced(year) { :renounced } else { none }
+}
+
 pub fn Family.person(self, id: Id) -> read Person {
   @people.get(id) else panic("nobody in the family has this id")
 }
@@ -215,8 +239,12 @@ pub fn Family.without(self, id: Id) -> Family {
   claim never panics
   claim terminates
 
-  // Only the founder can't be removed, unless they're the last.
-  claim fails == (@is_founder(id) and @people.keys().any(other => other != id))
+  // The founder can't be removed, unless they're the last. Nor can someone without whom a seizer
+  // wouldn't descend from the founder. Anyone else can.
+  spec left = @people.values().filter(it => it.id != id).map(it => orphaned(it, id))
+  claim fails
+    == ((@is_founder(id) and @people.keys().any(other => other != id))
+      or not possible.seizers_descend(left, @founding?.founder))
   claim if succeeds { result.name == @name }
   claim if succeeds { result.founding == @founding or result.people.is_empty() }
   claim if succeeds {

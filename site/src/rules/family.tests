@@ -1,4 +1,4 @@
-import ./helpers { Seed, family_of, man, woman }
+import ./helpers { Seed, family_of, house_of_gorm, man, woman }
 
 fn small_family() -> Family {
   family_of([man(1, 0, [], died: 60), woman(4, 45, [3]), woman(2, 2, []), man(3, 20, [1, 2])])
@@ -56,6 +56,51 @@ test "removing someone cuts their children off, and the founder can only go last
   expect family.person(4).parents.is_empty() and family.blood == Set.of([1])
   expect family.without(1) fails :no_founder
   expect family.without(2).without(4).without(1).founding is none
+}
+
+test "a seizer has to be eligible after the founding, and a year has one seizure" {
+  (name, year, complaint) = each(
+    ("Ulf", 66, "Ulf can't seize the crown in 66, without being descended from the founder."),
+    ("Ada", 60, "Ada can't seize the crown in 60, in or after the year of death."),
+    ("Finn", 44, "Finn can't seize the crown in 44, before being born."),
+    ("Gorm", 20, "Gorm can't seize the crown in 20. It has to be after the founding in 20."),
+    ("Bo", 65, "Bo and Hal can't both seize the crown in 65."),
+    ("Hal", 65, "Hal can't seize the crown twice in 65."),
+  )
+
+  _ = house_of_gorm([("Hal", 65), (name, year)]) catch problem {
+    expect problem.explain() == complaint
+    return
+  }
+
+  panic("it was accepted")
+}
+
+expect house_of_gorm([("Ada", 59), ("Finn", 45), ("Gorm", 21)]).person(7).seizes == [45]
+
+test "no change may leave a seizure impossible" {
+  family = house_of_gorm([("Hal", 65)])
+  hal = family.person(8)
+  expect family.with_person(Person { ..hal, died: 65 }) fails :seizer_not_eligible(_, 65, :dead)
+  expect family.with_person(Person { ..hal, renounced: 65 }) fails :seizer_not_eligible(
+    _,
+    65,
+    :renounced,
+  )
+  expect family.with_person(Person { ..family.person(4), parents: [9] }) fails :seizer_not_eligible(
+    _,
+    65,
+    :outsider,
+  )
+  expect family.with_person(family.person(3), crowned: 30) fails :seizer_not_eligible(
+    _,
+    65,
+    :outsider,
+  )
+  expect family.with_person(hal, crowned: 65) fails :seizes_too_early(_, 65, 65)
+  expect family.without(4) fails :seizer_not_eligible(_, 65, :outsider)
+  expect family.without(8) == house_of_gorm([]).without(8)
+  expect family.with_person(Person { ..hal, parents: [4, 2] }).without(4).person(8).seizes == [65]
 }
 
 test "a newcomer is entered after everyone else" {

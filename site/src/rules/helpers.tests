@@ -28,8 +28,29 @@ pub fn family_of(people: [Person]) -> Family {
   Family("Test", people, Founding { founder: people[0].id, year: people[0].born })
 }
 
-// The makings of a generated family, of up to 17 people.
-pub data Seed { luck: u32, size: u8 }
+// The house of the cases for seizures. Each pair is someone's name, and a year in which they seize
+// the crown.
+pub fn gorms(seizures: [(Str, Year)]) -> Register {
+  people = [
+    ("Gorm", man(1, 0, [], died: 50)), ("Ada", woman(2, 20, [1], died: 60)),
+    ("Bo", man(3, 22, [1], died: 85)), ("Cai", man(4, 24, [1], died: 88)),
+    ("Dag", man(5, 40, [2], died: 90)), ("Eve", woman(6, 42, [2], died: 95)),
+    ("Finn", man(7, 45, [3], died: 80)), ("Hal", man(8, 47, [4])),
+    ("Ulf", man(9, 18, [], died: 70)),
+  ].map(((name, person)) => {
+    Person { ..person, name, seizes: seizures.filter(it => it.0 == name).map(it => it.1) }
+  })
+
+  Register { name: "House of Gorm", founding: Founding { founder: 1, year: 20 }, people }
+}
+
+pub fn house_of_gorm(seizures: [(Str, Year)]) -> Family {
+  Register { name, founding, people } = gorms(seizures)
+  Family(name, people, founding)
+}
+
+// The makings of a generated family, of up to 17 people and 9 seizures.
+pub data Seed { luck: u32, size: u8, unrest: u8 = 0 }
 
 // A possible family, as it might be entered or found in a file. Anyone may be its founder, and
 // neither the ids nor the list follow the order of birth.
@@ -49,7 +70,30 @@ pub fn Seed.register(self) -> Register {
   year = founder.born + rng.below(reign_ends - founder.born)
 
   rng.shuffle(edit people)
-  Register { name: "Test", founding: Founding { founder: founder.id, year }, people }
+  founding = Founding { founder: founder.id, year }
+  for _ in 0..@unrest % 10 { add_seizure(edit people, founding, edit rng) }
+
+  Register { name: "Test", founding, people }
+}
+
+// Picks a year that's free, and someone who is eligible in it, if there's anyone.
+fn add_seizure(edit people: List<Person>, founding: Founding, edit rng: random.Rng) {
+  year = founding.year + 1 + rng.below(16)
+  if people.any(it => it.seizes.has(year)) { return }
+
+  var blood: List<Id> = [founding.founder]
+  for person in people.sorted_by(it => it.born) {
+    if person.parents.any(id => blood.has(id)) { blood.push(person.id) }
+  }
+
+  able = people
+    .filter(it => blood.has(it.id) and it.born <= year < (it.renounced else it.died else 999_999))
+    .map(it => it.id)
+  if able.is_empty() { return }
+  seizer = able[rng.below(able.size)]
+  for edit person in people {
+    if person.id == seizer { person.seizes.push(year) }
+  }
 }
 
 // The numbers are small, so that twins, deaths in the same year and marriages between cousins all
@@ -76,10 +120,10 @@ pub fn Seed.family(self) -> Family {
   Family(name, people, founding)
 }
 
-// Every year from before the first birth until after the last death.
+// Every year from before the first birth until after the last death or seizure.
 pub fn Seed.years(self) -> List<Int> {
-  births = @register().people.map(it => Int(it.born)).sorted()
-  List.filled_by(births[births.size - 1] - births[0] + 12, i => births[0] - 1 + i)
+  events = @register().people.flat_map(it => it.seizes + [it.born]).map(it => Int(it)).sorted()
+  List.filled_by(events[events.size - 1] - events[0] + 12, i => events[0] - 1 + i)
 }
 
 test "the generated families often have each of the awkward shapes" {

@@ -45,7 +45,7 @@ fn refuse_unknown_fields(text: Str) {
   check_fields(house.root(), ["name", "founding", "people"])
   check_fields(house.at("founding"), ["founder", "year"])
   for person in house.at("people").as_list() else json.no_items {
-    check_fields(person, ["id", "name", "sex", "born", "died", "renounced", "parents"])
+    check_fields(person, ["id", "name", "sex", "born", "died", "renounced", "parents", "seizes"])
   }
 }
 
@@ -65,6 +65,7 @@ fn refusal_for(error: json.Error) -> Refusal {
     "renounced" => :impossible(:not_a_year("renunciation"))
     "year" => :impossible(:not_a_year("crowning"))
     "name" => :impossible(:no_name)
+    field if field.starts_with("seizes[") => :impossible(:not_a_year("seizure"))
     else => :not_a_house
   }
 }

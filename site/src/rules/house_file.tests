@@ -41,3 +41,16 @@ test "a house with one letter changed is read just if the library's strict reade
   strict = some(json.decode_strict<Family>(text)) catch _ { none }
   expect try_read_house(text) == strict and (some(read_house(text)) catch _ { none }) == strict
 }
+
+test "a file may list seizures, which are written back only for those who have any" {
+  start = `{"name":"Ash","founding":{"founder":1,"year":20},"people":[`
+    + `{"id":1,"name":"Ada","sex":"female","born":0,"parents":[]`
+  text = start + `,"seizes":[68,40]}]}`
+  expect read_house(text).person(1).seizes == [68, 40] and json.encode(read_house(text)) == text
+  expect json.encode(read_house(text.replace("[68,40]", each("[]", "null")))) == start + "}]}"
+  expect read_house(text.replace("seizes", "siezes")) fails :unknown_field("siezes")
+  expect read_house(text.replace("40", each("1000000", "4.5", "null"))) fails :impossible(
+    :not_a_year("seizure")
+  )
+  expect try_read_house(text.replace("40", each("68", "20"))) is none
+}

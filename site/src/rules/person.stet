@@ -21,9 +21,38 @@ pub data Person {
   died: Year? = none,
   renounced: Year? = none,
   parents: List<Id> = [],
+  seizes: List<Year> = [],  // The years in which they seize the crown, in any order.
 }
 
-pub Person is Json
+// This is how a person is saved. An empty `seizes` is left out, since a tab that still has the page
+// from before there were seizures would refuse the field.
+pub data SavedPerson {
+  id: Id,
+  name: Text,
+  sex: Sex,
+  born: Year,
+  died: Year? = none,
+  renounced: Year? = none,
+  parents: List<Id> = [],
+  seizes: List<Year>? = none,
+}
+
+pub SavedPerson is Json
+
+pub Person is StandIn {
+  fn stand_in(self) -> SavedPerson {
+    claim Person.from_stand_in(result) == self
+
+    Person { id, name, sex, born, died, renounced, parents, .. } = self
+    seizes = if @seizes.is_empty() { none } else { some(@seizes) }
+    SavedPerson { id, name, sex, born, died, renounced, parents, seizes }
+  }
+
+  fn from_stand_in(take saved: SavedPerson) -> Person? {
+    SavedPerson { id, name, sex, born, died, renounced, parents, seizes } = take saved
+    Person { id, name, sex, born, died, renounced, parents, seizes: seizes else [] }
+  }
+}
 
 pub fn Person.is_living(self, year: Int) -> Bool {
   @born <= year and not (@died is some(died) and died <= year)

@@ -1,9 +1,14 @@
 // Says which families are possible, for the sake of the claims. It shares no helper or limit with
 // the checks in family.stet, so that one slip can't change both.
 import ./family { Founding }
-import ./person { Id, Person }
+import ./person { Id, Person, Year }
 
 pub spec fn is_possible(name: Str, people: [Person], founding: Founding?) -> Bool {
+  is_possible_tree(name, people, founding) and has_possible_seizures(people, founding)
+}
+
+// All but the seizures.
+pub spec fn is_possible_tree(name: Str, people: [Person], founding: Founding?) -> Bool {
   is_fit_name(name)
     and have_own_ids(people)
     and (every person in people { has_possible_life(person) })
@@ -52,6 +57,49 @@ pub spec fn could_be_crowned(person: Person, year: Int) -> Bool {
   person.born <= year
     and (if person.died is some(died) { year < died } else { true })
     and (if person.renounced is some(renounced) { year < renounced } else { true })
+}
+
+pub spec fn has_possible_seizures(people: [Person], founding: Founding?) -> Bool {
+  (every person in people { seizes_in_time(person, founding) })
+    and seizers_descend(people, founding?.founder)
+    and is_seized_once_a_year(people)
+}
+
+pub spec fn seizes_in_time(person: Person, founding: Founding?) -> Bool {
+  every year in person.seizes {
+    founding is some(it) and it.year < year and could_be_crowned(person, year)
+  }
+}
+
+pub spec fn seizers_descend(people: [Person], founder: Id?) -> Bool {
+  every person in people {
+    person.seizes.is_empty() or descends(person, people, founder)
+  }
+}
+
+// This person is the founder, or a descendant.
+pub spec fn descends(person: Person, people: [Person], founder: Id?) -> Bool {
+  decreases 999_999 + person.born
+
+  founder == person.id or any parent in people {
+    person.parents.has(parent.id)
+      and parent.born < person.born
+      and descends(parent, people, founder)
+  }
+}
+
+pub spec fn is_seized_once_a_year(people: [Person]) -> Bool {
+  every one in people {
+    has_no_repeats(one.seizes) and every other in people {
+      one.id == other.id or every year in one.seizes { not other.seizes.has(year) }
+    }
+  }
+}
+
+pub spec fn has_no_repeats(years: [Year]) -> Bool {
+  every later in 0..years.size {
+    every earlier in 0..later { years[earlier] != years[later] }
+  }
 }
 
 pub proof fn order_is_ignored(name: Str, one: [Person], other: [Person], founding: Founding?) {

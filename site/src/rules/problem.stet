@@ -1,5 +1,5 @@
 // The ways in which a family can be impossible, in words for the writer who has to mend it.
-import ./person { Person }
+import ./person { Person, Year }
 
 pub const longest_name = 40
 
@@ -13,9 +13,20 @@ pub type Problem =
   | parent_too_young(parent: Person, child: Person)
   | parent_long_dead(parent: Person, child: Person)
   | founder_cannot_reign(Person)
+  | seizes_too_early(seizer: Person, year: Year, founded: Year)
+  | seizer_not_eligible(seizer: Person, year: Year, bar: Bar)
+  | seized_twice(first: Person, second: Person, year: Year)
   | no_founder
   | tangled_ids
   | changed_elsewhere(what: Text)
+
+// What keeps someone from being eligible.
+pub table Bar | reason: Str {
+  outsider    | "without being descended from the founder"
+  unborn      | "before being born"
+  dead        | "in or after the year of death"
+  renounced   | "in or after the year of renouncing it"
+}
 
 pub fn Problem.explain(self) -> Text {
   match self {
@@ -34,6 +45,14 @@ pub fn Problem.explain(self) -> Text {
     :founder_cannot_reign(who) =>
       "{who.name} founds the house, so has to be crowned while living, in a year before any "
         + "death or renunciation."
+    :seizes_too_early(who, year, founded) =>
+      "{who.name} can't seize the crown in {year}. It has to be after the founding in {founded}."
+    :seizer_not_eligible(who, year, bar) =>
+      "{who.name} can't seize the crown in {year}, {bar.reason}."
+    :seized_twice(first, second, year) if first.id == second.id =>
+      "{first.name} can't seize the crown twice in {year}."
+    :seized_twice(first, second, year) =>
+      "{first.name} and {second.name} can't both seize the crown in {year}."
     :no_founder => "The house needs its founder. Make someone else the founder first."
     :tangled_ids => "Someone is listed twice, or has a parent who isn't listed."
     :changed_elsewhere(what) => "{what} was changed in another tab. Cancel, and look again."
