@@ -2,7 +2,7 @@
 import ./family { Family }
 import ./person { Id }
 import ./precedence {
-  birth_year, years_left, branches, children_of, is_met_first, is_older, precedes,
+  birth_year, years_left, branches, children_of, is_met_first, is_older, monarchs, precedes,
 }
 
 part proofs/custom
@@ -14,8 +14,8 @@ pub table Custom  | label: Str {
 }
 
 // Gives everyone of the blood a rank, where less is better. The dead, the unborn and those who have
-// renounced have ranks too, since their children's claims run through them. `rulers` lists those
-// who have worn the crown so far, from the founder on.
+// renounced have ranks too, since their children's claims run through them. `rulers` has the monarch
+// of each reign so far, from the founder's on.
 pub fn Custom.ranks(self, family: Family, rulers: [Id]) -> Map<Id, Int> {
   claim every id in family.blood { result.has(id) }
   claim every one, earlier in result {
@@ -26,9 +26,28 @@ pub fn Custom.ranks(self, family: Family, rulers: [Id]) -> Map<Id, Int> {
 
   if self == :oldest_relative { return ranks_by_age(family) }
   founder = family.founding?.founder else return Map()
-  ranks = @ranks_by_branch(family, rulers.reversed() + [founder])
+  ranks = @ranks_by_branch(family, heads_of_branches(rulers) + [founder])
   prove every id in family.blood { ranks.has(id) } by { blood_is_ranked(family, self, ranks, id) }
   ranks
+}
+
+// Goes back from the latest reign, each time to the one before that monarch's first.
+fn heads_of_branches(rulers: [Id]) -> List<Id> {
+  claim result == monarchs(rulers)
+
+  var first_reigns = Map<Id, Size>()
+  for at, id in rulers {
+    if not first_reigns.has(id) { first_reigns[id] = at }
+  }
+
+  var heads = List<Id>(), end = rulers.size
+  while end > 0 {
+    head = rulers[end - 1]
+    heads.push(head)
+    end = first_reigns.get(head) else panic("every ruler has a first reign")
+  }
+
+  heads
 }
 
 fn ranks_by_age(family: Family) -> Map<Id, Int> {

@@ -21,13 +21,13 @@ pub fn is_eligible(family: Family, id: Id, year: Int) -> Bool {
   family.blood.has(id) and person.is_living(year) and not person.has_renounced(year)
 }
 
-// The heirs in `year`, with the next in line first. `rulers` lists those who have worn the crown so
-// far, including whoever wears it now.
+// The heirs in `year`, with the next in line first. `rulers` has the monarch of each reign so far,
+// and ends with whoever wears the crown now, or wore it last.
 pub fn heirs(family: Family, custom: Custom, rulers: [Id], year: Int) -> List<Id> {
-  // The line has everyone who may reign and hasn't been crowned, and nobody else.
-  claim every id in result { may_reign(family, id, year) and not rulers.has(id) }
+  // The line has everyone who may reign but that monarch, and nobody else.
+  claim every id in result { may_reign(family, id, year) and rulers.last() != id }
   claim every id: Id {
-    if may_reign(family, id, year) and not rulers.has(id) { result.has(id) }
+    if may_reign(family, id, year) and rulers.last() != id { result.has(id) }
   }
 
   // Nobody is in it twice, however many branches they descend through.
@@ -41,7 +41,6 @@ pub fn heirs(family: Family, custom: Custom, rulers: [Id], year: Int) -> List<Id
   }
 
   ranks = custom.ranks(family, rulers)
-  crowned = Set.of(rulers)
-  waiting = family.people.keys().filter(id => is_eligible(family, id, year) and not crowned.has(id))
+  waiting = family.people.keys().filter(id => is_eligible(family, id, year) and rulers.last() != id)
   waiting.sorted_by(id => ranks.get(id) else panic("everyone of the blood has a rank"))
 }

@@ -42,7 +42,20 @@ test "the child of two cousins stands once, at the better of two places" {
 }
 
 test "the monarch's own children come before an elder branch" {
-  expect heirs(three_branches(), :eldest_child, [1, 3], 50) == [7, 2, 5, 6, 4]
+  family = three_branches().with_person(man(1, 0, [], died: 50))
+  expect heirs(family, :eldest_child, [1, 3], 50) == [7, 2, 5, 6, 4]
+}
+
+test "a deposed monarch heads their own branch, unless they have a better place" {
+  expect heirs(three_branches(), :eldest_child, [1, 3], 50) == [7, 1, 2, 5, 6, 4]
+  expect heirs(three_branches(), :eldest_child, [1, 6, 2], 50) == [5, 6, 1, 3, 7, 4]
+  expect heirs(three_branches(), :oldest_relative, [1, 6, 2], 50) == [1, 3, 5, 4, 6, 7]
+}
+
+test "a restoration brings back just the earlier monarchs of the first reign" {
+  expect heirs(three_branches(), :eldest_child, [1, 5, 4, 7, 5], 50) == [1, 2, 6, 3, 7, 4]
+  expect heirs(three_branches(), :eldest_child, [1, 5, 4, 7, 5, 6], 50) == [5, 1, 2, 3, 7, 4]
+  expect heirs(three_branches(), :eldest_child, [1, 5, 4, 7, 5, 7], 50) == [4, 5, 1, 2, 6, 3]
 }
 
 test "of twins, the one who was entered first is the elder, even after an edit" {

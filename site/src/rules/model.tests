@@ -33,11 +33,18 @@ fn claimants(people: [Person], custom: Custom, crowned: [Id], year: Int) -> List
 }
 
 test "every year's ruler and line agree with the model" (seed: Seed) {
+  compare_with_model(Seed { ..seed, unrest: 0 })
+  compare_with_model(seed)
+}
+
+fn compare_with_model(seed: Seed) {
   Register { founding, people, .. } = seed.register()
   Founding { founder, year: founded } = founding else panic("it has no founder")
   for custom in Custom.all {
     succession = Succession(seed.family(), custom)
     var ruler: Id? = founder, crowned: List<Id> = [founder]
+    var at_first_reign = Map<Id, List<Id>>(), beginnings = List<(Int, Id?)>()
+    at_first_reign[founder] = crowned
     for year in seed.years() {
       if year < founded {
         expect succession.ruler_in(year) is none
@@ -45,13 +52,46 @@ test "every year's ruler and line agree with the model" (seed: Seed) {
       }
 
       waiting = claimants(people, custom, crowned, year)
-      if not waiting.any(id => id == ruler) {
-        ruler = waiting.first()
-        if ruler is some(id) { crowned.push(id) }
+      lawful = if waiting.any(id => id == ruler) { ruler } else { waiting.first() }
+      seizer = people.first_where(it => it.seizes.any(seized => seized == year))?.id
+      next = if seizer is none { lawful } else { seizer }
+      if next != ruler {
+        ruler = next
+        beginnings.push((year, if next == lawful { none } else { lawful }))
+        if next is some(id) { crowned = at_first_reign.get_or_insert(id, crowned + [id]) }
       }
 
       heirs = claimants(people, custom, crowned, year).filter(id => id != ruler)
-      expect succession.court_in(year) == Court { ruler, heirs }
+      deposed = heirs.filter(id => at_first_reign.has(id))
+      expect succession.court_in(year) == Court { ruler, heirs, deposed }
+    }
+
+    expect succession.eras[1..].map(era => (Int(era.from), era.displaced)) == beginnings
+  }
+}
+
+test "the generated families often have each kind of seizure and restoration" {
+  var seen = Map<Text, Int>()
+  for luck in 0..256 {
+    family = Seed { luck: u32(luck), size: u8(luck), unrest: u8(luck) }.family()
+    succession = Succession(family, :eldest_child)
+    for at, era in succession.eras {
+      ruler = era.ruler else continue
+      is_restored = succession.eras[..at].any(it => it.ruler == ruler)
+      before = succession.ruler_in(era.from - 1)
+      seizes = family.person(ruler).seizes
+      for (kind, is_there) in [
+        ("a deposition", era.displaced is not none and era.displaced == before),
+        ("a passing over", era.displaced is not none and era.displaced != before),
+        ("a seizure by the heir", era.displaced is none and seizes.has(era.from)),
+        ("a seizure by the monarch", seizes.any(year => year != era.from and era.covers(year))),
+        ("a restoration by custom", is_restored and era.displaced is none),
+        ("a restoration by force", is_restored and era.displaced is not none),
+      ] {
+        seen.get_or_insert(kind, 0) += Int(is_there)
+      }
     }
   }
+
+  expect seen.keys().filter(kind => (seen.get(kind) else 0) < 10) == []
 }

@@ -4,13 +4,22 @@ import ./custom { Custom }
 import ./family { Family, is_elder }
 import ./person { Id }
 
-// `rulers` lists those who have worn the crown so far, from the founder on.
+// `rulers` has the monarch of each reign so far, from the founder's on.
 pub spec fn precedes(family: Family, custom: Custom, rulers: [Id], one: Id, other: Id) -> Bool {
   if custom == :oldest_relative { return is_older(family, one, other) }
 
   // The latest monarch's branch is first, and the founder's is last.
   founding = family.founding else return false
-  is_met_first(branches(family, custom, rulers.reversed() + [founding.founder]), one, other)
+  is_met_first(branches(family, custom, monarchs(rulers) + [founding.founder]), one, other)
+}
+
+// The monarch, and then the earlier monarchs, latest first. Those are the ones who were earlier
+// monarchs in this monarch's first reign, so a restoration wipes out the interruption.
+pub spec fn monarchs(rulers: [Id]) -> [Id] {
+  decreases rulers.size
+
+  latest = rulers.last() else return []
+  [latest] + monarchs(rulers[..rulers.find(latest) else 0])
 }
 
 pub spec fn is_older(family: Family, one: Id, other: Id) -> Bool {

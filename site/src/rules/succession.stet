@@ -1,5 +1,5 @@
-// Sends the crown through a family. It only moves when its wearer dies or renounces, or when
-// someone is born to an empty throne.
+// Sends the crown through a family. It only moves when its wearer dies or renounces, when it's
+// seized, or when someone is born to an empty throne.
 import ./custom { Custom }
 import ./family { Family }
 import ./line { heirs, is_eligible, may_reign }
@@ -10,7 +10,12 @@ part proofs/succession
 
 // A reign, or with no ruler, a time when the throne is empty. `until` is the year in which the next
 // era begins, and the last era has none.
-pub data Era { ruler: Id?, key from: Year, until: Year? }
+pub data Era {
+  ruler: Id?,
+  key from: Year,
+  until: Year?,
+  displaced: Id? = none,  // If the reign begins by force, this is who was deposed or passed over.
+}
 
 pub fn Era.covers(self, year: Int) -> Bool {
   @from <= year and not (@until is some(until) and until <= year)
@@ -29,6 +34,23 @@ spec fn is_rightful(family: Family, era: Era) -> Bool {
   }
 }
 
+pub spec fn seizes(family: Family, id: Id, year: Int) -> Bool {
+  family.people.get(id) is some(person) and person.seizes.any(it => it == year)
+}
+
+spec fn is_seized_by_another(family: Family, monarch: Id, year: Int) -> Bool {
+  any id: Id { id != monarch and seizes(family, id, year) }
+}
+
+// Nobody but its ruler seizes the crown during the era.
+spec fn is_undisturbed(family: Family, era: Era) -> Bool {
+  every year: Int {
+    every id: Id {
+      if era.covers(year) and seizes(family, id, year) { era.ruler == id }
+    }
+  }
+}
+
 // The whole history of one family's crown under one custom.
 pub type Succession {
   pub readonly family: Family,
@@ -39,7 +61,9 @@ pub type Succession {
   claim every era in @eras { is_rightful(@family, era) }
   // Reigns never overlap.
   claim are_apart(@eras)
-  // Nobody is unseated: a reign only ends when its ruler has died or renounced.
+  // Every seizure holds.
+  claim every era in @eras { is_undisturbed(@family, era) }
+  // A reign only ends when its ruler has died or renounced, or someone else seizes the crown.
   claim every era in @eras { runs_its_course(@family, era) }
   // No year is left out, from the founding on.
   claim every year: Int {
@@ -51,19 +75,29 @@ pub type Succession {
   claim if @family.founding is some(founding) {
     @eras.first() is some(first) and first.ruler == founding.founder and first.from == founding.year
   }
-  // A vacant throne goes to the head of the line.
+  // A vacant throne goes to the head of the line. A reign begins by force just if its ruler seizes
+  // the crown from someone else who has the right to it, and no reign is split in two.
   claim every era in @eras {
     goes_by_custom(@family, @custom, crowned_before(@eras, era.from), era)
   }
 
-// Those whose reigns began before `year`, from the founder on.
+// The monarch of each reign that began before `year`, from the founder's on.
 spec fn crowned_before(eras: [Era], year: Int) -> [Id] {
   eras.filter(era => era.from < year).filter_map(era => era.ruler)
 }
 
 spec fn goes_by_custom(family: Family, custom: Custom, rulers: [Id], era: Era) -> Bool {
-  heir = era.ruler else return true
-  heads_the_line(family, custom, rulers, heir, era.from)
+  ruler = era.ruler else return era.displaced is none
+  rulers.last() != ruler
+    and has_the_right(family, custom, rulers, era.displaced else ruler, era.from)
+    and (era.displaced is none or (era.displaced != ruler and seizes(family, ruler, era.from)))
+}
+
+// With no seizure in `year`, this is who would reign: the last monarch, or else the head of the
+// line.
+spec fn has_the_right(family: Family, custom: Custom, rulers: [Id], id: Id, year: Int) -> Bool {
+  if rulers.last() is some(monarch) and may_reign(family, monarch, year) { return id == monarch }
+  may_reign(family, id, year) and heads_the_line(family, custom, rulers, id, year)
 }
 
 // The custom puts `heir` before everyone else who may reign in `year`.
@@ -95,8 +129,7 @@ pub fn Succession.new(family: Family, custom: Custom) -> Succession {
       if founded <= past < year { eras.any(era => era.covers(past)) }
     }
 
-    // Past rulers are gone for good, so leaving them out of the line passes nobody over.
-    invariant every id in rulers { is_spent(family, id, year) }
+    invariant if rulers.last() is some(monarch) { loses_the_crown(family, monarch, year) }
 
     invariant rulers == crowned_before(eras, year)
     invariant year >= founded
@@ -125,22 +158,52 @@ spec fn is_spent(family: Family, id: Id, year: Int) -> Bool {
   family.people.get(id) is some(person) and person.claim_ends() is some(end) and end <= year
 }
 
-spec fn runs_its_course(family: Family, era: Era) -> Bool {
-  if era.ruler is some(id) and era.until is some(end) { is_spent(family, id, end) } else { true }
+spec fn loses_the_crown(family: Family, id: Id, year: Int) -> Bool {
+  is_spent(family, id, year) or is_seized_by_another(family, id, year)
 }
 
-// The era that begins when the throne falls vacant in `year`.
+spec fn runs_its_course(family: Family, era: Era) -> Bool {
+  (some(id), some(end)) = (era.ruler, era.until) else return true
+  loses_the_crown(family, id, end)
+}
+
+// The era that begins in `year`, when the throne falls vacant or is seized.
 fn era_from(family: Family, custom: Custom, rulers: [Id], year: Year) -> Era {
-  proved require every id in rulers { is_spent(family, id, year) }
+  proved require if rulers.last() is some(monarch) { loses_the_crown(family, monarch, year) }
   claim is_rightful(family, result) and runs_its_course(family, result)
+  claim is_undisturbed(family, result)
   claim result.from == year and goes_by_custom(family, custom, rulers, result)
   claim if result.until is some(end) { end > year }
 
-  if heirs(family, custom, rulers, year).first() is some(heir) {
-    Era { ruler: heir, from: year, until: family.person(heir).claim_ends() }
+  lawful = lawful_ruler(family, custom, rulers, year)
+    else return Era { ruler: none, from: year, until: next_royal_birth(family, year) }
+
+  ruler = family.people.keys().first_where(id => family.person(id).seizes.has(year)) else lawful
+  displaced = if ruler == lawful { none } else { some(lawful) }
+  Era { ruler, from: year, until: end_of_reign(family, ruler, year), displaced }
+}
+
+fn lawful_ruler(family: Family, custom: Custom, rulers: [Id], year: Year) -> Id? {
+  claim if result is some(id) {
+    has_the_right(family, custom, rulers, id, year)
   } else {
-    Era { ruler: none, from: year, until: next_royal_birth(family, year) }
+    every id: Id { not may_reign(family, id, year) }
   }
+
+  if rulers.last() is some(monarch) and is_eligible(family, monarch, year) { return monarch }
+  heirs(family, custom, rulers, year).first()
+}
+
+// When the ruler dies or renounces, unless someone else seizes the crown first.
+fn end_of_reign(family: Family, ruler: Id, from: Year) -> Year? {
+  var end = family.person(ruler).claim_ends()
+  for id, person in family.people {
+    for year in person.seizes {
+      if id != ruler and from < year <= (end else year) { end = year }
+    }
+  }
+
+  end
 }
 
 // The first year after `year` in which someone is born who is then eligible.
@@ -158,7 +221,8 @@ fn next_royal_birth(family: Family, year: Int) -> Year? {
 }
 
 // How things stand under one custom in one year.
-pub data Court { ruler: Id?, heirs: List<Id> }
+// `deposed` has those of the heirs who have reigned.
+pub data Court { ruler: Id?, heirs: List<Id>, deposed: List<Id> = [] }
 
 pub fn Succession.ruler_in(self, year: Int) -> Id? {
   claim never panics
@@ -176,24 +240,32 @@ pub fn Succession.ruler_in(self, year: Int) -> Id? {
   @eras.first_where(era => era.covers(year))?.ruler
 }
 
-// A monarch keeps the crown for as long as they may reign.
+// In the year of a seizure, the seizer wears the crown, whatever the custom.
+pub proof fn seizer_is_crowned(succession: Succession, id: Id, year: Int) {
+  claim if seizes(succession.family, id, year) { succession.ruler_in(year) == id }
+}
+
+// A monarch keeps the crown for as long as they may reign, unless someone else seizes it.
 pub proof fn nobody_is_unseated(succession: Succession, earlier: Int, year: Int) {
   require earlier <= year
   claim if succession.ruler_in(earlier) is some(monarch)
       and may_reign(succession.family, monarch, year) {
-    succession.ruler_in(year) == monarch
+    succession.ruler_in(year) == monarch or any seized: Int {
+      earlier < seized <= year and is_seized_by_another(succession.family, monarch, seized)
+    }
   }
 
   one_ruler_a_year(succession, year)
 }
 
-// Whoever wears the crown this year, and didn't last year, was the head of the line.
+// Whoever wears the crown this year, and didn't last year, was the head of the line or seized it.
 pub proof fn nobody_is_passed_over(succession: Succession, year: Int) {
   require succession.family.is_founded(year)
 
   spec rulers = crowned_before(succession.eras, year)
   claim if succession.ruler_in(year) is some(heir) and succession.ruler_in(year - 1) != heir {
     heads_the_line(succession.family, succession.custom, rulers, heir, year)
+      or seizes(succession.family, heir, year)
   }
 
   one_ruler_a_year(succession, year - 1)
@@ -210,6 +282,10 @@ pub fn Succession.court_in(self, year: Int) -> Court {
   }
 
   claim every id: Id { result.heirs.count(it => it == id) <= 1 }
+  claim every id: Id {
+    result.deposed.has(id)
+      == (result.heirs.has(id) and @eras.any(era => era.ruler == id and era.from <= year))
+  }
 
   claim every later in 0..result.heirs.size {
     every earlier in 0..later {
@@ -227,8 +303,8 @@ pub fn Succession.court_in(self, year: Int) -> Court {
   ruler = @ruler_in(year)
   prove rulers == crowned_before(@eras, year + 1)
 
-  // Everyone who has been crowned by now is either on the throne or gone for good.
   proof one_ruler_a_year(self, year)
-  prove every id in rulers { ruler == id or is_spent(@family, id, year) }
-  Court { ruler, heirs: heirs(@family, @custom, rulers, year) }
+  waiting = heirs(@family, @custom, rulers, year)
+  crowned = Set.of(rulers)
+  Court { ruler, heirs: waiting, deposed: waiting.filter(id => crowned.has(id)) }
 }

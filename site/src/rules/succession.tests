@@ -1,4 +1,5 @@
-import ./helpers { family_of, man, woman }
+import ./helpers { family_of, house_of_gorm, man, woman }
+import ./person { Person }
 
 // Writes the eras as in "P1 0, empty 30, P2 31", with the year in which each begins.
 fn outline(family: Family, custom: Custom) -> Text {
@@ -59,6 +60,66 @@ test "after a childless monarch, a late-born cousin in an elder branch comes bef
 
   crowned = family.with_person(family.person(1), crowned: 20)
   expect outline(crowned, :eldest_child) == "P1 20, P4 50, P6 60, empty 99"
+}
+
+// Writes the eras as in "Dag 60, Cai 65 by force".
+fn reigns(family: Family, custom: Custom = :eldest_child) -> Text {
+  Succession(family, custom).eras
+    .map(era => {
+      name = era.ruler.map(id => family.person(id).name) else "empty"
+      if era.displaced is none { "{name} {era.from}" } else { "{name} {era.from} by force" }
+    })
+    .join(", ")
+}
+
+// Writes the line as in "Hal Dag* Eve", where Dag has been deposed.
+fn line_in(family: Family, year: Int, custom: Custom = :eldest_child) -> Text {
+  court = Succession(family, custom).court_in(year)
+  court.heirs.map(id => family.person(id).name + "*".repeat(Int(court.deposed.has(id)))).join(" ")
+}
+
+expect reigns(house_of_gorm([])) == "Gorm 20, Ada 50, Dag 60, Eve 90, Hal 95"
+
+test "a seizure deposes the monarch, and the custom goes on from the seizer" {
+  family = house_of_gorm([("Cai", 65)])
+  expect reigns(family) == "Gorm 20, Ada 50, Dag 60, Cai 65 by force, Hal 88"
+  expect line_in(family, 64) == "Eve Bo Finn Cai Hal"
+  expect line_in(family, 65) == "Hal Dag* Eve Bo Finn"
+  expect reigns(family, :oldest_relative)
+    == "Gorm 20, Ada 50, Bo 60, Cai 65 by force, Dag 88, Eve 90, Hal 95"
+  expect line_in(family, 65, :oldest_relative) == "Bo* Dag Eve Finn Hal"
+}
+
+test "a beaten usurper gains no place by having reigned" {
+  family = house_of_gorm([("Cai", 65), ("Dag", 70)])
+  expect reigns(family)
+    == "Gorm 20, Ada 50, Dag 60, Cai 65 by force, Dag 70 by force, Eve 90, Hal 95"
+  expect line_in(family, 70) == "Eve Bo Finn Cai* Hal"
+}
+
+test "the custom can restore a deposed monarch" {
+  family = house_of_gorm([("Finn", 65)])
+  expect line_in(family, 65) == "Dag* Eve Bo Cai Hal"
+  expect reigns(family) == "Gorm 20, Ada 50, Dag 60, Finn 65 by force, Dag 80, Eve 90, Hal 95"
+}
+
+test "an heir who is passed over hasn't reigned, and an heir who seizes changes nothing" {
+  family = house_of_gorm([("Bo", 50)])
+  expect reigns(family) == "Gorm 20, Bo 50 by force, Dag 85, Eve 90, Hal 95"
+  expect line_in(family, 50) == "Finn Ada Dag Eve Cai Hal"
+  expect reigns(family, :sons_first) == "Gorm 20, Bo 50, Cai 85, Hal 88"
+}
+
+test "a monarch's own seizure splits no reign" {
+  family = house_of_gorm([("Bo", 55)])
+  expect reigns(family) == "Gorm 20, Ada 50, Bo 55 by force, Dag 85, Eve 90, Hal 95"
+  expect reigns(family, :sons_first) == "Gorm 20, Bo 50, Cai 85, Hal 88"
+}
+
+test "a twin can seize the empty throne at birth" {
+  twin = Person { ..man(3, 31, [1]), seizes: [31] }
+  family = family_of([man(1, 0, [], died: 30), man(2, 31, [1]), twin])
+  expect reigns(family) == "P1 0, empty 30, P3 31 by force" and line_in(family, 31) == "P2"
 }
 
 expect Succession(Family.empty(), :eldest_child).eras.is_empty()
