@@ -10,6 +10,7 @@
   --night-line: #414a75;
   --ivory: #f6efdd;
   --parting: #ff7d8e;
+  --force: #ff9f5a;
   --dim: #aab0cc;
 }
 

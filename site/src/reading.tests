@@ -1,9 +1,9 @@
 // Helpers for the page tests, which mostly read back what the page shows.
 import json
-import test_tabs { BoundingBox, BrowserTab, css, open_blank_tab, wait }
+import test_tabs { BoundingBox, BrowserTab, css, open_blank_tab, open_tab, wait }
 import ./rules/family { Family, Founding }
-import ./rules/helpers { man, woman }
-import ./rules/person { Person }
+import ./rules/helpers { house_of_gorm, man, woman }
+import ./rules/person { Person, Year }
 
 pub fn rulers(tab: BrowserTab) -> List<Text> { tab.texts(css(".reign h2")) }
 
@@ -76,6 +76,20 @@ pub fn open_with_heirs(names: [Text], width: Int) -> BrowserTab {
   tab.reload()
   wait(1s)
   tab
+}
+
+// Opens the page on the house of Gorm, with these seizures.
+pub fn open_gorms(seizures: [(Str, Year)]) -> BrowserTab {
+  tab = open_tab("/")
+  tab.store(:unsent, "house", json.encode(house_of_gorm(seizures)))
+  tab
+}
+
+// The chosen custom's chronicle, as in "King Dag 60–65, King Cai 65–88".
+pub fn reigns(tab: BrowserTab) -> Text {
+  names = tab.texts(css(".chronicle.gold b"))
+  spans = tab.texts(css(".chronicle.gold .span"))
+  List.filled_by(names.size, i => "{names[i]} {spans[i]}").join(", ")
 }
 
 pub fn is_inside(inner: BoundingBox, outer: BoundingBox) -> Bool {

@@ -1,7 +1,7 @@
 // Tells what happens to the crown, in the sentences that the page shows.
 import ./family { Family }
 import ./kinship { kinship }
-import ./person { Id, Person }
+import ./person { Id, Person, Year }
 import ./rivalry { Parting }
 import ./succession { Court, Era, Succession }
 
@@ -17,7 +17,7 @@ pub fn span(era: Era) -> Text {
 
 // How an era comes about, as in "Succeeds her father Edmer in 452, aged 26."
 pub fn accession(succession: Succession, era: Era) -> Text {
-  require if era.ruler is some(id) { succession.family.people.has(id) }
+  require knows_everyone(succession.family, era)
   claim never panics
   claim terminates
 
@@ -25,14 +25,28 @@ pub fn accession(succession: Succession, era: Era) -> Text {
   previous = succession.ruler_in(era.from - 1).map(id => family.person(id))
   ruler = family.person(era.ruler else return vacancy(previous, era.from))
   age = if ruler.born == era.from { "at birth" } else { "aged {era.from - ruler.born}" }
-  deed = match previous {
-    some(before) =>
-      "Succeeds {ruler.sex.their} {kinship(family, before.id, ruler.id)} {before.name}"
-    none if family.is_founder(ruler.id) => "Founds the house"
-    none => "Takes the empty throne"
+  var when = "in {era.from}, {age}"
+  if succession.eras.any(it => it.ruler == ruler.id and it.from < era.from) {
+    when += ", and is restored"
   }
 
-  "{deed} in {era.from}, {age}."
+  match (era.displaced, previous?.id) {
+    (some(id), before) if before == id => "Seizes the crown from {kin(family, id, ruler)} {when}."
+    (some(id), _) => "Seizes the crown {when}, while {kin(family, id, ruler)} is passed over."
+    (none, some(before)) => "Succeeds {kin(family, before, ruler)} {when}."
+    (none, none) if family.is_founder(ruler.id) => "Founds the house {when}."
+    (none, none) => "Takes the empty throne {when}."
+  }
+}
+
+fn knows_everyone(family: Family, era: Era) -> Bool {
+  (if era.ruler is some(id) { family.people.has(id) } else { true })
+    and if era.displaced is some(id) { family.people.has(id) } else { true }
+}
+
+// As in "her father Edmer".
+fn kin(family: Family, id: Id, ruler: Person) -> Text {
+  "{ruler.sex.their} {kinship(family, id, ruler.id)} {family.person(id).name}"
 }
 
 fn vacancy(previous: read Person?, year: Int) -> Text {
@@ -40,18 +54,26 @@ fn vacancy(previous: read Person?, year: Int) -> Text {
   "Nobody is eligible at the {departure(last)} of {styled(last)} in {year}."
 }
 
-// What ends this person's reign.
+// What ends this person's claim.
 fn departure(person: Person) -> Text {
   if person.claim_ends() == person.died { "death" } else { "abdication" }
 }
 
 // How an era begins and how it ends.
 pub fn entry(succession: Succession, era: Era) -> Text {
-  require if era.ruler is some(id) { succession.family.people.has(id) }
+  require knows_everyone(succession.family, era)
 
   opening = accession(succession, era)
   (some(id), some(until)) = (era.ruler, era.until) else return opening
-  ending = if succession.family.person(id).died == until { "Dies" } else { "Abdicates" }
+  ruler = succession.family.person(id)
+  ending = if ruler.died == until {
+    "Dies"
+  } else if ruler.renounced == until {
+    "Abdicates"
+  } else {
+    "Deposed"
+  }
+
   "{opening} {ending} after {(until - era.from).with_noun("year", "years")}."
 }
 
@@ -100,9 +122,17 @@ pub fn biography(family: Family, person: Person) -> Text {
   var text = if person.parents.is_empty() { "" } else { "{person.sex.child} of {parents}. " }
   if family.is_founder(person.id) { text += "Founder of the house. " }
   text += "Born in {person.born}"
+  if not person.seizes.is_empty() { text += ", seizes the crown in {listed(person.seizes)}" }
   if person.renounced is some(year) { text += ", renounces in {year}" }
   if person.died is some(year) { text += ", dies in {year}" }
   text + "."
+}
+
+// As in "65, 70 and 75".
+fn listed(years: [Year]) -> Text {
+  var written = years.sorted().map(year => "{year}")
+  last = written.pop() else return ""
+  if written.is_empty() { last } else { "{written.join(", ")} and {last}" }
 }
 
 // Where someone stands at court, or why they have no place there.

@@ -1,4 +1,4 @@
-import ./helpers { family_of, man }
+import ./helpers { family_of, house_of_gorm, man }
 import ./samples { Sample }
 
 test "each era says how it came about" {
@@ -11,6 +11,46 @@ test "each era says how it came about" {
     "Succeeds her father Rowan in 159, aged 12.",
     "Succeeds their first cousin Linnet in 174, aged 31.",
     "Nobody is eligible at the death of Monarch Wren in 181.",
+  ]
+}
+
+fn entries(family: Family) -> List<Text> {
+  succession = Succession(family, :eldest_child)
+  succession.eras.map(era => entry(succession, era))
+}
+
+test "a seizure says from whom, and a later reign says that it's restored" {
+  expect entries(house_of_gorm([("Cai", 65), ("Dag", 70), ("Finn", 75)]))[2..7] == [
+    "Succeeds his mother Ada in 60, aged 20. Deposed after 5 years.",
+    "Seizes the crown from his nephew Dag in 65, aged 41. Deposed after 5 years.",
+    "Seizes the crown from his uncle Cai in 70, aged 30, and is restored. Deposed after 5 years.",
+    "Seizes the crown from his first cousin Dag in 75, aged 30. Dies after 5 years.",
+    "Succeeds his first cousin Finn in 80, aged 40, and is restored. Dies after 10 years.",
+  ]
+}
+
+test "a monarch who dies or renounces in the year of a seizure isn't deposed" {
+  family = house_of_gorm([("Bo", 50)])
+  expect entries(family)[..2] == [
+    "Founds the house in 20, aged 20. Dies after 30 years.",
+    "Seizes the crown in 50, aged 28, while his sister Ada is passed over. Dies after 35 years.",
+  ]
+
+  abdication = entries(family.with_person(Person { ..family.person(1), died: 55, renounced: 50 }))
+  expect abdication[0].ends_with("Abdicates after 30 years.")
+    and abdication[1] == entries(family)[1]
+}
+
+test "a seizure that changes nothing isn't told" {
+  expect chronicle(Succession(house_of_gorm([("Bo", each(50, 55))]), :sons_first))
+    == chronicle(Succession(house_of_gorm([]), :sons_first))
+}
+
+test "a biography lists the seizures in order" {
+  family = house_of_gorm([("Cai", 75), ("Cai", 65), ("Cai", 70), ("Hal", 200)])
+  expect [4, 8].map(id => biography(family, family.person(id))) == [
+    "Son of Gorm. Born in 24, seizes the crown in 65, 70 and 75, dies in 88.",
+    "Son of Cai. Born in 47, seizes the crown in 200.",
   ]
 }
 

@@ -14,7 +14,8 @@ pub live year: Int = (@asked else founders_last_year() else @last).clamp(@first,
 
 fn last_event() -> Int? {
   house.family.people.values()
-    .map(person => Int(person.died else person.renounced else person.born))
+    .flat_map(person => person.seizes + [person.died else person.renounced else person.born])
+    .map(event => Int(event))
     .max()
 }
 

@@ -1,5 +1,5 @@
 import test_tabs { css, open_tab }
-import ../reading { fill_and_save, is_crowned, line, numbers_in, rulers, select }
+import ../reading { fill_and_save, is_crowned, line, numbers_in, open_gorms, rulers, select }
 
 with test_tabs
 
@@ -66,4 +66,24 @@ test "the parting names those who are crowned in its own year, however briefly" 
   tab.click("Edit")
   fill_and_save(tab, [("Dies", "453")])
   expect tab.has_text(css(".parting"), "Eldest child first crowns Maren. Sons first crowns Osric.")
+}
+
+test "a seizure can make two customs meet again" {
+  tab = open_gorms([("Cai", 65)])
+  tab.click("Compare with Oldest living relative")
+  expect tab.is_visible("The claims part in 60, at the death of Queen Ada.")
+  expect tab.has_text(css(".parting"), "They meet again in 65.")
+}
+
+test "two customs that a seizure holds together part later, and only one of them tells it" {
+  tab = open_gorms([("Bo", 50)])
+  tab.click("Compare with Sons first")
+  expect tab.is_visible("The claims part in 85, at the death of King Bo.")
+  expect tab.has_text(css(".parting"), "They meet again in 95.")
+  tab.type("Year", "50")
+  expect tab.texts(css(".reign p")) == [
+    "Seizes the crown in 50, aged 28, while his sister Ada is passed over.",
+    "Succeeds his father Gorm in 50, aged 28.",
+  ]
+  expect tab.texts(css(".band.gold .seized")) == ["Bo"] and tab.count(css(".seized")) == 1
 }

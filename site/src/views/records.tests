@@ -1,5 +1,5 @@
 import test_tabs { css, open_tab }
-import ../reading { fill_and_save }
+import ../reading { fill_and_save, open_gorms }
 
 with test_tabs
 
@@ -28,6 +28,16 @@ test "the chronicle can be copied" {
     497–541  Queen Avelin. Succeeds her aunt Elspeth in 497, aged 21. Dies after 44 years.
     from 541  Queen Odile. Succeeds her third cousin Avelin in 541, aged 47.
     """
+}
+
+test "the chronicle that's copied tells of a seizure and a restoration" {
+  tab = open_gorms([("Cai", 65), ("Dag", 70)])
+  tab.click("Copy the chronicle of Eldest child first")
+  expect (tab.copied() else "").lines()[3..6] == [
+    "60–65  King Dag. Succeeds his mother Ada in 60, aged 20. Deposed after 5 years.",
+    "65–70  King Cai. Seizes the crown from his nephew Dag in 65, aged 41. Deposed after 5 years.",
+    "70–90  King Dag. Seizes the crown from his uncle Cai in 70, aged 30, and is restored. Dies after 20 years.",
+  ]
 }
 
 test "the rival's button copies the rival's chronicle" {

@@ -78,6 +78,7 @@ view Stretch(era: Era) {
 
   <li
     class.vacant={era.ruler is none}
+    class.seized={era.displaced is not none}
     class.current={era.covers(years.year)}
     style.left="{@start}%"
     style.width="{years.percent_at(era.until else years.last) - @start}%"
@@ -85,5 +86,8 @@ view Stretch(era: Era) {
     <span>
       if era.ruler is some(id) { {house.family.person(id).name} } else { "empty" }
     </span>
+    if era.displaced is not none {
+      <i role="img" aria-label="Begins by force"><Icon name={icons.swords}/></i>
+    }
   </li>
 }

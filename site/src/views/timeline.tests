@@ -1,5 +1,7 @@
 import test_tabs { css, open_tab, wait }
-import ../reading { fill_and_save, is_crowned, numbers_in, rulers, select, year_shown }
+import ../reading {
+  fill_and_save, is_crowned, numbers_in, open_gorms, reigns, rulers, select, year_shown,
+}
 
 with test_tabs
 
@@ -86,4 +88,25 @@ test "the years run on past a last renunciation, and its empty throne is marked"
   expect year_shown(tab) == "608" and tab.texts(css(".band .vacant")) == ["empty"]
   tab.click("Undo")
   expect rulers(tab) == ["King Bram"] and tab.count(css(".band .vacant")) == 0
+}
+
+test "only a reign that begins by force is marked" {
+  tab = open_gorms([("Finn", 65)])
+  expect tab.texts(css(".band li")).join(" ") == "Gorm Ada Dag Finn Dag Eve Hal"
+  expect tab.texts(css(".band li:has([aria-label='Begins by force'])")) == ["Finn"]
+  tab.type("Year", "80")
+  expect tab.texts(css(".reign p"))
+    == ["Succeeds his first cousin Finn in 80, aged 40, and is restored."]
+}
+
+test "the years run on to a seizure that comes after everything else" {
+  tab = open_gorms([("Hal", 200)])
+  select(tab, "Eve")
+  tab.click("Edit")
+  fill_and_save(tab, [("Dies", "")])
+  expect reigns(tab).ends_with("Queen Eve 90–200, King Hal from 200")
+  tab.type("Year", "200")
+  expect year_shown(tab) == "200" and rulers(tab) == ["King Hal"]
+  expect tab.texts(css(".reign p"))
+    == ["Seizes the crown from his first cousin Eve in 200, aged 153."]
 }
