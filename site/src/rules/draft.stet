@@ -12,6 +12,7 @@ pub data PersonDraft {
   born: Text = "",
   died: Text = "",
   renounced: Text = "",
+  seizes: List<Text> = [],     // One that's left blank is no seizure.
   parents: List<Person> = [],  // As they were when picked, since an id can pass to a stranger.
   is_founder: Bool = false,
   crowned: Text = "",
@@ -46,6 +47,7 @@ pub fn PersonDraft.of(family: Family, id: Id) -> PersonDraft {
     born: written(person.born),
     died: written(person.died),
     renounced: written(person.renounced),
+    seizes: person.seizes.map(year => written(year)),
     parents: person.parents.map(parent => family.person(parent)),
     is_founder: family.is_founder(id),
     crowned: if family.is_founder(id) { written(family.founding?.year) } else { "" },
@@ -60,6 +62,7 @@ pub spec fn PersonDraft.describes(self, person: Person) -> Bool {
     and spells(@born, person.born)
     and spells(@died, person.died)
     and spells(@renounced, person.renounced)
+    and spell_out(@seizes.filter(text => not text.is_blank()), person.seizes)
 }
 
 pub spec fn PersonDraft.crowns(self, year: Year?) -> Bool {
@@ -68,6 +71,10 @@ pub spec fn PersonDraft.crowns(self, year: Year?) -> Bool {
 
 spec fn spells(text: Str, year: Year?) -> Bool {
   if year is some(number) { unicode.trim(text).to_int() == Int(number) } else { text.is_blank() }
+}
+
+spec fn spell_out(texts: [Text], years: [Year]) -> Bool {
+  texts.size == years.size and every at in 0..years.size { spells(texts[at], years[at]) }
 }
 
 // Nothing that the form shows, or would replace, has changed since the writer saw it.
@@ -128,8 +135,8 @@ pub proof fn unseen_founding_is_kept(seen: Family, latest: Family, id: Id, typed
 
 // This form, with every field that the writer can change taken from `typed`.
 spec fn PersonDraft.filled_in(self, typed: PersonDraft) -> PersonDraft {
-  PersonDraft { name, sex, born, died, renounced, parents, is_founder, crowned, .. } = typed
-  PersonDraft { ..self, name, sex, born, died, renounced, parents, is_founder, crowned }
+  PersonDraft { name, sex, born, died, renounced, seizes, parents, is_founder, crowned, .. } = typed
+  PersonDraft { ..self, name, sex, born, died, renounced, seizes, parents, is_founder, crowned }
 }
 
 fn PersonDraft.person(self) -> Person {
@@ -144,6 +151,7 @@ fn PersonDraft.person(self) -> Person {
     died: read_optional_year(@died, "death"),
     renounced: read_optional_year(@renounced, "renunciation"),
     parents: @parents.map(parent => parent.id),
+    seizes: @seizes.filter(text => not text.is_blank()).map(text => read_year(text, "seizure")),
   }
 }
 

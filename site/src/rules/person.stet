@@ -68,12 +68,25 @@ pub fn Person.claim_ends(self) -> Year? {
   min(died, @renounced else died)
 }
 
-// The same person with their life cut short, so that a later renunciation never happens.
+// The same person with their life cut short, so that a later renunciation or seizure never happens.
 pub fn Person.dying_in(self, year: Year) -> Person {
-  claim result == Person { ..self, died: year, renounced: result.renounced }
+  claim result == Person { ..self, died: year, renounced: result.renounced, seizes: result.seizes }
   claim result.renounced == if @renounced is some(then) and then > year { none } else { @renounced }
+  claim every then: Year { result.seizes.has(then) == (@seizes.has(then) and then < year) }
 
-  Person { ..self, died: year, renounced: if @has_renounced(year) { @renounced } else { none } }
+  renounced = if @has_renounced(year) { @renounced } else { none }
+  Person { ..self, died: year, renounced, seizes: @seizes.filter(then => then < year) }
+}
+
+pub fn Person.renouncing_in(self, year: Year) -> Person {
+  claim result == Person { ..self, renounced: year, seizes: result.seizes }
+  claim every then: Year { result.seizes.has(then) == (@seizes.has(then) and then < year) }
+
+  Person { ..self, renounced: year, seizes: @seizes.filter(then => then < year) }
+}
+
+pub fn Person.seizing_in(self, year: Year) -> Person {
+  Person { ..self, seizes: (@seizes + [year]).sorted() }
 }
 
 // Sorting by this puts the eldest first. Of two who share a year, that's the one entered first.

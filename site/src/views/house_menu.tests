@@ -1,8 +1,10 @@
 import test_tabs { BrowserTab, css, open_tab, wait }
 import ../reading {
-  fill_and_save, is_crowned, line, numbers_in, open_file, pick, rulers, select, year_shown,
+  fill_and_save, is_crowned, line, numbers_in, open_file, open_gorms, pick, reigns, rulers, select,
+  year_shown,
 }
-import ../rules/helpers { family_of, man }
+import ../rules/helpers { family_of, gorms, man }
+import ../rules/custom { Custom }
 
 with test_tabs
 
@@ -217,5 +219,57 @@ test "a file and the form make the same complaint" {
     tab.click("Cancel")
     select(tab, name)
     expect refusal(tab, ash.replace(before, after)).contains(complaint)
+  }
+}
+
+test "a seizure outlasts a reload, and a download that's opened again" {
+  tab = open_gorms([])
+  tab.type("Year", "65")
+  select(tab, "Cai")
+  tab.click("Seizes the crown in 65")
+  tab.reload()
+  pick(tab, "Download as a file")
+  other = open_tab("/", browser: "other")
+  open_file(other, tab.downloads()[0].body)
+  for either in [tab, other] {
+    expect reigns(either)
+      == "King Gorm 20–50, Queen Ada 50–60, King Dag 60–65, King Cai 65–88, King Hal from 88"
+  }
+}
+
+test "a file and the form both refuse an impossible seizure, and name the seizer and the year" {
+  set_time_limit(120s)
+  tab = open_gorms([("Hal", 65)])
+  for (name, year) in [("Ulf", 66), ("Ada", 60), ("Finn", 44), ("Gorm", 20), ("Bo", 65)] {
+    select(tab, name)
+    tab.click("Edit")
+    tab.click("Add a seizure")
+    fill_and_save(tab, [("Seizure 1", "{year}")])
+    complaint = copy tab.texts(css("form .alert"))[0]
+    tab.click("Cancel")
+    said = refusal(tab, json.encode(gorms([("Hal", 65), (name, year)])))
+    for text in [complaint, said] { expect text.contains(name) and text.contains("in {year}") }
+  }
+
+  expect tab.is_disabled("Undo")
+}
+
+test "a file may list seizures in any order, and they hold under every custom" {
+  text = `{"name":"Ash","founding":{"founder":1,"year":20},"people":[`
+    + `{"id":1,"name":"Ada","sex":"female","born":0,"died":50},`
+    + `{"id":2,"name":"Ben","sex":"male","born":25,"died":70,"parents":[1],"seizes":[68,40]},`
+    + `{"id":3,"name":"Cat","sex":"female","born":45,"died":99,"parents":[2],"seizes":[66]}]}`
+  tab = open_tab("/")
+  expect refusal(tab, text.replace("seizes", "siezes")).contains("“siezes”")
+  open_file(tab, text)
+  tab.type("Year", "46")
+  for custom in Custom.all {
+    tab.click(custom.label)
+    expect reigns(tab)
+      == "Queen Ada 20–40, King Ben 40–66, Queen Cat 66–68, King Ben 68–70, "
+        + "Queen Cat 70–99, The throne is empty from 99"
+    expect tab.texts(css(".chronicle p")).map(it => it.contains("restored"))
+      == [false, false, false, true, true, false]
+    expect line(tab, "gold") == if custom == :oldest_relative { "Ada Cat" } else { "Cat Ada" }
   }
 }

@@ -3,3 +3,7 @@ h2 { margin: 0; font-size: 1.4rem; overflow-wrap: anywhere }
 .double { grid-column: span 2 }
 .founder { align-self: end; padding-block: .45rem }
 .parents { display: grid; gap: .35rem }
+.seizures, .seizures div { display: flex; align-items: center }
+.seizures { flex-wrap: wrap; gap: .35rem .6rem }
+.seizures > span { width: 100%; font-weight: 500 }
+.seizures input { width: 5.5rem }

@@ -1,4 +1,5 @@
 // The dialog in which a person is added or changed.
+import icons { Icon }
 import unicode
 import widgets/combobox { MultiSelect, Option }
 import widgets/dialog
@@ -74,6 +75,7 @@ view PersonForm(start: PersonDraft) {
     if not house.family.people.is_empty() {
       <Parents child={start.original?.id} parents={edit @entry.parents} unpicked={edit @unpicked}/>
     }
+    <Seizures years={edit @entry.seizes}/>
     <div class="fields">
       <label class="double founder">
         <input type="checkbox" disabled={start.is_founder} checked={edit @entry.is_founder}/>
@@ -93,6 +95,44 @@ view PersonForm(start: PersonDraft) {
 
 view YearField(label: Str, hint: Str, edit text: Text) {
   <label>{label} <input autocomplete="off" placeholder={hint} value={edit @text}/></label>
+}
+
+view Seizures(edit years: List<Text>) {
+  fn add() {
+    @years.push("")
+    Window.focus("seizure-{@years.size}")
+  }
+
+  fn remove(at: Int) {
+    @years.remove(at)
+    Window.focus("add-seizure")
+  }
+
+  <div class="seizures" role="group" aria-labelledby="seizures-label">
+    <span id="seizures-label">"Seizes the crown"</span>
+    for at, _ in @years key at {
+      <div>
+        <input
+          id="seizure-{at + 1}"
+          aria-label="Seizure {at + 1}"
+          autocomplete="off"
+          placeholder="year"
+          value={edit @years[at]}
+        />
+        <button
+          type="button"
+          class="ghost icon small"
+          aria-label="Remove seizure {at + 1}"
+          on.click={remove(at)}
+        >
+          <Icon name={icons.x}/>
+        </button>
+      </div>
+    }
+    <button type="button" id="add-seizure" class="small" on.click={add()}>
+      <Icon name={icons.plus}/>"Add a seizure"
+    </button>
+  </div>
 }
 
 // `unpicked` is whatever was left typed in the field when the writer moved on.

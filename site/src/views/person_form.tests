@@ -1,6 +1,6 @@
 import json
 import test_tabs { css, open_tab, wait }
-import ../reading { fill_and_save, line, rulers, select }
+import ../reading { fill_and_save, line, open_gorms, reigns, rulers, select }
 import ../rules/family { Family }
 import ../rules/helpers { man }
 import ../rules/samples { Sample }
@@ -149,4 +149,33 @@ test "whatever another tab does, a form shows and saves only the parent who was 
   tab.press_in(css("[data-name=Ida]"), "enter")
   descent = if still_has_her { "Daughter of Rosamund. " } else { "" }
   expect tab.texts(css(".life")) == ["{descent}Born in 429."]
+}
+
+test "a form adds, changes and removes seizures, and ignores one that's left blank" {
+  tab = open_gorms([("Bo", 70), ("Bo", 55)])
+  select(tab, "Bo")
+  tab.click("Edit")
+  tab.click("Save")
+  expect tab.is_disabled("Undo")
+  tab.click("Edit")
+  tab.click("Remove seizure 1")
+  expect tab.value("Seizure 1") == "55"
+  for _ in 0..2 { tab.click("Add a seizure") }
+
+  expect tab.is_focused("Seizure 3")
+  fill_and_save(tab, [("Seizure 1", "56"), ("Seizure 3", "6o")])
+  expect tab.is_visible("Give the year of seizure as a whole number, of up to six digits.")
+  fill_and_save(tab, [("Seizure 3", " 60 ")])
+  expect tab.is_visible("Son of Gorm. Born in 22, seizes the crown in 56 and 60, dies in 85.")
+  expect reigns(tab).contains("Queen Ada 50–56, King Bo 56–85")
+}
+
+test "a form can't end a seizer's claim by the year of their seizure" {
+  tab = open_gorms([("Hal", 65)])
+  select(tab, "Hal")
+  tab.click("Edit")
+  fill_and_save(tab, [(each("Dies", "Renounces"), "65")])
+  expect tab.has_text(css("form .alert"), "Hal can't seize the crown in 65")
+  tab.click("Cancel")
+  expect tab.is_disabled("Undo")
 }

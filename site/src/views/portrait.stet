@@ -46,9 +46,14 @@ view WhatIf(person: Person, year: Year) {
   <div class="buttons">
     <button class="small" on.click={rewrite(person.dying_in(year))}>"Dies in {year}"</button>
     if house.family.blood.has(person.id) and not person.has_renounced(year) {
-      <button class="small" on.click={rewrite(Person { ..person, renounced: year })}>
+      <button class="small" on.click={rewrite(person.renouncing_in(year))}>
         "Renounces in {year}"
       </button>
+      if not person.seizes.has(year) {
+        <button class="small" on.click={rewrite(person.seizing_in(year))}>
+          "Seizes the crown in {year}"
+        </button>
+      }
     }
   </div>
 }

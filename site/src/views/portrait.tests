@@ -1,5 +1,5 @@
 import test_tabs { css, open_tab }
-import ../reading { fill_and_save, line, rulers, select, year_shown }
+import ../reading { fill_and_save, line, open_gorms, reigns, rulers, select, year_shown }
 
 with test_tabs
 
@@ -78,4 +78,47 @@ test "removing someone takes their branch out of the line, until it's undone" {
   expect tab.is_visible("Edmer was removed. Undo brings them back.")
   tab.click("Undo")
   expect line(tab, "gold") == "Edmer Maren Osric Rosamund Sabeth Corvin Wystan"
+}
+
+test "a seizure can be tried in the year that's shown, and undone" {
+  tab = open_gorms([])
+  tab.type("Year", "65")
+  select(tab, "Cai")
+  tab.click("Seizes the crown in 65")
+  expect reigns(tab).ends_with("King Dag 60–65, King Cai 65–88, King Hal from 88")
+  expect year_shown(tab) == "65" and line(tab, "gold") == "Hal Dag Eve Bo Finn"
+  expect tab.is_visible("Son of Gorm. Born in 24, seizes the crown in 65, dies in 88.")
+  expect not tab.is_visible("Seizes the crown in 65")
+  tab.click("Undo")
+  expect rulers(tab) == ["King Dag"] and tab.is_visible("Seizes the crown in 65")
+  select(tab, "Ulf")
+  expect not tab.is_visible("Seizes the crown in 65")
+}
+
+test "a second seizure in one year is refused, and so is cutting a seizer off from the founder" {
+  tab = open_gorms([("Hal", 65)])
+  tab.type("Year", "65")
+  select(tab, "Cai")
+  tab.click("Seizes the crown in 65")
+  expect tab.is_visible("Hal and Cai can't both seize the crown in 65.")
+  tab.click("Remove")
+  expect tab.is_visible(
+    "Hal can't seize the crown in 65, without being descended from the founder."
+  )
+  expect tab.is_disabled("Undo")
+}
+
+test "a death or a renunciation drops one's own seizures from then on, and a removal drops all" {
+  tab = open_gorms([("Cai", 65), ("Cai", 75), ("Dag", 70)])
+  tab.type("Year", "75")
+  select(tab, "Cai")
+  tab.click(each("Renounces in 75", "Dies in 75"))
+  expect tab.has_text(css(".life"), "seizes the crown in 65, ")
+  expect reigns(tab)
+    .ends_with("King Dag 60–65, King Cai 65–70, King Dag 70–90, Queen Eve 90–95, King Hal from 95")
+  tab.click("Undo")
+  expect tab.is_visible("Son of Gorm. Born in 24, seizes the crown in 65 and 75, dies in 88.")
+  select(tab, "Dag")
+  tab.click("Remove")
+  expect reigns(tab).ends_with("Queen Ada 50–60, Queen Eve 60–65, King Cai 65–88, King Hal from 88")
 }
