@@ -23,6 +23,7 @@ test "each custom is explained" {
   expect tab.has_text(css("#about-eldest_child"), "daughters and sons alike")
   expect tab.has_text(css("#about-sons_first"), "Sons and their branches come before daughters")
   expect tab.has_text(css("#about-oldest_relative"), "the oldest of the founder's descendants")
+  expect tab.has_text(css("#about-seizures"), "A seizure holds under every custom")
 }
 
 test "the keys skip, play and undo" {
@@ -40,8 +41,8 @@ test "the keys skip, play and undo" {
   expect tab.is_visible("Pause")
 }
 
-fn seed_that_parts(one: Custom, other: Custom) -> Seed {
-  seeds = List.filled_by(200, luck => Seed { luck: u32(luck), size: u8(14 + Int(one)) })
+fn seed_that_parts(one: Custom, other: Custom, unrest: u8) -> Seed {
+  seeds = List.filled_by(200, luck => Seed { luck: u32(luck), size: u8(14 + Int(one)), unrest })
   seeds.first_where(seed => {
     first_parting(Succession(seed.family(), one), Succession(seed.family(), other)) is not none
   }) else panic("no generated family parts these customs")
@@ -51,7 +52,7 @@ test "the page draws the crowns, the lines and the parting that the rules give" 
   set_time_limit(120s)
   chosen = Custom.all[each(0..3)]
   rival = Custom.all.filter(it => it != chosen)[each(0..2)]
-  seed = seed_that_parts(chosen, rival)
+  seed = seed_that_parts(chosen, rival, each(0, 9))
   family = seed.family()
   (gold, silver) = (Succession(family, chosen), Succession(family, rival))
   tab = open_tab("/")
@@ -62,13 +63,14 @@ test "the page draws the crowns, the lines and the parting that the rules give" 
     == (first_parting(gold, silver).map(it => "P{it.last_shared}") else "")
 
   events = family.people.values()
-    .flat_map(it => [it.born, it.renounced else it.born, it.died else it.born])
+    .flat_map(it => it.seizes + [it.born, it.renounced else it.born, it.died else it.born])
   for year in seed.years()
       .filter(it => family.is_founded(it) and events.any(event => it <= event)) {
     tab.type("Year", "{year}")
     for (metal, court) in [("gold", gold.court_in(year)), ("silver", silver.court_in(year))] {
       expect line(tab, metal) == court.heirs.map(id => "P{id}").join(" ")
       expect tab.has_text(css(".reign.{metal}"), "The throne is empty") == (court.ruler is none)
+      expect tab.texts(css(".{metal} .heir:has(.deposed) b")) == court.deposed.map(id => "P{id}")
       if court.ruler is some(id) { expect is_crowned(tab, metal, "P{id}") }
     }
   }

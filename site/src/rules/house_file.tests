@@ -2,7 +2,7 @@ import ./helpers { Seed }
 import ./samples { Sample }
 
 test "every house that the page writes is read back as it was" (seed: Seed) {
-  for family in [seed.family(), Family.empty(), Sample.varrow.family(), Sample.thorne.family()] {
+  for family in Sample.all.map(it => it.family()) + [seed.family(), Family.empty()] {
     text = json.encode(family)
     expect read_house(text) == family and try_read_house(text) == family
   }

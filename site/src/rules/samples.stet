@@ -1,16 +1,18 @@
-// Two invented houses to start from.
+// Three invented houses to start from.
 import ./family { Family, Founding }
 import ./person { Id, Person, Sex, Year }
 
 pub table Sample | label: Str {
   varrow         | "Sample: a long quarrel"
   thorne         | "Sample: an empty throne"
+  kestrel        | "Sample: a usurper and a restoration"
 }
 
 pub fn Sample.family(self) -> Family {
   match self {
     :varrow => Family("House of Varrow", varrows(), Founding { founder: 1, year: 402 })
     :thorne => Family("House of Thorne", thornes(), Founding { founder: 1, year: 88 })
+    :kestrel => Family("House of Kestrel", kestrels(), Founding { founder: 1, year: 224 })
   } catch _ {
     panic("a sample is an impossible family")
   }
@@ -59,6 +61,24 @@ fn thornes() -> List<Person> {
   ]
 }
 
+// Hamon takes the crown from his young nephew Leofric, who wins it back. Under "Sons first" it was
+// Hamon's all along, and Leofric is the usurper.
+fn kestrels() -> List<Person> {
+  [
+    member(1, "Oswin", :male, 200, 251, []),
+    member(2, "Maud", :female, 203, 260, []),
+    member(3, "Aveline", :female, 226, 262, [1, 2]),
+    member(4, "Hamon", :male, 229, 281, [1, 2], seizes: [266]),
+    member(5, "Idony", :female, 233, 299, [1, 2]),
+    member(6, "Leofric", :male, 248, 310, [3], seizes: [277]),
+    member(7, "Sibyl", :female, 252, 318, [3]),
+    member(8, "Ranulf", :male, 254, 292, [4]),
+    member(9, "Petra", :female, 258, 322, [5]),
+    member(10, "Emmot", :female, 279, none, [6]),
+    member(11, "Tobias", :male, 283, none, [6]),
+  ]
+}
+
 fn member(
   id: Id,
   name: Str,
@@ -67,6 +87,7 @@ fn member(
   died: Year?,
   parents: [Id],
   renounced: Year? = none,
+  seizes: [Year] = [],
 ) -> Person {
-  Person { id, name, sex, born, died, renounced, parents }
+  Person { id, name, sex, born, died, renounced, parents, seizes }
 }

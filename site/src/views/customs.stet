@@ -19,7 +19,15 @@ pub view Customs() {
     </fieldset>
     <p class="common">
       "Under every custom, only the founder's living descendants inherit. A monarch reigns until "
-      "they die or renounce, and whoever renounces leaves their children's claims as they were."
+      "they die, renounce or are deposed, and whoever renounces leaves their children's claims as "
+      "they were."
+    </p>
+    <p id="about-seizures">
+      <b>"A seizure"</b>
+      " holds under every custom, which then goes on from the seizer. The monarch is deposed, and "
+      "stays in line. If the throne has just fallen vacant, the heir is passed over instead. A "
+      "deposed monarch who reigns again is restored, and the usurper gains no place by having "
+      "reigned. To try one, click someone and see “What if…”."
     </p>
     <Legend/>
   </aside>

@@ -44,6 +44,8 @@ li:first-child .heir { border-color: var(--metal) }
   text-align: center;
 }
 
+.deposed { position: absolute; inset: -.62rem .4rem auto auto; padding-inline: .4rem; border-radius: 1rem; color: var(--night); background: var(--force); font: 600 .66rem/.9rem var(--font-sans) }
+
 .who { display: grid; flex: 1; line-height: 1.2 }
 .who b { font-family: var(--font-heading); font-size: .98rem; white-space: normal; overflow-wrap: anywhere }
 .who small { contain: inline-size; overflow: hidden; color: var(--dim); font-size: .7rem; text-overflow: ellipsis; white-space: nowrap }

@@ -18,14 +18,19 @@ pub view Heirs(crown: Crown) {
       <ol aria-label="Heirs: {crown.custom.label}">
         for place, id in crown.court.heirs key id {
           person = house.family.people.get(id) else continue
-          <Heir person={person} place={place} ruler={crown.court.ruler}/>
+          <Heir
+            person={person}
+            place={place}
+            ruler={crown.court.ruler}
+            is_deposed={crown.court.deposed.has(id)}
+          />
         }
       </ol>
     }
   </div>
 }
 
-view Heir(person: Person, place: Int, ruler: Id?) {
+view Heir(person: Person, place: Int, ruler: Id?, is_deposed: Bool) {
   var drawn_place = place
 
   // A browser doesn't animate an element in the frame in which it's moved within its list. So an
@@ -47,6 +52,7 @@ view Heir(person: Person, place: Int, ruler: Id?) {
         <b>{person.name}</b>
         <small>{@tie}</small>
       </span>
+      if is_deposed { <span class="deposed">"deposed"</span> }
     </button>
   </li>
 }

@@ -1,5 +1,7 @@
 import test_tabs { BoundingBox, BrowserTab, css, open_tab, wait }
-import ../reading { is_inside, line, long_names, numbers_in, odd_names, open_with_heirs }
+import ../reading {
+  is_inside, line, long_names, numbers_in, odd_names, open_gorms, open_with_heirs,
+}
 
 with test_tabs
 
@@ -44,6 +46,38 @@ test "each card in the tree shows its place in each line" {
   expect tab.texts(css("[data-name=Rosamund] .place.gold")) == ["4"]
   expect tab.texts(css("[data-name=Rosamund] .place.silver")) == ["6"]
   expect tab.count(css(".member .place")) == 14
+}
+
+// Who is tagged as deposed in the tree, and then in each line.
+fn tagged(tab: BrowserTab) -> List<Text> {
+  [
+    ".member:has(.deposed) .name",
+    ".gold .heir:has(.deposed) b",
+    ".silver .heir:has(.deposed) b",
+  ].map(selector => tab.texts(css(selector)).join(" "))
+}
+
+test "a deposed monarch is tagged while they're eligible and off the throne" {
+  tab = open_gorms([("Cai", 65), ("Dag", 70)])
+  for (year, name) in [(64, ""), (65, "Dag"), (69, "Dag"), (70, "Cai"), (87, "Cai"), (88, "")] {
+    tab.type("Year", "{year}")
+    expect tagged(tab) == [name, name, ""]
+  }
+}
+
+test "the tree tags whom the chosen custom has deposed, and each line whom its own has" {
+  tab = open_gorms([("Cai", 65)])
+  tab.type("Year", "65")
+  tab.click("Compare with Oldest living relative")
+  expect tagged(tab) == ["Dag", "Dag", "Bo"]
+  tab.click("Oldest living relative")
+  expect tagged(tab) == ["Bo", "Bo", "Dag"]
+}
+
+test "an heir who was passed over isn't tagged" {
+  tab = open_gorms([("Bo", 50)])
+  tab.type("Year", "50")
+  expect line(tab, "gold") == "Finn Ada Dag Eve Cai Hal" and tagged(tab) == ["", "", ""]
 }
 
 // Scrolls along the line, and finds each name whole, on a card of its own.

@@ -38,6 +38,13 @@ test "the crown rests on the empty throne until an heir is born" {
   expect is_crowned(tab, "gold", "Briar") and tab.count(css(".throne")) == 0
 }
 
+test "the third sample has a usurper and a restoration" {
+  tab = open_tab("/")
+  pick(tab, "Sample: a usurper and a restoration")
+  expect reigns(tab).contains("King Leofric 262–266, King Hamon 266–277, King Leofric 277–310")
+  expect tab.texts(css(".band .seized")) == ["Hamon", "Leofric"]
+}
+
 test "the writer's own house isn't replaced without asking, and Undo brings it back" {
   tab = open_tab("/")
   pick(tab, "Rename…")

@@ -7,3 +7,5 @@ i { width: 1.1rem; height: 1.1rem; border-radius: 4px }
 .future { border: 1.5px dashed #66709f }
 .past { background: #12162a }
 .rank { border-radius: 50%; color: var(--night); background: var(--metal); font: 700 .7rem/1.1rem var(--font-sans); text-align: center }
+.force { display: grid; place-content: center; border-radius: 50%; color: var(--night); background: var(--force) }
+.force :global(svg) { width: .8rem; height: .8rem }

@@ -1,6 +1,7 @@
 .stage {
   display: flex;
   flex-direction: column;
+  align-self: start; /* The customs may be taller, and mustn't push the timeline out of the window. */
   min-height: max(34rem, min(100dvh - 4.5rem, 62rem));
   border-radius: 14px;
   outline: none;

@@ -34,9 +34,10 @@
 .band .current { color: var(--night); background: var(--metal) }
 .band .vacant { color: var(--ivory); background: repeating-linear-gradient(135deg, var(--night-line) 0 2px, var(--night) 2px 7px); font-style: italic }
 
-/* The mark stands above the reign's first year, so even the shortest reign has room for it. */
+/* The mark stands out from the reign's first year, so even the shortest reign has room for it. */
 .band .seized { border-left: 2px solid var(--force); border-start-start-radius: 0 }
 .band i { position: absolute; z-index: 1; inset: -.75rem auto auto -.6rem; display: grid; padding: 2px; border-radius: 50%; color: var(--night); background: var(--force); pointer-events: none }
+.band.silver i { inset-block: auto -.55rem }
 .band i :global(svg) { width: .8rem; height: .8rem }
 
 /* A short reign has no room for its name. */

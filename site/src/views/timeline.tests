@@ -18,6 +18,13 @@ test "the crown follows the slider and the custom" {
   expect rulers(tab) == ["Queen Rosamund"] and is_crowned(tab, "gold", "Rosamund")
 }
 
+test "the timeline is on the first screen, however long the customs beside it are" {
+  tab = open_tab("/")
+  tab.resize(1280, 800)
+  timeline = tab.bounding_box(css(".timeline"))
+  expect timeline.y + timeline.height <= 800.0
+}
+
 test "the band shows each reign over its own years" {
   tab = open_tab("/")
   expect tab.texts(css(".band li")) == ["Aldric", "Edmer", "Maren", "Elspeth", "Avelin", "Odile"]

@@ -40,7 +40,8 @@
 .renounced rect { fill: #5d4a78 }
 .ribbon text { fill: white; font-size: 11px; text-anchor: middle }
 .fateful rect { fill: var(--parting) }
-.fateful text { fill: var(--night); font-weight: 600 }
+.deposed rect { fill: var(--force) }
+:is(.fateful, .deposed) text { fill: var(--night); font-weight: 600 }
 
 .crown { transition: transform .8s ease-in-out; pointer-events: none }
 .hop { animation: hop .8s }

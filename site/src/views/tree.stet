@@ -140,6 +140,11 @@ view Member(person: Person, card: Card) {
     if person.has_renounced(years.year) {
       <Ribbon kind="renounced" text="renounced" x={card.width / 2} y={-1}/>
     }
+    // The rival's crown may be resting where this ribbon usually goes.
+    if crowns.all.first() is some(chosen) and chosen.court.deposed.has(person.id) {
+      y = if @worn is none { -1 } else { card_height + 4 }
+      <Ribbon kind="deposed" text="deposed" x={card.width / 2} y={y}/>
+    }
     if crowns.parting?.last_shared == person.id {
       <Ribbon kind="fateful" text="claims part" x={card.width / 2} y={card_height + 4}/>
     }
