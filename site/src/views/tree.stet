@@ -1,6 +1,7 @@
 // The family tree, with each crown on its wearer.
 import browser
 import page
+import viewport as window_size
 import extra/zoomable { Zoom, Zoomable }
 import ../drawing/camera { Viewport, closest_zoom }
 import ../drawing/chart { Chart, Frame, card_area }
@@ -19,6 +20,10 @@ const glide_time = 250ms
 live drawing = Chart(house.family)
 
 var zoom = Zoom.new()
+
+// The scale that the page last chose, and the width of the box then. Any other scale is her own.
+var chosen_scale = 1.0
+var chosen_width = 0.0
 
 fn measure() -> Viewport? {
   box = try page.rect(".tree")
@@ -54,6 +59,25 @@ pub view Tree() {
     await next_draw()
     viewport = measure() else return
     @zoom = viewport.bring_into_sight(viewport.opening_zoom(), @crown_area)
+    (@chosen_scale, @chosen_width) = (@zoom.scale, viewport.width)
+  }
+
+  task keep_readable {
+    restart on window_size.width, window_size.height
+
+    await next_draw()
+    viewport = measure() else return
+    if @zoom.scale != @chosen_scale { return }
+
+    // A phone's window changes height as she scrolls, which mustn't take her back to the crown.
+    opening = viewport.opening_zoom()
+    @zoom = if viewport.width == @chosen_width {
+      Zoom.new(opening.scale, @zoom.x, @zoom.y)
+    } else {
+      viewport.bring_into_sight(opening, @crown_area)
+    }
+
+    (@chosen_scale, @chosen_width) = (@zoom.scale, viewport.width)
   }
 
   task follow_crown {

@@ -43,6 +43,56 @@ fn is_in_sight(tab: BrowserTab, selector: Str, height: Int = 800) -> Bool {
   is_inside(box, frame) and is_inside(box, BoundingBox { ..frame, y: 0.0, height: F64(height) })
 }
 
+fn card_width(tab: BrowserTab) -> Text {
+  tab.bounding_box(css("[data-name=Aldric] .plate")).width.to_fixed(1)
+}
+
+test "a window that's resized shows the tree as it would on loading" {
+  set_time_limit(120s)
+  tab = open_at_size(1280, 800)
+  for (width, height) in [(390, 800), (700, 800), (320, 480), (1280, 800), (390, 800)] {
+    tab.resize(width, height)
+    wait(1s)
+    expect card_width(tab) == card_width(open_at_size(width, height))
+    expect is_in_sight(tab, "[data-name=Aldric] .plate")
+  }
+
+  expect card_width(tab) == "77.6"
+}
+
+test "dragging the tree isn't zooming it" {
+  tab = open_at_size(390, 800)
+  before = tab.bounding_box(css("[data-name=Aldric] .plate"))
+  tab.point_at(css(".tree"), 50.0, 200.0)
+  tab.pointer_down()
+  tab.point_at(css(".tree"), 150.0, 200.0)
+  tab.pointer_up()
+  expect tab.bounding_box(css("[data-name=Aldric] .plate")).x > before.x + 50.0
+  tab.resize(320, 800)
+  wait(1s)
+  expect card_width(tab) == "77.6"
+}
+
+test "resizing the window leaves her own zoom alone" {
+  (from, button, to, scale) = each((1280, "Zoom in", 390, 2.0), (390, "Show all", 360, 1.0))
+  tab = open_at_size(from, 800)
+  tab.click(button)
+  tab.resize(to, 800)
+  wait(1s)
+  shown = tab.bounding_box(css(".chart")).width / tab.bounding_box(css(".tree")).width
+  expect shown.to_fixed(1) == scale.to_fixed(1)
+}
+
+test "a window that only changes height stays on the part that she's looking at" {
+  tab = open_at_size(390, 800)
+  tab.press_in(css("[data-name=Odile]"), "tab")
+  before = tab.bounding_box(css("[data-name=Bram] .plate"))
+  tab.resize(390, 850)
+  wait(1s)
+  expect is_in_sight(tab, "[data-name=Bram] .plate", 850)
+  expect tab.bounding_box(css("[data-name=Bram] .plate")).x == before.x
+}
+
 test "on a phone, Tab brings each card into sight" {
   set_time_limit(120s)
   tab = open_at_size(390, 800)
