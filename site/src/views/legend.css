@@ -9,3 +9,4 @@ i { width: 1.1rem; height: 1.1rem; border-radius: 4px }
 .rank { border-radius: 50%; color: var(--night); background: var(--metal); font: 700 .7rem/1.1rem var(--font-sans); text-align: center }
 .force { display: grid; place-content: center; border-radius: 50%; color: var(--night); background: var(--force) }
 .force :global(svg) { width: .8rem; height: .8rem }
+.far { height: 0; border-top: 2px dashed #7fd9a4; border-radius: 0 }

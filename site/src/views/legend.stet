@@ -9,5 +9,6 @@ pub view Legend() {
     <li><i class="past"></i>"Dead"</li>
     <li><i class="rank gold">"1"</i>"Place in line"</li>
     <li><i class="force"><Icon name={icons.swords}/></i>"Taken by force"</li>
+    <li><i class="far"></i>"Distant parent"</li>
   </ul>
 }

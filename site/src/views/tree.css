@@ -6,6 +6,8 @@
 .chart { width: 100%; height: 100%; overflow: visible }
 
 .descent { fill: none; stroke: #66709f; stroke-width: 1.5 }
+.distant .descent { stroke: currentColor; stroke-width: 2; stroke-dasharray: 7 4 }
+.distant circle { fill: currentColor }
 .lineage { fill: none; stroke: var(--ivory); stroke-width: 3 }
 
 .member { cursor: pointer; outline: none }

@@ -4,7 +4,7 @@ import page
 import viewport as window_size
 import extra/zoomable { Zoom, Zoomable }
 import ../drawing/camera { Viewport, closest_zoom }
-import ../drawing/chart { Chart, Frame, card_area }
+import ../drawing/chart { Chart, Frame, Link, card_area }
 import ../drawing/layout { Card, card_height, text_margins }
 import ../rules/person { Person }
 import ../rules/story
@@ -90,7 +90,11 @@ pub view Tree() {
     <Zoomable label="Family tree" fills={true} most={closest_zoom} zoom={edit @zoom}>
       <svg class="chart" viewBox="{@frame.left} {@frame.top} {@frame.width} {@frame.height}">
         for link in @drawing.links key (link.parent, link.child) {
-          <path class="descent" d={link.path}/>
+          if not link.is_distant { <path class="descent" d={link.path}/> }
+        }
+        for at, link in @drawing.links.filter(it => it.is_distant) key (link.parent, link.child) {
+          child = @drawing.cards.get(link.child) else continue
+          <DistantLine link={link} child={child} number={at}/>
         }
         for link in @drawing.links key (link.parent, link.child) {
           if selection.lineage.has(link.child) { <path class="lineage" d={link.path}/> }
@@ -114,6 +118,23 @@ pub view Tree() {
       </svg>
     </Zoomable>
   </div>
+}
+
+// Lines that cross are told apart by their colors.
+table line_color(number: Int) -> Literal {
+  0    => "#7fd9a4"
+  1    => "#d9a6ff"
+  2    => "#e3e07a"
+  else => "#7db4ff"
+}
+
+// A dot at each end shows which two cards it joins.
+view DistantLine(link: Link, child: Card, number: Int) {
+  <g class="distant" style.color={line_color(number % 4)}>
+    <path class="descent" d={link.path}/>
+    <circle cx={link.start.0} cy={link.start.1} r="6"/>
+    <circle cx={child.middle()} cy={child.top()} r="6"/>
+  </g>
 }
 
 view Member(person: Person, card: Card) {

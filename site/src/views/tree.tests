@@ -174,6 +174,20 @@ test "a card that's clicked at the frame's edge doesn't move out from under the 
   expect tab.texts(css(".portrait h3")) == ["Edmer"]
 }
 
+test "a distant parent's line has a dot on that parent's card, and one on the child's" {
+  tab = open_at_size(1280, 800)
+  expect tab.count(css(".distant")) == 0
+  select(tab, "Tamsin")
+  tab.click("Edit")
+  parent = each("Corvin", "Perrin")
+  fill_and_save(tab, [("Parents", parent)])
+  names = tab.texts(css(".member .name"))
+  plates = tab.bounding_boxes(css(".plate"))
+  touched = tab.bounding_boxes(css(".distant circle"))
+    .map(dot => plates.find_where(plate => plate.overlaps(dot)).map(at => names[at]) else "nobody")
+  expect touched == [parent, "Tamsin"] and tab.count(css(".descent")) == 28
+}
+
 // The names that aren't wholly inside their cards.
 fn overflowing(tab: BrowserTab) -> List<Text> {
   plates = tab.bounding_boxes(css(".plate"))
