@@ -14,8 +14,8 @@ pub table Custom  | label: Str {
 }
 
 // Gives everyone of the blood a rank, where less is better. The dead, the unborn and those who have
-// renounced have ranks too, since their children's claims run through them. `rulers` has the monarch
-// of each reign so far, from the founder's on.
+// renounced have ranks too, since their children's claims run through them. `rulers` has the
+// monarch of each reign so far, from the founder's on.
 pub fn Custom.ranks(self, family: Family, rulers: [Id]) -> Map<Id, Int> {
   claim every id in family.blood { result.has(id) }
   claim every one, earlier in result {
@@ -37,12 +37,18 @@ fn heads_of_branches(rulers: [Id]) -> List<Id> {
 
   var first_reigns = Map<Id, Size>()
   for at, id in rulers {
+    invariant every ruler: Id { first_reigns.get(ruler) == rulers[..at].find(ruler) }
+
     if not first_reigns.has(id) { first_reigns[id] = at }
   }
 
   var heads = List<Id>(), end = rulers.size
   while end > 0 {
+    invariant end <= rulers.size and heads + monarchs(rulers[..end]) == monarchs(rulers)
+    decreases end
+
     head = rulers[end - 1]
+    prove rulers[..end].find(head) == rulers.find(head)
     heads.push(head)
     end = first_reigns.get(head) else panic("every ruler has a first reign")
   }

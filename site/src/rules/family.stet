@@ -27,6 +27,8 @@ pub type Family {
   claim every id, person in @people {
     @blood.has(id) == (@founding?.founder == id or person.parents.any(parent => @blood.has(parent)))
   }
+  // Only they seize the crown.
+  claim every id, person in @people { person.seizes.is_empty() or @blood.has(id) }
 
 // Of two who share a year, the elder is the one who was entered first.
 pub spec fn is_elder(one: Person, other: Person) -> Bool {
@@ -63,9 +65,16 @@ pub fn Family.new(name: Str, people: [Person], founding: Founding?) -> Family {
   prove every person in people { by_id.get(person.id) == person }
   prove every _, person in by_id { people.has(person) }
   prove every child in people { possible.has_listed_parents(child, people) }
-  proof possible.order_is_ignored(name, people, by_id.values(), founding)
+  prove possible.is_possible_tree(name, people, founding)
   blood = blood_of(by_id, founding?.founder)
-  if founding is some(it) { check_seizures(people, blood, it.year) }
+  prove every person in people {
+    blood.has(person.id) == possible.descends(person, people, founding?.founder)
+  } by {
+    blood_is_descent(person, people, blood, founding?.founder)
+  }
+
+  check_seizures(people, blood, founding)
+  proof possible.order_is_ignored(name, people, by_id.values(), founding)
   Family { name, founding, people: by_id, blood }
 }
 
@@ -112,6 +121,26 @@ fn blood_of(people: Map<Id, Person>, founder: Id?) -> Set<Id> {
   blood
 }
 
+proof fn blood_is_descent(person: Person, people: [Person], blood: Set<Id>, founder: Id?) {
+  require people.has(person)
+  require every child in people {
+    possible.has_possible_parents(child, people)
+      and possible.has_listed_parents(child, people)
+      and blood.has(child.id) == (founder == child.id or child.parents.any(id => blood.has(id)))
+  }
+
+  decreases 999_999 + person.born
+  claim blood.has(person.id) == possible.descends(person, people, founder)
+
+  prove every parent in people {
+    if person.parents.has(parent.id) {
+      blood.has(parent.id) == possible.descends(parent, people, founder)
+    }
+  } by {
+    blood_is_descent(parent, people, blood, founder)
+  }
+}
+
 fn check_name(name: Str) {
   claim succeeds == possible.is_fit_name(name)
 
@@ -156,13 +185,48 @@ fn check_founding(founding: Founding?, people: [Person]) {
   }
 }
 
-fn check_seizures(people: [Person], blood: Set<Id>, founded: Year) {
-  var seizers = Map<Year, Size>()
-  for at, person in people {
+fn check_seizures(people: [Person], blood: Set<Id>, founding: Founding?) {
+  proved require possible.have_own_ids(people), founding is not none or people.is_empty()
+  proved require every person in people {
+    blood.has(person.id) == possible.descends(person, people, founding?.founder)
+  }
+
+  claim succeeds == possible.has_possible_seizures(people, founding)
+
+  founded = founding?.year else return
+  for person in people {
     for year in person.seizes {
       if year <= founded { fail Problem.seizes_too_early(person, year, founded) }
       if bar_to(person, blood, year) is some(bar) {
         fail Problem.seizer_not_eligible(person, year, bar)
+      }
+    }
+  }
+
+  check_one_a_year(people)
+}
+
+fn check_one_a_year(people: [Person]) {
+  proved require possible.have_own_ids(people)
+  claim succeeds == possible.is_seized_once_a_year(people)
+
+  var seizers = Map<Year, Size>()
+  for at, person in people {
+    invariant every year, first in seizers { first < at and people[first].seizes.has(year) }
+    invariant every earlier in 0..at {
+      possible.has_no_repeats(people[earlier].seizes)
+        and every year in people[earlier].seizes { seizers.get(year) == earlier }
+    }
+
+    spec before = seizers
+    for done, year in person.seizes {
+      invariant possible.has_no_repeats(person.seizes[..done])
+      invariant every seized: Year {
+        if person.seizes[..done].has(seized) {
+          seizers.get(seized) == at and not before.has(seized)
+        } else {
+          seizers.get(seized) == before.get(seized)
+        }
       }
 
       if seizers.get(year) is some(first) { fail Problem.seized_twice(people[first], person, year) }

@@ -72,7 +72,9 @@ pub fn Person.claim_ends(self) -> Year? {
 pub fn Person.dying_in(self, year: Year) -> Person {
   claim result == Person { ..self, died: year, renounced: result.renounced, seizes: result.seizes }
   claim result.renounced == if @renounced is some(then) and then > year { none } else { @renounced }
-  claim every then: Year { result.seizes.has(then) == (@seizes.has(then) and then < year) }
+  claim every then: Year {
+    result.seizes.has(then) == (@seizes.has(then) and then < year)
+  }
 
   renounced = if @has_renounced(year) { @renounced } else { none }
   Person { ..self, died: year, renounced, seizes: @seizes.filter(then => then < year) }
@@ -80,7 +82,9 @@ pub fn Person.dying_in(self, year: Year) -> Person {
 
 pub fn Person.renouncing_in(self, year: Year) -> Person {
   claim result == Person { ..self, renounced: year, seizes: result.seizes }
-  claim every then: Year { result.seizes.has(then) == (@seizes.has(then) and then < year) }
+  claim every then: Year {
+    result.seizes.has(then) == (@seizes.has(then) and then < year)
+  }
 
   Person { ..self, renounced: year, seizes: @seizes.filter(then => then < year) }
 }

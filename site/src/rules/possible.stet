@@ -107,6 +107,33 @@ pub proof fn order_is_ignored(name: Str, one: [Person], other: [Person], foundin
   claim is_possible(name, other, founding)
 
   prove every child in other { has_listed_parents(child, other) }
+  prove every person in other { one.has(person) }
+  prove every person in one { other.has(person) }
+  prove is_possible_tree(name, other, founding)
+  prove every person in other {
+    person.seizes.is_empty() or descends(person, other, founding?.founder)
+  } by {
+    descent_ignores_order(person, one, other, founding?.founder)
+  }
+
+  prove is_seized_once_a_year(other)
+}
+
+proof fn descent_ignores_order(person: Person, one: [Person], other: [Person], founder: Id?) {
+  require every listed in one { other.has(listed) }
+  decreases 999_999 + person.born
+  claim if descends(person, one, founder) { descends(person, other, founder) }
+
+  if royal_parent(person, one, founder) is some(parent) {
+    descent_ignores_order(parent, one, other, founder)
+  }
+}
+
+// A parent through whom this person descends from the founder.
+pub spec fn royal_parent(person: Person, people: [Person], founder: Id?) -> Person? {
+  people.first_where(it => {
+    person.parents.has(it.id) and it.born < person.born and descends(it, people, founder)
+  })
 }
 
 pub spec fn orphaned(child: Person, lost: Id) -> Person {
@@ -114,7 +141,7 @@ pub spec fn orphaned(child: Person, lost: Id) -> Person {
 }
 
 // Those who are left after a removal are still a possible family, unless they've lost their
-// founder.
+// founder, or a seizer has lost their descent.
 pub proof fn removal_is_possible(
   name: Str,
   people: [Person],
@@ -129,7 +156,8 @@ pub proof fn removal_is_possible(
 
   claim every person in people { person.id == id or left.has(orphaned(person, id)) }
   claim every person in left { person.id != id and people.any(it => it.id == person.id) }
-  claim is_possible(name, left, founding) == (founding?.founder != id)
+  claim is_possible(name, left, founding)
+    == (founding?.founder != id and seizers_descend(left, founding?.founder))
 
   prove every at in 0..left.size {
     identical(left[at], orphaned(kept[at], id)) and people.has(kept[at])
@@ -145,4 +173,9 @@ pub proof fn removal_is_possible(
     prove has_listed_parents(kept[at], people)
     prove has_listed_parents(left[at], kept)
   }
+
+  prove is_possible_tree(name, left, founding) == (founding?.founder != id)
+  prove every at in 0..left.size { seizes_in_time(left[at], founding) }
+  prove is_seized_once_a_year(kept)
+  prove is_seized_once_a_year(left)
 }

@@ -1,7 +1,7 @@
 // Compares two customs, to find where their claims part.
 import ./line { may_reign }
 import ./person { Id }
-import ./succession { Succession, nobody_is_unseated, one_ruler_a_year }
+import ./succession { Succession, nobody_is_unseated, one_ruler_a_year, seizer_is_crowned, seizes }
 
 part proofs/rivalry
 
@@ -65,13 +65,19 @@ pub proof fn marked_monarch_is_gone(one: Succession, other: Succession) {
   }
 
   if first_parting(one, other) is some(parting) {
+    // A seizure would have kept the two crowns together.
+    prove every id: Id { not seizes(one.family, id, parting.year) } by {
+      seizer_is_crowned(one, id, parting.year)
+      seizer_is_crowned(other, id, parting.year)
+    }
+
     prove every crowned: Int {
       if crowned < parting.year and one.ruler_in(crowned) == parting.last_shared {
         not may_reign(one.family, parting.last_shared, parting.year)
       }
     } by {
-      nobody_is_unseated(one, crowned, parting.year)
-      nobody_is_unseated(other, crowned, parting.year)
+      nobody_is_unseated(one, parting.year - 1, parting.year)
+      nobody_is_unseated(other, parting.year - 1, parting.year)
     }
   }
 }

@@ -175,10 +175,16 @@ fn era_from(family: Family, custom: Custom, rulers: [Id], year: Year) -> Era {
   claim result.from == year and goes_by_custom(family, custom, rulers, result)
   claim if result.until is some(end) { end > year }
 
+  prove every then: Int {
+    every id: Id { not seizes(family, id, then) or may_reign(family, id, then) }
+  } by {
+    seizer_is_eligible(family, id, then)
+  }
+
   lawful = lawful_ruler(family, custom, rulers, year)
     else return Era { ruler: none, from: year, until: next_royal_birth(family, year) }
 
-  ruler = family.people.keys().first_where(id => family.person(id).seizes.has(year)) else lawful
+  ruler = seizer_in(family, year) else lawful
   displaced = if ruler == lawful { none } else { some(lawful) }
   Era { ruler, from: year, until: end_of_reign(family, ruler, year), displaced }
 }
@@ -194,16 +200,54 @@ fn lawful_ruler(family: Family, custom: Custom, rulers: [Id], year: Year) -> Id?
   heirs(family, custom, rulers, year).first()
 }
 
-// When the ruler dies or renounces, unless someone else seizes the crown first.
-fn end_of_reign(family: Family, ruler: Id, from: Year) -> Year? {
-  var end = family.person(ruler).claim_ends()
+fn seizer_in(family: Family, year: Year) -> Id? {
+  claim every id: Id { (result == id) == seizes(family, id, year) }
+
   for id, person in family.people {
-    for year in person.seizes {
-      if id != ruler and from < year <= (end else year) { end = year }
+    if person.seizes.has(year) {
+      prove every other: Id { other == id or not seizes(family, other, year) } by {
+        one_seizer_a_year(family, id, other, year)
+      }
+
+      return id
     }
   }
 
-  end
+  none
+}
+
+// When the ruler dies or renounces, unless someone else seizes the crown first.
+fn end_of_reign(family: Family, ruler: Id, from: Year) -> Year? {
+  proved require may_reign(family, ruler, from)
+  claim if result is some(end) { from < end and loses_the_crown(family, ruler, end) }
+  claim every year: Int {
+    if from < year and not (result is some(end) and end <= year) {
+      may_reign(family, ruler, year) and not is_seized_by_another(family, ruler, year)
+    }
+  }
+
+  spent = family.person(ruler).claim_ends()
+  seized = next_seizure(family, ruler, from) else return spent
+  min(seized, spent else seized)
+}
+
+// The first year after `after` in which anyone but `ruler` seizes the crown.
+fn next_seizure(family: Family, ruler: Id, after: Year) -> Year? {
+  claim if result is some(first) { first > after and is_seized_by_another(family, ruler, first) }
+  claim every id, person in family.people {
+    every year in person.seizes {
+      if id != ruler and year > after { result is some(first) and first <= year }
+    }
+  }
+
+  var next: Year? = none
+  for id, person in family.people {
+    if id == ruler { continue }
+    year = person.seizes.filter(it => it > after).min() else continue
+    next = min(year, next else year)
+  }
+
+  next
 }
 
 // The first year after `year` in which someone is born who is then eligible.
@@ -243,6 +287,8 @@ pub fn Succession.ruler_in(self, year: Int) -> Id? {
 // In the year of a seizure, the seizer wears the crown, whatever the custom.
 pub proof fn seizer_is_crowned(succession: Succession, id: Id, year: Int) {
   claim if seizes(succession.family, id, year) { succession.ruler_in(year) == id }
+
+  seizer_is_eligible(succession.family, id, year)
 }
 
 // A monarch keeps the crown for as long as they may reign, unless someone else seizes it.
@@ -303,7 +349,8 @@ pub fn Succession.court_in(self, year: Int) -> Court {
   ruler = @ruler_in(year)
   prove rulers == crowned_before(@eras, year + 1)
 
-  proof one_ruler_a_year(self, year)
+  proof monarch_is_last_crowned(self, year)
+  proof crowned_by_then(@eras, year)
   waiting = heirs(@family, @custom, rulers, year)
   crowned = Set.of(rulers)
   Court { ruler, heirs: waiting, deposed: waiting.filter(id => crowned.has(id)) }

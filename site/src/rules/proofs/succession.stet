@@ -42,3 +42,43 @@ proof fn crowning_keeps_the_past(eras: [Era], latest: Era) {
       }
   }
 }
+
+pub proof fn seizer_is_eligible(family: Family, id: Id, year: Int) {
+  claim if seizes(family, id, year) { may_reign(family, id, year) and family.is_founded(year - 1) }
+
+  if family.people.get(id) is some(person) { prove family.people.values().has(person) }
+}
+
+proof fn one_seizer_a_year(family: Family, one: Id, other: Id, year: Int) {
+  claim if seizes(family, one, year) and seizes(family, other, year) { one == other }
+
+  if family.people.get(one) is some(person) { prove family.people.values().has(person) }
+  if family.people.get(other) is some(person) { prove family.people.values().has(person) }
+}
+
+proof fn crowned_by_then(eras: [Era], year: Int) {
+  claim every id: Id {
+    crowned_before(eras, year + 1).has(id) == eras.any(era => era.ruler == id and era.from <= year)
+  }
+}
+
+proof fn monarch_is_last_crowned(succession: Succession, year: Int) {
+  spec latest = crowned_before(succession.eras, year + 1).last()
+  claim succession.ruler_in(year) is none or succession.ruler_in(year) == latest
+  claim succession.family.is_founded(year) or latest is none
+
+  if succession.eras.find_where(era => era.covers(year)) is some(at) {
+    later_eras_crown_nobody(succession.eras, at, year + 1)
+  }
+}
+
+proof fn later_eras_crown_nobody(eras: [Era], at: Int, year: Int) {
+  require 0 <= at < eras.size, eras[at].from < year
+  require every later in at + 1..eras.size { eras[later].from >= year }
+  decreases eras.size
+  claim eras[at].ruler is none or crowned_before(eras, year).last() == eras[at].ruler
+
+  spec final = eras.size - 1
+  prove eras == eras[..final] + [eras[final]]
+  if at < final { later_eras_crown_nobody(eras[..final], at, year) }
+}
