@@ -4,7 +4,7 @@ import ./custom { Custom }
 import ./family { Family }
 import ./line { heirs, is_eligible, may_reign }
 import ./person { Id, Year }
-import ./precedence { birth_year, precedes }
+import ./precedence { birth_year, monarchs, precedes }
 
 part proofs/succession
 
@@ -315,6 +315,19 @@ pub proof fn nobody_is_passed_over(succession: Succession, year: Int) {
   }
 
   one_ruler_a_year(succession, year - 1)
+}
+
+// The harm would be for an old house's reigns or heirs to change. With no seizures, no reign begins
+// by force, and the earlier monarchs are simply everyone who has reigned.
+pub proof fn peace_is_as_before(succession: Succession, year: Int) {
+  require every _, person in succession.family.people { person.seizes.is_empty() }
+
+  spec eras = succession.eras
+  claim every era in eras { era.displaced is none }
+  claim monarchs(crowned_before(eras, year)) == crowned_before(eras, year).reversed()
+
+  prove nobody_reigns_twice(eras)
+  nothing_is_wiped_out(eras, year)
 }
 
 // The page draws its crowns and its lines of heirs from this.

@@ -82,3 +82,31 @@ proof fn later_eras_crown_nobody(eras: [Era], at: Int, year: Int) {
   prove eras == eras[..final] + [eras[final]]
   if at < final { later_eras_crown_nobody(eras[..final], at, year) }
 }
+
+spec fn nobody_reigns_twice(eras: [Era]) -> Bool {
+  every later in 0..eras.size {
+    every earlier in 0..later {
+      eras[later].ruler is none or eras[earlier].ruler != eras[later].ruler
+    }
+  }
+}
+
+proof fn nothing_is_wiped_out(eras: [Era], year: Int) {
+  require nobody_reigns_twice(eras)
+  decreases eras.size
+  claim monarchs(crowned_before(eras, year)) == crowned_before(eras, year).reversed()
+
+  if eras.last() is some(latest) {
+    spec earlier = eras[..eras.size - 1]
+    prove eras == earlier + [latest]
+    nothing_is_wiped_out(earlier, year)
+    if latest.ruler is some(id) and latest.from < year {
+      prove crowned_before(eras, year) == crowned_before(earlier, year) + [id]
+      crowned_by_then(earlier, year - 1)
+      prove not crowned_before(earlier, year).has(id)
+      prove crowned_before(eras, year).find(id) == crowned_before(earlier, year).size
+    } else {
+      prove crowned_before(eras, year) == crowned_before(earlier, year)
+    }
+  }
+}
