@@ -65,7 +65,6 @@ pub fn Family.new(name: Str, people: [Person], founding: Founding?) -> Family {
   prove every person in people { by_id.get(person.id) == person }
   prove every _, person in by_id { people.has(person) }
   prove every child in people { possible.has_listed_parents(child, people) }
-  prove possible.is_possible_tree(name, people, founding)
   blood = blood_of(by_id, founding?.founder)
   prove every person in people {
     blood.has(person.id) == possible.descends(person, people, founding?.founder)

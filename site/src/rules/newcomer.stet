@@ -109,15 +109,11 @@ proof fn renumbering_is_possible(family: Family, people: [Person]) {
 
   prove every at in 0..people.size { possible.has_possible_parents(people[at], people) }
 
-  prove every at in 0..people.size { possible.has_listed_parents(people[at], people) } by {
-    prove possible.has_listed_parents(before[at], before)
-  }
+  prove every at in 0..people.size { possible.has_listed_parents(people[at], people) }
 
   spec founding = family.renumbered_founding()
   prove possible.is_possible_tree(family.name, people, founding)
-  prove every at in 0..people.size { people[at].seizes == before[at].seizes }
   prove every at in 0..people.size { possible.seizes_in_time(people[at], founding) }
-  prove possible.is_seized_once_a_year(people)
   prove every at in 0..people.size {
     people[at].seizes.is_empty() or possible.descends(people[at], people, founding?.founder)
   } by {
@@ -138,7 +134,6 @@ proof fn renumbering_keeps_descent(family: Family, people: [Person], person: Per
 
   if possible.royal_parent(person, before, family.founding?.founder) is some(parent) {
     renumbering_keeps_descent(family, people, parent)
-    prove people.has(family.renumber(parent))
     prove family.renumber(person).parents.has(family.renumber(parent).id)
   }
 }

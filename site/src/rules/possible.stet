@@ -107,16 +107,11 @@ pub proof fn order_is_ignored(name: Str, one: [Person], other: [Person], foundin
   claim is_possible(name, other, founding)
 
   prove every child in other { has_listed_parents(child, other) }
-  prove every person in other { one.has(person) }
-  prove every person in one { other.has(person) }
-  prove is_possible_tree(name, other, founding)
   prove every person in other {
     person.seizes.is_empty() or descends(person, other, founding?.founder)
   } by {
     descent_ignores_order(person, one, other, founding?.founder)
   }
-
-  prove is_seized_once_a_year(other)
 }
 
 proof fn descent_ignores_order(person: Person, one: [Person], other: [Person], founder: Id?) {
@@ -175,7 +170,4 @@ pub proof fn removal_is_possible(
   }
 
   prove is_possible_tree(name, left, founding) == (founding?.founder != id)
-  prove every at in 0..left.size { seizes_in_time(left[at], founding) }
-  prove is_seized_once_a_year(kept)
-  prove is_seized_once_a_year(left)
 }

@@ -175,6 +175,7 @@ fn era_from(family: Family, custom: Custom, rulers: [Id], year: Year) -> Era {
   claim result.from == year and goes_by_custom(family, custom, rulers, result)
   claim if result.until is some(end) { end > year }
 
+  // A seizer is eligible, so no seizure falls on an empty throne.
   prove every then: Int {
     every id: Id { not seizes(family, id, then) or may_reign(family, id, then) }
   } by {
@@ -205,9 +206,7 @@ fn seizer_in(family: Family, year: Year) -> Id? {
 
   for id, person in family.people {
     if person.seizes.has(year) {
-      prove every other: Id { other == id or not seizes(family, other, year) } by {
-        one_seizer_a_year(family, id, other, year)
-      }
+      prove every other: Id { other == id or not seizes(family, other, year) }
 
       return id
     }
@@ -287,8 +286,6 @@ pub fn Succession.ruler_in(self, year: Int) -> Id? {
 // In the year of a seizure, the seizer wears the crown, whatever the custom.
 pub proof fn seizer_is_crowned(succession: Succession, id: Id, year: Int) {
   claim if seizes(succession.family, id, year) { succession.ruler_in(year) == id }
-
-  seizer_is_eligible(succession.family, id, year)
 }
 
 // A monarch keeps the crown for as long as they may reign, unless someone else seizes it.
@@ -326,7 +323,6 @@ pub proof fn peace_is_as_before(succession: Succession, year: Int) {
   claim every era in eras { era.displaced is none }
   claim monarchs(crowned_before(eras, year)) == crowned_before(eras, year).reversed()
 
-  prove nobody_reigns_twice(eras)
   nothing_is_wiped_out(eras, year)
 }
 

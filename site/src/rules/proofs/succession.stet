@@ -43,17 +43,8 @@ proof fn crowning_keeps_the_past(eras: [Era], latest: Era) {
   }
 }
 
-pub proof fn seizer_is_eligible(family: Family, id: Id, year: Int) {
+proof fn seizer_is_eligible(family: Family, id: Id, year: Int) {
   claim if seizes(family, id, year) { may_reign(family, id, year) and family.is_founded(year - 1) }
-
-  if family.people.get(id) is some(person) { prove family.people.values().has(person) }
-}
-
-proof fn one_seizer_a_year(family: Family, one: Id, other: Id, year: Int) {
-  claim if seizes(family, one, year) and seizes(family, other, year) { one == other }
-
-  if family.people.get(one) is some(person) { prove family.people.values().has(person) }
-  if family.people.get(other) is some(person) { prove family.people.values().has(person) }
 }
 
 proof fn crowned_by_then(eras: [Era], year: Int) {
@@ -98,15 +89,11 @@ proof fn nothing_is_wiped_out(eras: [Era], year: Int) {
 
   if eras.last() is some(latest) {
     spec earlier = eras[..eras.size - 1]
-    prove eras == earlier + [latest]
     nothing_is_wiped_out(earlier, year)
     if latest.ruler is some(id) and latest.from < year {
       prove crowned_before(eras, year) == crowned_before(earlier, year) + [id]
       crowned_by_then(earlier, year - 1)
       prove not crowned_before(earlier, year).has(id)
-      prove crowned_before(eras, year).find(id) == crowned_before(earlier, year).size
-    } else {
-      prove crowned_before(eras, year) == crowned_before(earlier, year)
     }
   }
 }
