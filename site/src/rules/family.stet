@@ -2,7 +2,7 @@
 // rest of the page never meets a missing parent or someone who is their own ancestor.
 import json { Json }
 import ./person { Id, Person, Year }
-import ./possible { is_possible, orphaned }
+import ./possible { bereft, is_possible }
 import ./problem { Bar, Problem, longest_name }
 
 part newcomer
@@ -29,6 +29,10 @@ pub type Family {
   }
   // Only they seize the crown.
   claim every id, person in @people { person.seizes.is_empty() or @blood.has(id) }
+  // A named heir is someone else in the family.
+  claim every id, namer in @people {
+    if namer.heir is some(heir) { heir != id and @people.has(heir) }
+  }
 
 // Of two who share a year, the elder is the one who was entered first.
 pub spec fn is_elder(one: Person, other: Person) -> Bool {
@@ -61,6 +65,7 @@ pub fn Family.new(name: Str, people: [Person], founding: Founding?) -> Family {
 
   by_id = index_by_id(people.sorted_by(it => it.seniority()))
   if not people.all(child => child.parents.all(id => by_id.has(id))) { fail Problem.tangled_ids }
+  check_heirs(people, by_id)
 
   prove every person in people { by_id.get(person.id) == person }
   prove every _, person in by_id { people.has(person) }
@@ -168,6 +173,14 @@ fn check_parents(child: Person, people: [Person]) {
     if parent.died is some(died) and died + 1 < child.born {
       fail Problem.parent_long_dead(parent, child)
     }
+  }
+}
+
+fn check_heirs(people: [Person], by_id: Map<Id, Person>) {
+  for namer in people {
+    heir = namer.heir else continue
+    if heir == namer.id { fail Problem.names_self(namer) }
+    if not by_id.has(heir) { fail Problem.names_stranger(namer) }
   }
 }
 
@@ -297,14 +310,14 @@ spec fn Family.founding_after(self, person: Person, crowned: Year?) -> Founding?
   Founding { founder: person.id, year }
 }
 
-// Their children stay in the family, with one parent fewer.
+// Their children stay in the family, with one parent fewer, and whoever named them names nobody.
 pub fn Family.without(self, id: Id) -> Family {
   claim never panics
   claim terminates
 
   // The founder can't be removed, unless they're the last. Nor can someone without whom a seizer
   // wouldn't descend from the founder. Anyone else can.
-  spec left = @people.values().filter(it => it.id != id).map(it => orphaned(it, id))
+  spec left = @people.values().filter(it => it.id != id).map(it => bereft(it, id))
   claim fails
     == ((@is_founder(id) and @people.keys().any(other => other != id))
       or not possible.seizers_descend(left, @founding?.founder))
@@ -316,15 +329,17 @@ pub fn Family.without(self, id: Id) -> Family {
 
   claim if succeeds {
     every other, person in @people {
-      other == id or result.people.get(other) == orphaned(person, id)
+      other == id or result.people.get(other) == bereft(person, id)
     }
   }
 
-  others = @people.values()
-    .filter(it => it.id != id)
-    .map(it => Person { ..it, parents: it.parents.filter(parent => parent != id) })
+  others = @people.values().filter(it => it.id != id).map(it => Person {
+    ..it,
+    parents: it.parents.filter(parent => parent != id),
+    heir: if it.heir == id { none } else { it.heir },
+  })
 
-  prove identical(others, @people.values().filter(it => it.id != id).map(it => orphaned(it, id)))
+  prove identical(others, @people.values().filter(it => it.id != id).map(it => bereft(it, id)))
   proof possible.removal_is_possible(@name, @people.values(), @founding, id, others)
   Family(@name, others, if others.is_empty() { none } else { @founding })
 }

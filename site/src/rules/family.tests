@@ -1,4 +1,4 @@
-import ./helpers { Seed, family_of, house_of_gorm, man, woman }
+import ./helpers { Seed, family_of, gorms_naming, house_of_gorm, man, woman }
 
 fn small_family() -> Family {
   family_of([man(1, 0, [], died: 60), woman(4, 45, [3]), woman(2, 2, []), man(3, 20, [1, 2])])
@@ -103,6 +103,22 @@ test "no change may leave a seizure impossible" {
   expect family.with_person(Person { ..hal, parents: [4, 2] }).without(4).person(8).seizes == [65]
 }
 
+test "anyone else in the family can be named as heir, and nobody who isn't in it" {
+  family = small_family()
+  for id in [1, 2, 4] {
+    expect family.with_person(Person { ..family.person(3), heir: id }).person(3).heir == id
+  }
+
+  expect family.with_person(Person { ..family.person(3), heir: 3 }) fails :names_self(_)
+  expect family.with_person(Person { ..family.person(3), heir: 5 }) fails :names_stranger(_)
+}
+
+test "removing someone clears every naming of them, and no other" {
+  family = gorms_naming([("Ada", "Hal"), ("Dag", "Hal"), ("Bo", "Eve"), ("Hal", "Bo")])
+  expect family.without(8) == gorms_naming([("Bo", "Eve")]).without(8)
+  expect family.without(8).people.values().filter_map(it => it.heir) == [6]
+}
+
 test "a newcomer is entered after everyone else" {
   expect small_family().with_newcomer(man(1, 45, [3])).children(3) == [4, 5]
   expect Family.empty().with_newcomer(man(7, 0, []), crowned: 0).people.keys() == [1]
@@ -117,6 +133,15 @@ test "when the largest id is taken, everyone is renumbered in order to make room
   expect larger.children(2) == [1, 4, 5] and larger.children(4) == [3]
   expect family.with_newcomer(man(0, 20, []), crowned: 30).is_founder(5)
   expect family.with_newcomer(man(0, 50, [each(2, 8)])) fails :tangled_ids
+}
+
+test "a naming follows its heir through a renumbering" {
+  most = Int.max_value()
+  family = family_of([Person { ..man(7, 0, []), heir: most }, man(9, 20, [7]), man(most, 22, [7])])
+  larger = family.with_newcomer(Person { ..man(0, 30, [7]), heir: 9 })
+  expect larger.people.values().filter_map(it => it.heir).map(id => larger.person(id).name)
+    == ["P{most}", "P9"]
+  expect family.with_newcomer(Person { ..man(0, 30, []), heir: 2 }) fails :names_stranger(_)
 }
 
 test "a family reads back as it was saved" (seed: Seed) {

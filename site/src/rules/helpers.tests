@@ -49,8 +49,22 @@ pub fn house_of_gorm(seizures: [(Str, Year)]) -> Family {
   Family(name, people, founding)
 }
 
-// The makings of a generated family, of up to 17 people and 9 seizures.
-pub data Seed { luck: u32, size: u8, unrest: u8 = 0 }
+// The house of the cases for named heirs, which has no Ulf. Each naming is a namer and their heir.
+pub fn gorms_naming(namings: [(Str, Str)], seizures: [(Str, Year)] = []) -> Family {
+  var family = house_of_gorm(seizures).without(9)
+  for (namer, heir) in namings {
+    family = family.with_person(Person { ..called(family, namer), heir: called(family, heir).id })
+  }
+
+  family
+}
+
+pub fn called(family: Family, name: Str) -> Person {
+  family.people.values().first_where(it => it.name == name) else panic("nobody has that name")
+}
+
+// The makings of a generated family, of up to 17 people, 9 seizures and 17 namings.
+pub data Seed { luck: u32, size: u8, unrest: u8 = 0, favor: u8 = 0 }
 
 // A possible family, as it might be entered or found in a file. Anyone may be its founder, and
 // neither the ids nor the list follow the order of birth.
@@ -72,6 +86,12 @@ pub fn Seed.register(self) -> Register {
   rng.shuffle(edit people)
   founding = Founding { founder: founder.id, year }
   for _ in 0..@unrest % 10 { add_seizure(edit people, founding, edit rng) }
+
+  // Anyone may be named, whether or not they could ever reign.
+  for _ in 0..@favor % 32 {
+    (namer, heir) = (rng.below(people.size), rng.below(people.size))
+    if namer != heir { people[namer].heir = people[heir].id }
+  }
 
   Register { name: "Test", founding, people }
 }

@@ -45,7 +45,9 @@ fn refuse_unknown_fields(text: Str) {
   check_fields(house.root(), ["name", "founding", "people"])
   check_fields(house.at("founding"), ["founder", "year"])
   for person in house.at("people").as_list() else json.no_items {
-    check_fields(person, ["id", "name", "sex", "born", "died", "renounced", "parents", "seizes"])
+    check_fields(person, [
+      "id", "name", "sex", "born", "died", "renounced", "parents", "seizes", "heir",
+    ])
   }
 }
 

@@ -54,3 +54,14 @@ test "a file may list seizures, which are written back only for those who have a
   )
   expect try_read_house(text.replace("40", each("68", "20"))) is none
 }
+
+test "a file may name an heir, which is written back only for those who have one" {
+  text = `{"name":"Ash","founding":{"founder":1,"year":20},"people":[`
+    + `{"id":1,"name":"Ada","sex":"female","born":0,"parents":[],"heir":4},`
+    + `{"id":4,"name":"Ben","sex":"male","born":25,"parents":[1]}]}`
+  expect read_house(text).person(1).heir == 4 and json.encode(read_house(text)) == text
+  expect json.encode(read_house(text.replace(`"heir":4`, `"heir":null`)))
+    == text.replace(`,"heir":4`, "")
+  expect try_read_house(text.replace(`"heir":4`, each(`"heir":1`, `"heir":99`, `"hier":4`))) is none
+  expect read_house(text.replace(`"heir":4`, each(`"heir":"Ben"`, `"heir":[4]`))) fails :not_a_house
+}

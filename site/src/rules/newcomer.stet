@@ -64,11 +64,21 @@ fn Family.renumbered_founding(self) -> Founding? {
 }
 
 fn Family.renumber(self, person: Person) -> Person {
-  claim Person { ..result, id: person.id, parents: person.parents } == person
+  claim Person { ..result, id: person.id, parents: person.parents, heir: person.heir } == person
   claim result.id == @number_of(person.id) and result.parents.size == person.parents.size
   claim every at, parent in person.parents { result.parents[at] == @number_of(parent) }
+  claim if person.heir is some(heir) {
+    result.heir == @number_of(heir)
+  } else {
+    result.heir is none
+  }
 
-  Person { ..person, id: @number_of(person.id), parents: person.parents.map(id => @number_of(id)) }
+  Person {
+    ..person,
+    id: @number_of(person.id),
+    parents: person.parents.map(id => @number_of(id)),
+    heir: person.heir.map(id => @number_of(id)),
+  }
 }
 
 // A stranger gets 0, so that they're never taken for one of the family.

@@ -22,6 +22,7 @@ pub data Person {
   renounced: Year? = none,
   parents: List<Id> = [],
   seizes: List<Year> = [],  // The years in which they seize the crown, in any order.
+  heir: Id? = none,         // Whom they have named to succeed them.
 }
 
 // This is how a person is saved. An empty `seizes` is left out, since a tab that still has the page
@@ -35,6 +36,7 @@ pub data SavedPerson {
   renounced: Year? = none,
   parents: List<Id> = [],
   seizes: List<Year>? = none,
+  heir: Id? = none,
 }
 
 pub SavedPerson is Json
@@ -43,14 +45,14 @@ pub Person is StandIn {
   fn stand_in(self) -> SavedPerson {
     claim Person.from_stand_in(result) == self
 
-    Person { id, name, sex, born, died, renounced, parents, .. } = self
+    Person { id, name, sex, born, died, renounced, parents, heir, .. } = self
     seizes = if @seizes.is_empty() { none } else { some(@seizes) }
-    SavedPerson { id, name, sex, born, died, renounced, parents, seizes }
+    SavedPerson { id, name, sex, born, died, renounced, parents, seizes, heir }
   }
 
   fn from_stand_in(take saved: SavedPerson) -> Person? {
-    SavedPerson { id, name, sex, born, died, renounced, parents, seizes } = take saved
-    Person { id, name, sex, born, died, renounced, parents, seizes: seizes else [] }
+    SavedPerson { id, name, sex, born, died, renounced, parents, seizes, heir } = take saved
+    Person { id, name, sex, born, died, renounced, parents, seizes: seizes else [], heir }
   }
 }
 

@@ -14,6 +14,7 @@ pub spec fn is_possible_tree(name: Str, people: [Person], founding: Founding?) -
     and (every person in people { has_possible_life(person) })
     and (every child in people { has_possible_parents(child, people) })
     and (every child in people { has_listed_parents(child, people) })
+    and (every namer in people { has_possible_heir(namer, people) })
     and is_possible_founding(founding, people)
 }
 
@@ -46,6 +47,11 @@ spec fn could_bear(parent: Person, child: Person) -> Bool {
 
 pub spec fn has_listed_parents(child: Person, people: [Person]) -> Bool {
   every id in child.parents { people.any(parent => parent.id == id) }
+}
+
+pub spec fn has_possible_heir(namer: Person, people: [Person]) -> Bool {
+  id = namer.heir else return true
+  id != namer.id and people.any(heir => heir.id == id)
 }
 
 pub spec fn is_possible_founding(founding: Founding?, people: [Person]) -> Bool {
@@ -131,8 +137,10 @@ pub spec fn royal_parent(person: Person, people: [Person], founder: Id?) -> Pers
   })
 }
 
-pub spec fn orphaned(child: Person, lost: Id) -> Person {
-  Person { ..child, parents: child.parents.filter(parent => parent != lost) }
+// This person, with `lost` as neither a parent nor their heir.
+pub spec fn bereft(person: Person, lost: Id) -> Person {
+  heir = if person.heir == lost { none } else { person.heir }
+  Person { ..person, parents: person.parents.filter(parent => parent != lost), heir }
 }
 
 // Those who are left after a removal are still a possible family, unless they've lost their
@@ -147,15 +155,15 @@ pub proof fn removal_is_possible(
   spec kept = people.filter(it => it.id != id)
 
   require is_possible(name, people, founding)
-  require identical(left, kept.map(it => orphaned(it, id)))
+  require identical(left, kept.map(it => bereft(it, id)))
 
-  claim every person in people { person.id == id or left.has(orphaned(person, id)) }
+  claim every person in people { person.id == id or left.has(bereft(person, id)) }
   claim every person in left { person.id != id and people.any(it => it.id == person.id) }
   claim is_possible(name, left, founding)
     == (founding?.founder != id and seizers_descend(left, founding?.founder))
 
   prove every at in 0..left.size {
-    identical(left[at], orphaned(kept[at], id)) and people.has(kept[at])
+    identical(left[at], bereft(kept[at], id)) and people.has(kept[at])
   }
 
   prove have_own_ids(kept)

@@ -16,6 +16,8 @@ pub type Problem =
   | seizes_too_early(seizer: Person, year: Year, founded: Year)
   | seizer_not_eligible(seizer: Person, year: Year, bar: Bar)
   | seized_twice(first: Person, second: Person, year: Year)
+  | names_self(Person)
+  | names_stranger(Person)
   | no_founder
   | tangled_ids
   | changed_elsewhere(what: Text)
@@ -53,6 +55,8 @@ pub fn Problem.explain(self) -> Text {
       "{first.name} can't seize the crown twice in {year}."
     :seized_twice(first, second, year) =>
       "{first.name} and {second.name} can't both seize the crown in {year}."
+    :names_self(who) => "{who.name} can't be {who.sex.their} own heir."
+    :names_stranger(who) => "{who.name} names an heir who isn't listed."
     :no_founder => "The house needs its founder. Make someone else the founder first."
     :tangled_ids => "Someone is listed twice, or has a parent who isn't listed."
     :changed_elsewhere(what) => "{what} was changed in another tab. Cancel, and look again."

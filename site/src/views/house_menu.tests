@@ -3,7 +3,7 @@ import ../reading {
   fill_and_save, is_crowned, line, numbers_in, open_file, open_gorms, pick, reigns, rulers, select,
   year_shown,
 }
-import ../rules/helpers { family_of, gorms, man }
+import ../rules/helpers { family_of, gorms, gorms_naming, man }
 import ../rules/custom { Custom }
 
 with test_tabs
@@ -278,5 +278,17 @@ test "a file may list seizures in any order, and they hold under every custom" {
     expect tab.texts(css(".chronicle p")).map(it => it.contains("restored"))
       == [false, false, false, true, true, false]
     expect line(tab, "gold") == if custom == :oldest_relative { "Ada Cat" } else { "Cat Ada" }
+  }
+}
+
+test "a file is refused if someone names themselves or a stranger, or if the field is misspelt" {
+  text = json.encode(gorms_naming([("Ada", "Cai")]))
+  tab = open_gorms([])
+  for (field, complaint) in [
+    (`"heir":2`, "Ada can't be her own heir."),
+    (`"heir":99`, "Ada names an heir who isn't listed."),
+    (`"hier":4`, "“hier”"),
+  ] {
+    expect refusal(tab, text.replace(`"heir":4`, field)).contains(complaint)
   }
 }
