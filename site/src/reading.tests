@@ -2,7 +2,7 @@
 import json
 import test_tabs { BoundingBox, BrowserTab, css, open_blank_tab, open_tab, wait }
 import ./rules/family { Family, Founding }
-import ./rules/helpers { house_of_gorm, man, woman }
+import ./rules/helpers { gorms_naming, house_of_gorm, man, woman }
 import ./rules/person { Person, Year }
 
 pub fn rulers(tab: BrowserTab) -> List<Text> { tab.texts(css(".reign h2")) }
@@ -34,7 +34,7 @@ pub fn line(tab: BrowserTab, metal: Str) -> Text { tab.texts(css(".line.{metal} 
 pub fn fill_and_save(tab: BrowserTab, fields: [(Str, Str)]) {
   for (label, text) in fields {
     tab.type(label, text)
-    if label == "Parents" { tab.click(css("[role=option]")) }
+    if label is "Parents" | "Named heir" { tab.click(css("[role=option]")) }
   }
 
   tab.click("Save")
@@ -82,6 +82,13 @@ pub fn open_with_heirs(names: [Text], width: Int) -> BrowserTab {
 pub fn open_gorms(seizures: [(Str, Year)]) -> BrowserTab {
   tab = open_tab("/")
   tab.store(:unsent, "house", json.encode(house_of_gorm(seizures)))
+  tab
+}
+
+// The same for the house of the cases for named heirs.
+pub fn open_gorms_naming(namings: [(Str, Str)], seizures: [(Str, Year)] = []) -> BrowserTab {
+  tab = open_tab("/")
+  tab.store(:unsent, "house", json.encode(gorms_naming(namings, seizures)))
   tab
 }
 

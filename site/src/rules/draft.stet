@@ -14,6 +14,7 @@ pub data PersonDraft {
   renounced: Text = "",
   seizes: List<Text> = [],     // One that's left blank is no seizure.
   parents: List<Person> = [],  // As they were when picked, since an id can pass to a stranger.
+  heir: Person? = none,  // Likewise.
   is_founder: Bool = false,
   crowned: Text = "",
 }
@@ -49,16 +50,18 @@ pub fn PersonDraft.of(family: Family, id: Id) -> PersonDraft {
     renounced: written(person.renounced),
     seizes: person.seizes.map(year => written(year)),
     parents: person.parents.map(parent => family.person(parent)),
+    heir: person.heir.map(heir => family.person(heir)),
     is_founder: family.is_founder(id),
     crowned: if family.is_founder(id) { written(family.founding?.year) } else { "" },
   }
 }
 
-// The person's sex, parents and dates are what the form says.
+// The person's sex, parents, heir and dates are what the form says.
 pub spec fn PersonDraft.describes(self, person: Person) -> Bool {
   person.id == (@original?.id else 0)
     and person.sex == @sex
     and person.parents == @parents.map(parent => parent.id)
+    and person.heir == @heir?.id
     and spells(@born, person.born)
     and spells(@died, person.died)
     and spells(@renounced, person.renounced)
@@ -81,6 +84,7 @@ spec fn spell_out(texts: [Text], years: [Year]) -> Bool {
 pub spec fn PersonDraft.is_up_to_date(self, family: Family) -> Bool {
   (if @original is some(original) { family.people.get(original.id) == original } else { true })
     and (not @is_founder or family.founding == @original_founding)
+    and (if @heir is some(heir) { family.people.get(heir.id) == heir } else { true })
     and every parent in @parents { family.people.get(parent.id) == parent }
 }
 
@@ -115,6 +119,10 @@ pub fn PersonDraft.applied_to(self, family: Family) -> Family {
     fail Problem.changed_elsewhere(parent.name)
   }
 
+  if @heir is some(heir) and family.people.get(heir.id) != heir {
+    fail Problem.changed_elsewhere(heir.name)
+  }
+
   if @original is none { return family.with_newcomer(@person(), @crowning()) }
   family.with_person(@person(), @crowning())
 }
@@ -135,8 +143,7 @@ pub proof fn unseen_founding_is_kept(seen: Family, latest: Family, id: Id, typed
 
 // This form, with every field that the writer can change taken from `typed`.
 spec fn PersonDraft.filled_in(self, typed: PersonDraft) -> PersonDraft {
-  PersonDraft { name, sex, born, died, renounced, seizes, parents, is_founder, crowned, .. } = typed
-  PersonDraft { ..self, name, sex, born, died, renounced, seizes, parents, is_founder, crowned }
+  PersonDraft { ..typed, original: @original, original_founding: @original_founding }
 }
 
 fn PersonDraft.person(self) -> Person {
@@ -152,6 +159,7 @@ fn PersonDraft.person(self) -> Person {
     renounced: read_optional_year(@renounced, "renunciation"),
     parents: @parents.map(parent => parent.id),
     seizes: @seizes.filter(text => not text.is_blank()).map(text => read_year(text, "seizure")),
+    heir: @heir?.id,
   }
 }
 

@@ -125,6 +125,7 @@ pub fn biography(family: Family, person: Person) -> Text {
   if not person.seizes.is_empty() { text += ", seizes the crown in {listed(person.seizes)}" }
   if person.renounced is some(year) { text += ", renounces in {year}" }
   if person.died is some(year) { text += ", dies in {year}" }
+  if person.heir is some(id) { text += ". Names {family.person(id).name} as heir" }
   text + "."
 }
 

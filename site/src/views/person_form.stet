@@ -38,13 +38,19 @@ fn heading(start: PersonDraft) -> Text {
 view PersonForm(start: PersonDraft) {
   var entry = start
   var complaint: Text? = none
-  var unpicked = ""
+  var unpicked_parent = ""
+  var unpicked_heir = ""
   var warned_of = ""
 
   fn save() {
-    if not @unpicked.is_blank() and @unpicked != @warned_of {
-      @complaint = "“{@unpicked}” wasn't picked from the list of parents. Pick them, or save again to go without."
-      @warned_of = @unpicked
+    unpicked = [(@unpicked_parent, "parents"), (@unpicked_heir, "heirs")]
+      .filter(((typed, _)) => not typed.is_blank())
+      .map(((typed, list)) => "“{typed}” wasn't picked from the list of {list}.")
+      .join(" ")
+
+    if not unpicked.is_empty() and unpicked != @warned_of {
+      @complaint = "{unpicked} Pick them, or save again to go without."
+      @warned_of = unpicked
       return
     }
 
@@ -73,7 +79,25 @@ view PersonForm(start: PersonDraft) {
       <YearField label="Renounces" hint="never" text={edit @entry.renounced}/>
     </div>
     if not house.family.people.is_empty() {
-      <Parents child={start.original?.id} parents={edit @entry.parents} unpicked={edit @unpicked}/>
+      <PeopleField
+        id="parents"
+        label="Parents"
+        hint="Choose up to two"
+        except={start.original?.id}
+        chosen={@entry.parents}
+        unpicked={edit @unpicked_parent}
+        on.change={@entry.parents = value}
+      />
+      // A second pick takes the place of the first.
+      <PeopleField
+        id="named-heir"
+        label="Named heir"
+        hint={if @entry.heir is none { "Nobody" } else { "Someone else instead" }}
+        except={start.original?.id}
+        chosen={if @entry.heir is some(heir) { [heir] } else { [] }}
+        unpicked={edit @unpicked_heir}
+        on.change={@entry.heir = value.last()}
+      />
     }
     <Seizures years={edit @entry.seizes}/>
     <div class="fields">
@@ -136,32 +160,40 @@ view Seizures(edit years: List<Text>) {
 }
 
 // `unpicked` is whatever was left typed in the field when the writer moved on.
-view Parents(child: Id?, edit parents: List<Person>, edit unpicked: Text) {
+view PeopleField(
+  id: HtmlName,
+  label: Str,
+  hint: Str,
+  except: Id?,
+  chosen: [Person],
+  edit unpicked: Text,
+  on.change: List<Person>,
+) {
   var search = ""
   live matches = house.family.people.values().filter(candidate => {
-    candidate.id != child and unicode.lower(candidate.name).contains(unicode.lower(@search.trim()))
+    candidate.id != except and unicode.lower(candidate.name).contains(unicode.lower(@search.trim()))
   })
 
-  fn parent_for(option: Option) -> Person? {
-    id = try option.value.to_int()
-    @parents.first_where(it => it.id == id) else house.family.people.get(id)
+  fn person_for(option: Option) -> Person? {
+    picked = try option.value.to_int()
+    chosen.first_where(it => it.id == picked) else house.family.people.get(picked)
   }
 
-  <div class="parents" on.keydown.enter={@unpicked = @search}>
-    <label for="parents">"Parents"</label>
+  <div class="people {id}" on.keydown.enter={@unpicked = @search}>
+    <label for={id}>{label}</label>
     <MultiSelect
-      id="parents"
-      placeholder="Choose up to two"
+      id={id}
+      placeholder={hint}
       no_options="Nobody has that name yet."
-      chosen={@parents.map(option_for)}
+      chosen={chosen.map(option_for)}
       options={@matches.map(option_for)}
       on.search={@search = value}
       on.blur={@unpicked = @search}
-      on.change={@parents = value.filter_map(option => parent_for(option))}
+      on.change={on.change(value.filter_map(option => person_for(option)))}
     />
   </div>
 }
 
-fn option_for(parent: Person) -> Option {
-  Option { value: "{parent.id}", label: "{parent.name} ({parent.lifespan()})" }
+fn option_for(person: Person) -> Option {
+  Option { value: "{person.id}", label: "{person.name} ({person.lifespan()})" }
 }

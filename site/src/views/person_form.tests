@@ -1,8 +1,8 @@
 import json
 import test_tabs { css, open_tab, wait }
-import ../reading { fill_and_save, line, open_gorms, reigns, rulers, select }
+import ../reading { fill_and_save, line, open_gorms, open_gorms_naming, reigns, rulers, select }
 import ../rules/family { Family }
-import ../rules/helpers { man }
+import ../rules/helpers { gorms_naming, man }
 import ../rules/samples { Sample }
 
 with test_tabs
@@ -178,4 +178,55 @@ test "a form can't end a seizer's claim by the year of their seizure" {
   expect tab.has_text(css("form .alert"), "Hal can't seize the crown in 65")
   tab.click("Cancel")
   expect tab.is_disabled("Undo")
+}
+
+test "a form names one other person as heir, or nobody, and an edit keeps the naming" {
+  tab = open_gorms_naming([])
+  life = "Daughter of Gorm. Born in 20, dies in 60."
+  select(tab, "Ada")
+  tab.click("Edit")
+  tab.type("Named heir", "da")
+  expect tab.texts(css("[role=option]")) == ["Dag (40–90)"]
+  fill_and_save(tab, [("Named heir", "Cai")])
+  expect tab.texts(css(".life")) == ["{life} Names Cai as heir."]
+  tab.click("Edit")
+  fill_and_save(tab, [("Name", "Ida")])
+  expect tab.texts(css(".life")) == ["{life} Names Cai as heir."]
+  tab.click("Edit")
+  fill_and_save(tab, [("Named heir", "Bo")])
+  expect tab.texts(css(".life")) == ["{life} Names Bo as heir."]
+  tab.click("Edit")
+  tab.click(css(".named-heir .chip-remove"))
+  tab.click("Save")
+  expect tab.texts(css(".life")) == [life]
+  tab.click("Undo")
+  expect tab.texts(css(".life")) == ["{life} Names Bo as heir."]
+}
+
+test "someone new can name an heir, and one who's typed but not picked isn't quietly dropped" {
+  tab = open_gorms_naming([])
+  tab.click("Add a person")
+  tab.type("Named heir", "Cai")
+  fill_and_save(tab, [("Name", "Hob"), ("Born", "25")])
+  expect tab.is_visible(
+    "“Cai” wasn't picked from the list of heirs. Pick them, or save again to go without."
+  )
+  (fields, naming) = each(([("Named heir", "Cai")][..], " Names Cai as heir."), ([], ""))
+  fill_and_save(tab, fields)
+  tab.press_in(css("[data-name=Hob]"), "enter")
+  expect tab.texts(css(".life")) == ["Born in 25.{naming}"]
+}
+
+test "a form doesn't name a stranger whom another tab has put in the heir's place" {
+  tab = open_gorms_naming([])
+  select(tab, "Ada")
+  tab.click("Edit")
+  tab.type("Named heir", "Hal")
+  tab.press("enter")
+  smaller = gorms_naming([]).without(8)
+  tab.store(:unsent, "house", json.encode(each(smaller, smaller.with_person(man(8, 30, [1])))))
+  wait(1s)
+  tab.click("Save")
+  expect tab.is_visible("Hal was changed in another tab. Cancel, and look again.")
+  expect tab.has_text(css(".named-heir"), "Hal (born 47)")
 }
