@@ -14,7 +14,7 @@ pub data PersonDraft {
   renounced: Text = "",
   seizes: List<Text> = [],     // One that's left blank is no seizure.
   parents: List<Person> = [],  // As they were when picked, since an id can pass to a stranger.
-  heir: Person? = none,  // Likewise.
+  heir: Person? = none,        // Likewise.
   is_founder: Bool = false,
   crowned: Text = "",
 }

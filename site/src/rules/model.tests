@@ -1,7 +1,7 @@
 // Compares the rules with a slow model, which steps through every year and writes out every path of
 // descent. It's a second opinion on the order that precedence.stet defines.
 import ./custom { Custom }
-import ./family { Founding, Register }
+import ./family { Family, Founding, Register }
 import ./helpers { Seed }
 import ./person { Id, Person }
 import ./succession { Court, Succession }
@@ -32,8 +32,15 @@ fn claimants(people: [Person], custom: Custom, crowned: [Id], year: Int) -> List
   by_age.sorted_by(id => order.find(id) else panic("the founder was crowned"))
 }
 
+// Whom the wearer of the crown has named, if they're one of those who are waiting.
+fn favorite(people: [Person], wearer: Id?, waiting: [Id]) -> Id? {
+  waiting.first_where(id => people.any(it => it.id == wearer and it.heir == id))
+}
+
 test "every year's ruler and line agree with the model" (seed: Seed) {
+  compare_with_model(Seed { ..seed, unrest: 0, favor: 0 })
   compare_with_model(Seed { ..seed, unrest: 0 })
+  compare_with_model(Seed { ..seed, favor: 0 })
   compare_with_model(seed)
 }
 
@@ -52,7 +59,9 @@ fn compare_with_model(seed: Seed) {
       }
 
       waiting = claimants(people, custom, crowned, year)
-      lawful = if waiting.any(id => id == ruler) { ruler } else { waiting.first() }
+      favored = favorite(people, ruler, waiting)
+      successor = if favored is none { waiting.first() } else { favored }
+      lawful = if waiting.any(id => id == ruler) { ruler } else { successor }
       seizer = people.first_where(it => it.seizes.any(seized => seized == year))?.id
       next = if seizer is none { lawful } else { seizer }
       if next != ruler {
@@ -61,9 +70,11 @@ fn compare_with_model(seed: Seed) {
         if next is some(id) { crowned = at_first_reign.get_or_insert(id, crowned + [id]) }
       }
 
-      heirs = claimants(people, custom, crowned, year).filter(id => id != ruler)
+      by_custom = claimants(people, custom, crowned, year).filter(id => id != ruler)
+      named = favorite(people, ruler, by_custom)
+      heirs = by_custom.filter(id => id == named) + by_custom.filter(id => id != named)
       deposed = heirs.filter(id => at_first_reign.has(id))
-      expect succession.court_in(year) == Court { ruler, heirs, deposed }
+      expect succession.court_in(year) == Court { ruler, heirs, deposed, named }
     }
 
     expect succession.eras[1..].map(era => (Int(era.from), era.displaced)) == beginnings
@@ -94,4 +105,51 @@ test "the generated families often have each kind of seizure and restoration" {
   }
 
   expect seen.keys().filter(kind => (seen.get(kind) else 0) < 10) == []
+}
+
+test "the generated families often have each kind of naming" {
+  var seen = Map<Text, Int>()
+  for luck in 0..1024 {
+    byte = u8.wrap(luck)
+    family = Seed { luck: u32(luck), size: byte, unrest: byte, favor: 31 }.family()
+    succession = Succession(family, :eldest_child)
+    for at, era in succession.eras {
+      namer = succession.ruler_in(era.from - 1) else continue
+      heir = family.person(namer).heir else continue
+      is_peaceful = era.ruler == heir and era.displaced is none
+      has_reigned = succession.eras[..at].any(it => it.ruler == heir)
+      for (kind, is_there) in [
+        ("a named heir who succeeds", is_peaceful),
+        ("a named heir who is restored", is_peaceful and has_reigned),
+        ("a named heir who is passed over", era.displaced == heir),
+        ("a named heir who deposes the namer", era.ruler == heir and era.displaced == namer),
+        ("a named heir who isn't of the blood", not family.blood.has(heir)),
+        ("a named heir who isn't living", not family.person(heir).is_living(era.from)),
+      ] {
+        seen.get_or_insert(kind, 0) += Int(is_there)
+      }
+    }
+  }
+
+  expect seen.keys().filter(kind => (seen.get(kind) else 0) < 10) == []
+}
+
+test "under a custom that never crowns the namer, a naming changes no reign and no line" (
+  seed: Seed,
+) {
+  family = seed.family()
+  for custom in Custom.all {
+    named = Succession(family, custom)
+    people = family.people.values().map(person => {
+      if named.eras.any(era => era.ruler == person.id) {
+        person
+      } else {
+        Person { ..person, heir: none }
+      }
+    })
+
+    plain = Succession(Family(family.name, people, family.founding), custom)
+    expect named.eras == plain.eras
+    for year in seed.years() { expect named.court_in(year) == plain.court_in(year) }
+  }
 }

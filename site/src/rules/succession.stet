@@ -2,7 +2,7 @@
 // seized, or when someone is born to an empty throne.
 import ./custom { Custom }
 import ./family { Family }
-import ./line { heirs, is_eligible, may_reign }
+import ./line { heirs, is_ahead, is_eligible, may_reign, named_heir }
 import ./person { Id, Year }
 import ./precedence { birth_year, monarchs, precedes }
 
@@ -100,11 +100,11 @@ spec fn has_the_right(family: Family, custom: Custom, rulers: [Id], id: Id, year
   may_reign(family, id, year) and heads_the_line(family, custom, rulers, id, year)
 }
 
-// The custom puts `heir` before everyone else who may reign in `year`.
+// A naming, or else the custom, puts `heir` before everyone else who may reign in `year`.
 spec fn heads_the_line(family: Family, custom: Custom, rulers: [Id], heir: Id, year: Int) -> Bool {
   every other: Id {
     if other != heir and may_reign(family, other, year) {
-      precedes(family, custom, rulers, heir, other)
+      is_ahead(family, custom, rulers, year, heir, other)
     }
   }
 }
@@ -264,8 +264,9 @@ fn next_royal_birth(family: Family, year: Int) -> Year? {
 }
 
 // How things stand under one custom in one year.
-// `deposed` has those of the heirs who have reigned.
-pub data Court { ruler: Id?, heirs: List<Id>, deposed: List<Id> = [] }
+// `deposed` has those of the heirs who have reigned, and `named` is the one whom the ruler has
+// named.
+pub data Court { ruler: Id?, heirs: List<Id>, deposed: List<Id> = [], named: Id? = none }
 
 pub fn Succession.ruler_in(self, year: Int) -> Id? {
   claim never panics
@@ -326,6 +327,10 @@ pub proof fn peace_is_as_before(succession: Succession, year: Int) {
   nothing_is_wiped_out(eras, year)
 }
 
+pub spec fn names(family: Family, namer: Id?, heir: Id) -> Bool {
+  namer is some(id) and family.people.get(id)?.heir == heir
+}
+
 // The page draws its crowns and its lines of heirs from this.
 pub fn Succession.court_in(self, year: Int) -> Court {
   claim never panics
@@ -342,15 +347,22 @@ pub fn Succession.court_in(self, year: Int) -> Court {
       == (result.heirs.has(id) and @eras.any(era => era.ruler == id and era.from <= year))
   }
 
+  // Whomever the ruler has named is first, if they may reign. The others are in the custom's order.
+  claim every id: Id {
+    (result.named == id) == (names(@family, result.ruler, id) and may_reign(@family, id, year))
+  }
+
+  claim result.named is none or result.heirs.first() == result.named
   claim every later in 0..result.heirs.size {
     every earlier in 0..later {
-      precedes(
-        @family,
-        @custom,
-        crowned_before(@eras, year + 1),
-        result.heirs[earlier],
-        result.heirs[later],
-      )
+      result.named == result.heirs[earlier]
+        or precedes(
+          @family,
+          @custom,
+          crowned_before(@eras, year + 1),
+          result.heirs[earlier],
+          result.heirs[later],
+        )
     }
   }
 
@@ -362,5 +374,6 @@ pub fn Succession.court_in(self, year: Int) -> Court {
   proof crowned_by_then(@eras, year)
   waiting = heirs(@family, @custom, rulers, year)
   crowned = Set.of(rulers)
-  Court { ruler, heirs: waiting, deposed: waiting.filter(id => crowned.has(id)) }
+  deposed = waiting.filter(id => crowned.has(id))
+  Court { ruler, heirs: waiting, deposed, named: named_heir(@family, rulers, year) }
 }

@@ -1,4 +1,4 @@
-import ./helpers { family_of, house_of_gorm, man, woman }
+import ./helpers { called, family_of, gorms_naming, house_of_gorm, man, woman }
 import ./person { Person }
 
 // Writes the eras as in "P1 0, empty 30, P2 31", with the year in which each begins.
@@ -72,10 +72,16 @@ fn reigns(family: Family, custom: Custom = :eldest_child) -> Text {
     .join(", ")
 }
 
-// Writes the line as in "Hal Dag* Eve", where Dag has been deposed.
+// Writes the line as in "Hal! Dag* Eve", where Hal has been named and Dag has been deposed.
 fn line_in(family: Family, year: Int, custom: Custom = :eldest_child) -> Text {
   court = Succession(family, custom).court_in(year)
-  court.heirs.map(id => family.person(id).name + "*".repeat(Int(court.deposed.has(id)))).join(" ")
+  court.heirs
+    .map(id => {
+      family.person(id).name
+        + "*".repeat(Int(court.deposed.has(id)))
+        + "!".repeat(Int(court.named == id))
+    })
+    .join(" ")
 }
 
 expect reigns(house_of_gorm([])) == "Gorm 20, Ada 50, Dag 60, Eve 90, Hal 95"
@@ -120,6 +126,81 @@ test "a twin can seize the empty throne at birth" {
   twin = Person { ..man(3, 31, [1]), seizes: [31] }
   family = family_of([man(1, 0, [], died: 30), man(2, 31, [1]), twin])
   expect reigns(family) == "P1 0, empty 30, P3 31 by force" and line_in(family, 31) == "P2"
+}
+
+test "a named heir alone moves up while the namer reigns, and the custom goes on from them" {
+  family = gorms_naming([("Ada", "Cai")])
+  expect line_in(family, 49) == "Ada Dag Eve Bo Finn Cai Hal"
+  expect line_in(family, 50) == "Cai! Dag Eve Bo Finn Hal"
+  expect line_in(family, 60) == "Hal Dag Eve Bo Finn"
+  expect reigns(family) == "Gorm 20, Ada 50, Cai 60, Hal 88"
+  expect line_in(family, 50, :oldest_relative) == "Cai! Bo Dag Eve Finn Hal"
+  expect reigns(family, :oldest_relative) == "Gorm 20, Ada 50, Cai 60, Dag 88, Eve 90, Hal 95"
+  expect reigns(family, :sons_first) == "Gorm 20, Bo 50, Cai 85, Hal 88"
+}
+
+test "a named heir succeeds at an abdication, and can name another" {
+  named = gorms_naming([("Ada", "Finn"), ("Finn", "Eve")])
+  family = named.with_person(called(named, "Ada").renouncing_in(55))
+  expect reigns(family) == "Gorm 20, Ada 50, Finn 55, Eve 80, Hal 95"
+  expect line_in(family, 55) == "Eve! Dag Bo Cai Hal"
+}
+
+test "to name the custom's own heir changes nothing but the tag" {
+  (family, plain) = (gorms_naming([("Ada", "Dag")]), gorms_naming([]))
+  expect reigns(family) == reigns(plain)
+  for year in 20..100 {
+    tagged = if 50 <= year <= 59 { "Dag!" } else { "Dag" }
+    expect line_in(family, year) == line_in(plain, year).replace("Dag", tagged)
+  }
+}
+
+test "a naming counts in each reign, and not while the namer is deposed" {
+  family = gorms_naming([("Dag", "Hal")], [("Bo", 65), ("Dag", 70)])
+  expect line_in(family, 64) == "Hal! Eve Bo Finn Cai"
+  expect line_in(family, 65) == "Finn Dag* Eve Cai Hal"
+  expect line_in(family, 70) == "Hal! Eve Bo* Finn Cai"
+  expect reigns(family).ends_with("Dag 70 by force, Hal 90")
+}
+
+test "a naming makes nobody eligible" {
+  named = gorms_naming([("Ada", "Hal")])
+  hal = called(named, "Hal")
+  family = named.with_person(
+    each(
+      hal.dying_in(60),
+      hal.renouncing_in(60),
+      Person { ..hal, parents: [] },
+      Person { ..hal, born: 61 },
+    )
+  )
+  expect reigns(family).starts_with("Gorm 20, Ada 50, Dag 60")
+  expect line_in(family, 59).starts_with("Hal!") == (family.person(8).claim_ends() == 60)
+}
+
+test "a named heir may be born in the year of the namer's death, but not to an empty throne" {
+  (born, expected) = each((30, "P1 0, P3 30"), (31, "P1 0, empty 30, P2 31"))
+  namer = Person { ..man(1, 0, [], died: 30), heir: 3 }
+  expect reigns(family_of([namer, man(2, born, [1]), man(3, born, [1])])) == expected
+}
+
+test "a seizure comes before a naming, unless it's the heir's own in the year that they succeed" {
+  (seizer, year, ending, displaced) = each(
+    ("Dag", 60, "Dag 60 by force, Eve 90, Hal 95", some("Cai")),
+    ("Cai", 60, "Cai 60, Hal 88", none),
+    ("Cai", 59, "Cai 59 by force, Hal 88", some("Ada")),
+  )
+
+  family = gorms_naming([("Ada", "Cai")], [(seizer, year)])
+  expect reigns(family) == "Gorm 20, Ada 50, {ending}"
+  expect Succession(family, :eldest_child).eras[2].displaced
+    == displaced.map(name => called(family, name).id)
+}
+
+test "a deposed monarch who is named is restored, which wipes out the interruption" {
+  family = gorms_naming([("Cai", "Dag")], [("Cai", 65)])
+  expect line_in(family, 65) == "Dag*! Hal Eve Bo Finn"
+  expect reigns(family).ends_with("Cai 65 by force, Dag 88, Eve 90, Hal 95")
 }
 
 expect Succession(Family.empty(), :eldest_child).eras.is_empty()
