@@ -24,6 +24,7 @@ test "each custom is explained" {
   expect tab.has_text(css("#about-sons_first"), "Sons and their branches come before daughters")
   expect tab.has_text(css("#about-oldest_relative"), "the oldest of the founder's descendants")
   expect tab.has_text(css("#about-seizures"), "A seizure holds under every custom")
+  expect tab.has_text(css("#about-naming"), "goes to the front of the line under every custom")
 }
 
 test "the keys skip, play and undo" {
@@ -41,8 +42,9 @@ test "the keys skip, play and undo" {
   expect tab.is_visible("Pause")
 }
 
-fn seed_that_parts(one: Custom, other: Custom, unrest: u8) -> Seed {
-  seeds = List.filled_by(200, luck => Seed { luck: u32(luck), size: u8(14 + Int(one)), unrest })
+fn seed_that_parts(one: Custom, other: Custom, unrest: u8, favor: u8) -> Seed {
+  seeds =
+    List.filled_by(200, luck => Seed { luck: u32(luck), size: u8(14 + Int(one)), unrest, favor })
   seeds.first_where(seed => {
     first_parting(Succession(seed.family(), one), Succession(seed.family(), other)) is not none
   }) else panic("no generated family parts these customs")
@@ -52,7 +54,8 @@ test "the page draws the crowns, the lines and the parting that the rules give" 
   set_time_limit(120s)
   chosen = Custom.all[each(0..3)]
   rival = Custom.all.filter(it => it != chosen)[each(0..2)]
-  seed = seed_that_parts(chosen, rival, each(0, 9))
+  (unrest, favor) = each((u8(0), u8(0)), (9, 0), (3, 31))
+  seed = seed_that_parts(chosen, rival, unrest, favor)
   family = seed.family()
   (gold, silver) = (Succession(family, chosen), Succession(family, rival))
   tab = open_tab("/")
@@ -71,6 +74,8 @@ test "the page draws the crowns, the lines and the parting that the rules give" 
       expect line(tab, metal) == court.heirs.map(id => "P{id}").join(" ")
       expect tab.has_text(css(".reign.{metal}"), "The throne is empty") == (court.ruler is none)
       expect tab.texts(css(".{metal} .heir:has(.deposed) b")) == court.deposed.map(id => "P{id}")
+      expect tab.texts(css(".{metal} .heir:has(.named) b")).join(" ")
+        == (court.named.map(id => "P{id}") else "")
       if court.ruler is some(id) { expect is_crowned(tab, metal, "P{id}") }
     }
   }

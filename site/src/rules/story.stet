@@ -33,6 +33,8 @@ pub fn accession(succession: Succession, era: Era) -> Text {
   match (era.displaced, previous?.id) {
     (some(id), before) if before == id => "Seizes the crown from {kin(family, id, ruler)} {when}."
     (some(id), _) => "Seizes the crown {when}, while {kin(family, id, ruler)} is passed over."
+    (none, some(before)) if previous?.heir == ruler.id =>
+      "Succeeds {kin(family, before, ruler)} as named heir {when}."
     (none, some(before)) => "Succeeds {kin(family, before, ruler)} {when}."
     (none, none) if family.is_founder(ruler.id) => "Founds the house {when}."
     (none, none) => "Takes the empty throne {when}."

@@ -1,4 +1,4 @@
-import ./helpers { family_of, house_of_gorm, man }
+import ./helpers { called, family_of, gorms_naming, house_of_gorm, man }
 import ./samples { Sample }
 
 test "each era says how it came about" {
@@ -44,6 +44,39 @@ test "a monarch who dies or renounces in the year of a seizure isn't deposed" {
 test "a seizure that changes nothing isn't told" {
   expect chronicle(Succession(house_of_gorm([("Bo", each(50, 55))]), :sons_first))
     == chronicle(Succession(house_of_gorm([]), :sons_first))
+}
+
+test "a named heir is said to succeed as one, even if the custom would have chosen them" {
+  named = gorms_naming([("Ada", "Finn"), ("Finn", "Eve")])
+  expect entries(named.with_person(called(named, "Ada").renouncing_in(55)))[1..] == [
+    "Succeeds her father Gorm in 50, aged 30. Abdicates after 5 years.",
+    "Succeeds his aunt Ada as named heir in 55, aged 10. Dies after 25 years.",
+    "Succeeds her first cousin Finn as named heir in 80, aged 38. Dies after 15 years.",
+    "Succeeds his first cousin Eve in 95, aged 48.",
+  ]
+  expect entries(gorms_naming([("Ada", "Dag")]))[2]
+    == "Succeeds his mother Ada as named heir in 60, aged 20. Dies after 30 years."
+}
+
+test "a seizure is told as one, unless the named heir makes it in the year that they succeed" {
+  (seizer, year, told) = each(
+    ("Cai", 60, "Succeeds his sister Ada as named heir in 60, aged 36."),
+    ("Cai", 59, "Seizes the crown from his sister Ada in 59, aged 35."),
+    ("Dag", 60, "Seizes the crown in 60, aged 20, while his uncle Cai is passed over."),
+  )
+
+  expect entries(gorms_naming([("Ada", "Cai")], [(seizer, year)]))[2].starts_with(told)
+}
+
+expect entries(gorms_naming([("Cai", "Dag")], [("Cai", 65)]))[4]
+  .starts_with("Succeeds his uncle Cai as named heir in 88, aged 48, and is restored.")
+
+test "a naming isn't told if the namer never reigns, or the heir comes to an empty throne" {
+  expect chronicle(Succession(gorms_naming([("Ada", "Cai")]), :sons_first))
+    == chronicle(Succession(gorms_naming([]), :sons_first))
+  namer = Person { ..man(1, 0, [], died: 30), heir: 2 }
+  expect entries(family_of([namer, man(2, 31, [1])]))[2]
+    == "Takes the empty throne in 31, at birth."
 }
 
 test "a biography lists the seizures in order" {

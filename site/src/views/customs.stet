@@ -22,6 +22,11 @@ pub view Customs() {
       "they die, renounce or are deposed, and whoever renounces leaves their children's claims as "
       "they were."
     </p>
+    <p id="about-naming">
+      <b>"A named heir,"</b>
+      " picked in a person's form, goes to the front of the line under every custom while that "
+      "person reigns, and succeeds if eligible when they die or abdicate."
+    </p>
     <p id="about-seizures">
       <b>"A seizure"</b>
       " holds under every custom, which then goes on from the seizer. The monarch is deposed, and "

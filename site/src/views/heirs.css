@@ -44,7 +44,10 @@ li:first-child .heir { border-color: var(--metal) }
   text-align: center;
 }
 
-.deposed { position: absolute; inset: -.62rem .4rem auto auto; padding-inline: .4rem; border-radius: 1rem; color: var(--night); background: var(--force); font: 600 .66rem/.9rem var(--font-sans) }
+.tags { position: absolute; inset: -.62rem .4rem auto auto; display: flex; gap: .15rem }
+.tags span { padding-inline: .3rem; border-radius: 1rem; color: var(--night); font: 600 .66rem/.9rem var(--font-sans) }
+.named { background: var(--ivory) }
+.deposed { background: var(--force) }
 
 .who { display: grid; flex: 1; line-height: 1.2 }
 .who b { font-family: var(--font-heading); font-size: .98rem; white-space: normal; overflow-wrap: anywhere }

@@ -23,6 +23,7 @@ pub view Heirs(crown: Crown) {
             place={place}
             ruler={crown.court.ruler}
             is_deposed={crown.court.deposed.has(id)}
+            is_named={crown.court.named == id}
           />
         }
       </ol>
@@ -30,7 +31,7 @@ pub view Heirs(crown: Crown) {
   </div>
 }
 
-view Heir(person: Person, place: Int, ruler: Id?, is_deposed: Bool) {
+view Heir(person: Person, place: Int, ruler: Id?, is_deposed: Bool, is_named: Bool) {
   var drawn_place = place
 
   // A browser doesn't animate an element in the frame in which it's moved within its list. So an
@@ -52,7 +53,10 @@ view Heir(person: Person, place: Int, ruler: Id?, is_deposed: Bool) {
         <b>{person.name}</b>
         <small>{@tie}</small>
       </span>
-      if is_deposed { <span class="deposed">"deposed"</span> }
+      <span class="tags">
+        if is_named { <span class="named">"named"</span> }
+        if is_deposed { <span class="deposed">"deposed"</span> }
+      </span>
     </button>
   </li>
 }

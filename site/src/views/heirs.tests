@@ -1,6 +1,7 @@
 import test_tabs { BoundingBox, BrowserTab, css, open_tab, wait }
 import ../reading {
-  is_inside, line, long_names, numbers_in, odd_names, open_gorms, open_with_heirs,
+  is_inside, line, long_names, numbers_in, odd_names, open_gorms, open_gorms_naming,
+  open_with_heirs,
 }
 
 with test_tabs
@@ -78,6 +79,33 @@ test "an heir who was passed over isn't tagged" {
   tab = open_gorms([("Bo", 50)])
   tab.type("Year", "50")
   expect line(tab, "gold") == "Finn Ada Dag Eve Cai Hal" and tagged(tab) == ["", "", ""]
+}
+
+test "a named heir is tagged in the line of each custom under which the namer reigns" {
+  tab = open_gorms_naming([("Ada", "Cai")])
+  tab.click("Compare with Sons first")
+  for (year, heirs, named) in [
+    (49, "Ada Dag Eve Bo Finn Cai Hal", ""),
+    (50, "Cai Dag Eve Bo Finn Hal", "Cai"),
+    (60, "Hal Dag Eve Bo Finn", ""),
+  ] {
+    tab.type("Year", "{year}")
+    expect line(tab, "gold") == heirs and tab.texts(css(".heir:has(.named) b")).join(" ") == named
+  }
+
+  tab.type("Year", "50")
+  tab.click("Sons first")
+  expect tab.texts(css(".silver .named")) == ["named"] and tab.count(css(".named")) == 1
+}
+
+test "a deposed monarch who is named has both tags, side by side and clear of their place" {
+  tab = open_gorms_naming([("Cai", "Dag")], [("Cai", 65)])
+  tab.resize(each(1280, 320), 800)
+  tab.type("Year", "65")
+  wait(1s)
+  expect tab.texts(css(".line li:first-child .tags span")) == ["named", "deposed"]
+  marks = tab.bounding_boxes(css(".line li:first-child :is(.place, .named, .deposed)"))
+  expect marks.map(mark => marks.count(other => other.overlaps(mark))) == [1, 1, 1]
 }
 
 // Scrolls along the line, and finds each name whole, on a card of its own.

@@ -1,7 +1,7 @@
 import test_tabs { BrowserTab, css, open_tab, wait }
 import ../reading {
-  fill_and_save, is_crowned, line, numbers_in, open_file, open_gorms, pick, reigns, rulers, select,
-  year_shown,
+  fill_and_save, is_crowned, line, numbers_in, open_file, open_gorms, open_gorms_naming, pick,
+  reigns, rulers, select, year_shown,
 }
 import ../rules/helpers { family_of, gorms, gorms_naming, man }
 import ../rules/custom { Custom }
@@ -291,4 +291,24 @@ test "a file is refused if someone names themselves or a stranger, or if the fie
   ] {
     expect refusal(tab, text.replace(`"heir":4`, field)).contains(complaint)
   }
+}
+
+test "a naming outlasts a reload and a download, and setting it back to nobody undoes it" {
+  tab = open_gorms_naming([])
+  select(tab, "Ada")
+  tab.click("Edit")
+  fill_and_save(tab, [("Named heir", "Cai")])
+  tab.reload()
+  pick(tab, "Download as a file")
+  other = open_tab("/", browser: "other")
+  open_file(other, tab.downloads()[0].body)
+  for either in [tab, other] {
+    expect reigns(either) == "King Gorm 20–50, Queen Ada 50–60, King Cai 60–88, King Hal from 88"
+  }
+
+  select(tab, "Ada")
+  tab.click("Edit")
+  tab.press_in("Named heir", "backspace")
+  tab.click("Save")
+  expect reigns(tab).ends_with("Queen Ada 50–60, King Dag 60–90, Queen Eve 90–95, King Hal from 95")
 }

@@ -1,5 +1,7 @@
 import test_tabs { css, open_tab }
-import ../reading { fill_and_save, is_crowned, line, numbers_in, open_gorms, rulers, select }
+import ../reading {
+  fill_and_save, is_crowned, line, numbers_in, open_gorms, open_gorms_naming, rulers, select,
+}
 
 with test_tabs
 
@@ -86,4 +88,11 @@ test "two customs that a seizure holds together part later, and only one of them
     "Succeeds his father Gorm in 50, aged 28.",
   ]
   expect tab.texts(css(".band.gold .seized")) == ["Bo"] and tab.count(css(".seized")) == 1
+}
+
+test "a naming can hold two customs together until the heir's death" {
+  tab = open_gorms_naming([("Ada", "Cai")])
+  tab.click("Compare with Oldest living relative")
+  expect tab.is_visible("The claims part in 88, at the death of King Cai.")
+  expect tab.has_text(css(".parting"), "They meet again in 95.")
 }

@@ -1,5 +1,7 @@
 import test_tabs { css, open_tab }
-import ../reading { fill_and_save, line, open_gorms, reigns, rulers, select, year_shown }
+import ../reading {
+  fill_and_save, line, open_gorms, open_gorms_naming, reigns, rulers, select, year_shown,
+}
 
 with test_tabs
 
@@ -121,4 +123,19 @@ test "a death or a renunciation drops one's own seizures from then on, and a rem
   select(tab, "Dag")
   tab.click("Remove")
   expect reigns(tab).ends_with("Queen Ada 50–60, Queen Eve 60–65, King Cai 65–88, King Hal from 88")
+}
+
+test "removing a named heir clears the naming, and one Undo brings back both" {
+  tab = open_gorms_naming([("Dag", "Hal")])
+  life = "Son of Ada. Born in 40, dies in 90."
+  select(tab, "Hal")
+  tab.click("Remove")
+  select(tab, "Dag")
+  expect tab.texts(css(".life")) == [life]
+  expect reigns(tab).ends_with("King Dag 60–90, Queen Eve 90–95, The throne is empty from 95")
+  tab.click("Undo")
+  expect tab.texts(css(".life")) == ["{life} Names Hal as heir."]
+  expect reigns(tab).ends_with("Queen Ada 50–60, King Dag 60–90, King Hal from 90")
+  tab.click("Redo")
+  expect tab.texts(css(".life")) == [life]
 }

@@ -1,5 +1,5 @@
 import test_tabs { css, open_tab }
-import ../reading { fill_and_save, open_gorms }
+import ../reading { fill_and_save, open_gorms, open_gorms_naming }
 
 with test_tabs
 
@@ -37,6 +37,19 @@ test "the chronicle that's copied tells of a seizure and a restoration" {
     "60–65  King Dag. Succeeds his mother Ada in 60, aged 20. Deposed after 5 years.",
     "65–70  King Cai. Seizes the crown from his nephew Dag in 65, aged 41. Deposed after 5 years.",
     "70–90  King Dag. Seizes the crown from his uncle Cai in 70, aged 30, and is restored. Dies after 20 years.",
+  ]
+}
+
+test "a named heir's succession is told above the tree and in the chronicle, and isn't force" {
+  tab = open_gorms_naming([("Ada", "Cai")])
+  told = "Succeeds his sister Ada as named heir in 60, aged 36."
+  tab.type("Year", "60")
+  expect tab.texts(css(".reign p")) == [told] and tab.count(css(".band .seized")) == 0
+  expect tab.texts(css(".chronicle .current p")) == ["{told} Dies after 28 years."]
+  tab.click("Copy the chronicle of Eldest child first")
+  expect (tab.copied() else "").lines()[3..] == [
+    "60–88  King Cai. {told} Dies after 28 years.",
+    "from 88  King Hal. Succeeds his father Cai in 88, aged 41.",
   ]
 }
 
