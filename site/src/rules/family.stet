@@ -65,11 +65,12 @@ pub fn Family.new(name: Str, people: [Person], founding: Founding?) -> Family {
 
   by_id = index_by_id(people.sorted_by(it => it.seniority()))
   if not people.all(child => child.parents.all(id => by_id.has(id))) { fail Problem.tangled_ids }
-  check_heirs(people, by_id)
 
   prove every person in people { by_id.get(person.id) == person }
   prove every _, person in by_id { people.has(person) }
   prove every child in people { possible.has_listed_parents(child, people) }
+  check_heirs(people, by_id)
+
   blood = blood_of(by_id, founding?.founder)
   prove every person in people {
     blood.has(person.id) == possible.descends(person, people, founding?.founder)
@@ -177,6 +178,9 @@ fn check_parents(child: Person, people: [Person]) {
 }
 
 fn check_heirs(people: [Person], by_id: Map<Id, Person>) {
+  proved require every id: Id { by_id.has(id) == people.any(person => person.id == id) }
+  claim succeeds == every namer in people { possible.has_possible_heir(namer, people) }
+
   for namer in people {
     heir = namer.heir else continue
     if heir == namer.id { fail Problem.names_self(namer) }

@@ -42,6 +42,10 @@ spec fn is_seized_by_another(family: Family, monarch: Id, year: Int) -> Bool {
   any id: Id { id != monarch and seizes(family, id, year) }
 }
 
+spec fn names(family: Family, namer: Id?, heir: Id) -> Bool {
+  namer is some(id) and family.people.get(id)?.heir == heir
+}
+
 // Nobody but its ruler seizes the crown during the era.
 spec fn is_undisturbed(family: Family, era: Era) -> Bool {
   every year: Int {
@@ -315,6 +319,50 @@ pub proof fn nobody_is_passed_over(succession: Succession, year: Int) {
   one_ruler_a_year(succession, year - 1)
 }
 
+// When a monarch dies or renounces, their named heir succeeds if eligible, and not by force. If
+// someone else seizes the crown that year, it's the heir who is passed over.
+pub proof fn named_heir_succeeds(succession: Succession, namer: Id, heir: Id, year: Int) {
+  spec family = succession.family
+
+  require year > Int.min_value(), succession.ruler_in(year - 1) == namer, names(family, namer, heir)
+  require not may_reign(family, namer, year), may_reign(family, heir, year)
+
+  claim any era in succession.eras {
+    era.from == year
+      and era.ruler == succession.ruler_in(year)
+      and if is_seized_by_another(family, heir, year) {
+        era.displaced == heir
+      } else {
+        era.ruler == heir and era.displaced is none
+      }
+  }
+
+  one_ruler_a_year(succession, year - 1)
+  one_ruler_a_year(succession, year)
+  monarch_is_last_crowned(succession, year - 1)
+}
+
+// The harm would be for a naming to count while the namer isn't on the throne. A new monarch who
+// didn't seize the crown was named by last year's, or else is the custom's own choice.
+pub proof fn only_the_monarch_names(succession: Succession, heir: Id, year: Int) {
+  spec family = succession.family
+  spec rulers = crowned_before(succession.eras, year)
+
+  require year > Int.min_value(),
+    succession.ruler_in(year) == heir,
+    succession.ruler_in(year - 1) != heir
+  require not seizes(family, heir, year), not names(family, succession.ruler_in(year - 1), heir)
+
+  claim every other: Id {
+    if other != heir and may_reign(family, other, year) {
+      precedes(family, succession.custom, rulers, heir, other)
+    }
+  }
+
+  nobody_is_passed_over(succession, year)
+  monarch_is_last_crowned(succession, year - 1)
+}
+
 // The harm would be for an old house's reigns or heirs to change. With no seizures, no reign begins
 // by force, and the earlier monarchs are simply everyone who has reigned.
 pub proof fn peace_is_as_before(succession: Succession, year: Int) {
@@ -325,10 +373,6 @@ pub proof fn peace_is_as_before(succession: Succession, year: Int) {
   claim monarchs(crowned_before(eras, year)) == crowned_before(eras, year).reversed()
 
   nothing_is_wiped_out(eras, year)
-}
-
-pub spec fn names(family: Family, namer: Id?, heir: Id) -> Bool {
-  namer is some(id) and family.people.get(id)?.heir == heir
 }
 
 // The page draws its crowns and its lines of heirs from this.
