@@ -2,10 +2,11 @@
 // seized, or when someone is born to an empty throne.
 import ./custom { Custom }
 import ./family { Family }
-import ./line { heirs, is_ahead, is_eligible, may_reign, named_heir }
-import ./person { Id, Year }
-import ./precedence { birth_year, monarchs, precedes }
+import ./line { heirs, is_ahead, is_eligible, is_named, may_reign, named_heir }
+import ./person { Id, Person, Year }
+import ./precedence { birth_year, branches, children_of, monarchs, precedes, years_left }
 
+part proofs/naming
 part proofs/succession
 
 // A reign, or with no ruler, a time when the throne is empty. `until` is the year in which the next
@@ -361,6 +362,45 @@ pub proof fn only_the_monarch_names(succession: Succession, heir: Id, year: Int)
 
   nobody_is_passed_over(succession, year)
   monarch_is_last_crowned(succession, year - 1)
+}
+
+// Under a custom that never crowns the namer, it changes no reign and no line to name an heir, to
+// name another, or to name nobody.
+pub proof fn uncrowned_namer_changes_nothing(
+  one: Succession,
+  other: Succession,
+  namer: Id,
+  heir: Id?,
+  year: Int,
+) {
+  spec before = one.court_in(year)
+  spec after = other.court_in(year)
+
+  require differ_by_naming(one.family, other.family, namer, heir), one.custom == other.custom
+  require every era in one.eras { era.ruler != namer }
+  require Int.min_value() < year < Int.max_value()
+
+  claim before.ruler == after.ruler and before.heirs == after.heirs and before.named == after.named
+
+  spec rulers = crowned_before(one.eras, year + 1)
+  same_past(one, other, namer, heir, year)
+  same_past(one, other, namer, heir, year + 1)
+  crowned_by_then(one.eras, year - 1)
+  crowned_by_then(one.eras, year)
+  same_answers(
+    one.family,
+    other.family,
+    namer,
+    heir,
+    one.custom,
+    crowned_before(one.eras, year),
+    year,
+  )
+  same_answers(one.family, other.family, namer, heir, one.custom, rulers, year)
+  same_ruler(one, other, year)
+  if before.ruler is some(ruler) { same_person(one.family, other.family, namer, heir, ruler) }
+  prove before.named == after.named
+  same_line(one.family, one.custom, rulers, before.named, before.heirs, after.heirs)
 }
 
 // The harm would be for an old house's reigns or heirs to change. With no seizures, no reign begins
