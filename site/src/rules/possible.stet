@@ -168,9 +168,7 @@ pub proof fn removal_is_possible(
 
   prove have_own_ids(kept)
   prove every person in left { has_possible_life(person) }
-  prove every at in 0..left.size { has_possible_parents(left[at], left) } by {
-    prove has_possible_parents(kept[at], kept)
-  }
+  prove every at in 0..left.size { has_possible_parents(left[at], left) }
 
   prove every at in 0..left.size { has_listed_parents(left[at], left) } by {
     prove has_listed_parents(kept[at], people)

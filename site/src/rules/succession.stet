@@ -183,8 +183,6 @@ fn era_from(family: Family, custom: Custom, rulers: [Id], year: Year) -> Era {
   // A seizer is eligible, so no seizure falls on an empty throne.
   prove every then: Int {
     every id: Id { not seizes(family, id, then) or may_reign(family, id, then) }
-  } by {
-    seizer_is_eligible(family, id, then)
   }
 
   lawful = lawful_ruler(family, custom, rulers, year)
@@ -210,11 +208,7 @@ fn seizer_in(family: Family, year: Year) -> Id? {
   claim every id: Id { (result == id) == seizes(family, id, year) }
 
   for id, person in family.people {
-    if person.seizes.has(year) {
-      prove every other: Id { other == id or not seizes(family, other, year) }
-
-      return id
-    }
+    if person.seizes.has(year) { return id }
   }
 
   none
@@ -383,10 +377,11 @@ pub proof fn uncrowned_namer_changes_nothing(
   claim before.ruler == after.ruler and before.heirs == after.heirs and before.named == after.named
 
   spec rulers = crowned_before(one.eras, year + 1)
+
+  // The reigns before this year settle its ruler, and with that ruler's they settle its line.
   same_past(one, other, namer, heir, year)
   same_past(one, other, namer, heir, year + 1)
   crowned_by_then(one.eras, year - 1)
-  crowned_by_then(one.eras, year)
   same_answers(
     one.family,
     other.family,

@@ -46,7 +46,6 @@ proof fn naming_keeps_parents(people: [Person], namer: Id, heir: Id?, parent: Id
     == people.filter(it => it.parents.has(parent)).map(it => it.id)
 
   if people.size > 0 {
-    prove people == people[..people.size - 1] + [people[people.size - 1]]
     naming_keeps_parents(people[..people.size - 1], namer, heir, parent)
   }
 }
@@ -63,7 +62,6 @@ proof fn same_children(
   claim children_of(one, custom, parent) == children_of(other, custom, parent)
 
   naming_keeps_parents(one.people.values(), namer, heir, parent)
-  prove children_of(one, :eldest_child, parent) == children_of(other, :eldest_child, parent)
   prove every id: Id { one.people.get(id)?.sex == other.people.get(id)?.sex } by {
     same_person(one, other, namer, heir, id)
   }
@@ -157,7 +155,6 @@ proof fn year_adds_its_ruler(succession: Succession, year: Int) {
       rulers
     }
 
-  one_ruler_a_year(succession, year)
   monarch_is_last_crowned(succession, year)
   if succession.eras.find_where(era => era.from == year) is some(at) {
     one_era_begins(succession.eras, at, year)
@@ -176,7 +173,6 @@ proof fn one_era_begins(eras: [Era], at: Int, year: Int) {
     == crowned_before(eras, year) + [eras[at]].filter_map(era => era.ruler)
 
   spec final = eras.size - 1
-  prove eras == eras[..final] + [eras[final]]
   if at < final {
     one_era_begins(eras[..final], at, year)
   } else {
@@ -209,6 +205,8 @@ proof fn same_past(one: Succession, other: Succession, namer: Id, heir: Id?, yea
     crowned_by_then(one.eras, year - 2)
     same_answers(one.family, other.family, namer, heir, one.custom, rulers, year - 1)
     same_ruler(one, other, year - 1)
+
+    // Last year had the same ruler in both, so it adds the same to each.
     year_adds_its_ruler(one, year - 1)
     year_adds_its_ruler(other, year - 1)
   }
@@ -240,7 +238,6 @@ proof fn same_line(
 
   if one.size > 0 {
     prove other.has(one[0]) and one.has(other[0])
-    prove one[0] == other[0]
     prove not one[1..].has(one[0]) and not other[1..].has(one[0])
     same_line(family, custom, rulers, named, one[1..], other[1..])
   }

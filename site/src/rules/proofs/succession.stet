@@ -43,10 +43,6 @@ proof fn crowning_keeps_the_past(eras: [Era], latest: Era) {
   }
 }
 
-proof fn seizer_is_eligible(family: Family, id: Id, year: Int) {
-  claim if seizes(family, id, year) { may_reign(family, id, year) and family.is_founded(year - 1) }
-}
-
 proof fn crowned_by_then(eras: [Era], year: Int) {
   claim every id: Id {
     crowned_before(eras, year + 1).has(id) == eras.any(era => era.ruler == id and era.from <= year)
@@ -91,8 +87,6 @@ proof fn nothing_is_wiped_out(eras: [Era], year: Int) {
     spec earlier = eras[..eras.size - 1]
     nothing_is_wiped_out(earlier, year)
     if latest.ruler is some(id) and latest.from < year {
-      prove crowned_before(eras, year) == crowned_before(earlier, year) + [id]
-      crowned_by_then(earlier, year - 1)
       prove not crowned_before(earlier, year).has(id)
     }
   }
