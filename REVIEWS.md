@@ -56,3 +56,53 @@ These follow README.md, or it doesn't say. I saw each of them.
 - **"Dies in…" is offered for people who can't die then.** In the first sample in 430, Maren's is refused because Elspeth is born in 448, and Rosamund's, Osric's and Wystan's are refused too. To see what follows if an heir dies young, she first has to take away that heir's later children.
 - **"Someone new" goes into whichever house is open when it's saved.** Fill it in with no parents, and open another house in a second tab. Save adds the person to that house, with no warning.
 - **The warning about an heir who wasn't picked misleads when there's already one.** Ada names Cai. Type "Eve" without picking her, and the form says "save again to go without", but that keeps Cai. Typing "Cai" says "Nobody has that name yet."
+
+## 2027-01-08, second review, at e881b77
+
+I found three more bugs, all small. None loses work or changes who reigns. The code is as it was in the review above, so that review's bugs are still open.
+
+### What I tried
+
+All of it was on the released page, in Chromium, and in places where the first review didn't look. I didn't check the order of succession again.
+
+- **Small screens:** emulated touch at 390 by 800, 320 by 640 and 800 by 360, with taps, a pan, the timeline and the form. Also dark mode.
+- **The view:** following the crown through tall and wide trees, with and without someone selected, Tab through 45 cards of a zoomed tree, and edits that rearrange the tree.
+- **The family roll:** sorting and searching with accents, blanks and years below zero, and opening a small house while on a later page of a large one.
+- **The form and the keys:** Enter and Escape in the lists of parents and heirs, ten ways to write a year, double presses on "What if…", and the shortcuts with the focus in various places.
+- **Files and storage:** other encodings, a picture, values of the wrong type, control characters in a name, 50,000 nested lists, and a browser that blocks storage.
+- **Size:** playing a house of 1,000 years to its end, and the form, the roll and Pause with up to 1,500 people.
+- **At random:** about 2,800 clicks, edits, undos and changes of house across two tabs. Nothing panicked, and after each one the tree, the line, the timeline, the chronicle and the saved house agreed.
+
+### Bugs, worst first
+
+**1. A file that isn't UTF-8 gets "Something went wrong."** A writer can make one by editing her download and saving it as "ANSI" or "Unicode".
+
+- *Input:* choose this file in "Open a file…". It's the same with `UTF-16` in place of `CP1252`, and with a PNG.
+
+      echo '{"name":"Ash","founding":{"founder":1,"year":20},"people":[{"id":1,"name":"Ève","sex":"female","born":0}]}' | iconv -f UTF-8 -t CP1252 > ash.json
+
+- *Right answer:* it opens, or it's refused with a word about the file. One that's cut short gets "That file doesn't hold a house that this page can read."
+- *What it did:* the dialog closes, and the page shows only its notice for an unhandled error, "Something went wrong." The console has `error: not_a_house`. The open house is unchanged, and the same text in UTF-8 opens.
+
+**2. An edit can carry the crown out of sight, and the view doesn't follow.**
+
+- *Input:* at 390 by 800, in the first sample, choose "Sons first" and press "Next succession". It's 431, and King Edmer is in the middle of the tree. Edit him, change "Born" from 404 to 408, and save.
+- *Right answer:* his card and the crown stay in sight. README.md says that "the view follows the chosen custom's crown whenever it moves", and it does follow if he's born in 411, which crowns Corvin.
+- *What it did:* his branch changes places with Rosamund's, and the crown goes off the right edge. Only his coat of arms is left in sight, even after his details are closed. Pressing his name above the tree brings him back.
+
+**3. The chronicle hides the end of a reign's dates, if they have six digits and are below zero.**
+
+- *Input:* at 1280 by 800, open this file and look at the chronicle.
+
+      {"name":"Ash","founding":{"founder":1,"year":-100080},"people":[{"id":1,"name":"Ada","sex":"female","born":-100100,"died":-100050}]}
+
+- *Right answer:* "-100080–-100050" can be read, since the page accepts those years.
+- *What it did:* the dates run under the entry's dot, which covers the 5. Five digits below zero just fit, as do six above it.
+
+### For the owner to decide
+
+README.md doesn't rule these out. I saw each of them.
+
+- **Typing a whole name and pressing Enter can pick someone else.** Gorm has the daughters Maeve (born 20) and Eve (22). Type "Eve" in his "Named heir" and press Enter, and Maeve is picked. A second Enter saves that. In the House of Gorm, "Da" in "Parents" likewise picks Ada and not Dag. Should an exact match come first?
+- **The form's lists need a name's accents, and the roll doesn't.** With Éloi in the house, "Eloi" in "Named heir" gets "Nobody has that name yet.", while the roll's search finds him.
+- **On a phone, dragging can't reach every year of a long house.** With a timeline from 20 to 1043, at 390 wide, each pixel is about three years: 476, 479, 482. No button steps by one year, and "What if…" only offers the year that's shown.
