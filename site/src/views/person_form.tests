@@ -2,7 +2,8 @@ import json
 import test_tabs { css, open_tab, wait }
 import ../reading { fill_and_save, line, open_gorms, open_gorms_naming, reigns, rulers, select }
 import ../rules/family { Family }
-import ../rules/helpers { gorms_naming, man }
+import ../rules/helpers { gorms_naming, man, woman }
+import ../rules/person { Person }
 import ../rules/samples { Sample }
 
 with test_tabs
@@ -229,4 +230,46 @@ test "a form doesn't name a stranger whom another tab has put in the heir's plac
   tab.click("Save")
   expect tab.is_visible("Hal was changed in another tab. Cancel, and look again.")
   expect tab.has_text(css(".named-heir"), "Hal (born 47)")
+}
+
+test "typing a whole name and pressing Enter picks that person" {
+  var family =
+    Family.empty().with_person(Person { ..man(1, 0, [], died: 50), name: "Gorm" }, crowned: 20)
+  for (id, name, born, died) in [(2, "Maeve", 20, 70), (3, "Evelyn", 21, 75), (4, "Eve", 22, 80)] {
+    family = family.with_person(Person { ..woman(id, born, [1], died: died), name })
+  }
+
+  (maeve, evelyn, eve) = ("Maeve (20–70)", "Evelyn (21–75)", "Eve (22–80)")
+  tab = open_tab("/")
+  tab.store(:unsent, "house", json.encode(family))
+  select(tab, "Gorm")
+  tab.click("Edit")
+
+  // The last three are one key after another, so the first in the list changes under her hands.
+  for (typed, listed) in [
+    (" eve ", [eve, evelyn, maeve]),
+    ("", [maeve, evelyn, eve]),
+    ("E", [evelyn, eve, maeve]),
+    ("Ev", [evelyn, eve, maeve]),
+    ("Eve", [eve, evelyn, maeve]),
+  ] {
+    tab.type("Named heir", typed)
+    expect tab.texts(css("[role=option]")).join(", ") == listed.join(", ")
+  }
+
+  for _ in 0..2 { tab.press("enter") }
+
+  expect reigns(tab).starts_with("King Gorm 20–50, Queen Eve 50–80")
+  expect tab.texts(css(".chronicle p"))[1].contains("as named heir")
+}
+
+test "Enter picks a parent whose name begins with what was typed, before an elder who only has it" {
+  tab = open_gorms_naming([])
+  tab.click("Add a person")
+  tab.type("Parents", "Da")
+  expect tab.texts(css("[role=option]")) == ["Dag (40–90)", "Ada (20–60)"]
+  tab.press("enter")
+  fill_and_save(tab, [("Name", "Ida"), ("Born", "60")])
+  tab.press_in(css("[data-name=Ida]"), "enter")
+  expect tab.texts(css(".life")) == ["Daughter of Dag. Born in 60."]
 }
