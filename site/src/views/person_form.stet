@@ -1,10 +1,10 @@
 // The dialog in which a person is added or changed.
 import icons { Icon }
-import unicode
 import widgets/combobox { MultiSelect, Option }
 import widgets/dialog
 import ../rules/draft { PersonDraft }
 import ../rules/person { Id, Person, Sex }
+import ../rules/search { find_people }
 import ../state/house
 import ../state/playback
 
@@ -170,9 +170,7 @@ view PeopleField(
   on.change: List<Person>,
 ) {
   var search = ""
-  live matches = house.family.people.values().filter(candidate => {
-    candidate.id != except and unicode.lower(candidate.name).contains(unicode.lower(@search.trim()))
-  })
+  live matches = find_people(house.family, @search, except)
 
   fn person_for(option: Option) -> Person? {
     picked = try option.value.to_int()
