@@ -18,7 +18,13 @@ pub fn find_people(family: Family, typed: Str, except: Id?) -> List<Person> {
   }
 
   wanted = plain(typed)
-  family.people.values().filter(it => it.id != except and plain(it.name).contains(wanted))
+  family.people.values()
+    .filter(it => it.id != except and plain(it.name).contains(wanted))
+    .sorted_by(it => distance(plain(it.name), wanted))
+}
+
+fn distance(name: Str, wanted: Str) -> Int {
+  if name == wanted { 0 } else if name.starts_with(wanted) { 1 } else { 2 }
 }
 
 // A whole name comes first, then one that begins with what's wanted, and otherwise the elder does.
