@@ -2,13 +2,13 @@
 import browser
 import icons { Icon }
 import json
-import unicode
 import uploads
 import widgets/dialog
 import widgets/menus { Menu, MenuItem }
 import widgets/toasts
 import ../rules/family { Family }
 import ../rules/house_file { Refusal, read_house }
+import ../rules/renaming { Renaming }
 import ../rules/samples { Sample }
 import ../state/house
 import ../state/playback
@@ -68,11 +68,11 @@ fn download() {
 }
 
 view RenameDialog() {
-  var name = house.family.name
+  var entry = Renaming.of(house.family)
   var complaint: Text? = none
 
   fn save() {
-    renamed = house.family.renamed(unicode.trim(@name)) catch problem {
+    renamed = @entry.applied_to(house.family) catch problem {
       @complaint = problem.explain()
       return
     }
@@ -82,7 +82,7 @@ view RenameDialog() {
 
   <dialog.Dialog aria-label="Rename the house" on.close={@asking = :nothing}>
     <form on.submit={save()}>
-      <label>"Name of the house" <input autofocus value={edit @name}/></label>
+      <label>"Name of the house" <input autofocus value={edit @entry.name}/></label>
       if @complaint is some(complaint) { <p class="alert danger" role="alert">{complaint}</p> }
       <footer>
         <button type="button" on.click={@asking = :nothing}>"Cancel"</button>
