@@ -3,6 +3,7 @@ import unicode
 import ./family { Family }
 import ./person { Id }
 import ./possible { is_fit_name }
+import ./problem { Problem }
 
 pub data Renaming { original: Text, name: Text }
 
@@ -24,15 +25,14 @@ pub fn Renaming.applied_to(self, family: Family) -> Family {
     every id: Id { result.people.get(id) == family.people.get(id) }
   }
 
+  if family.name != @original { fail Problem.changed_elsewhere("The house") }
   family.renamed(unicode.trim(@name))
 }
 
 // The harm would be to replace a name that the writer never saw. The house was `seen` when the
 // dialog was opened, and is `latest` when it's saved.
 pub proof fn unseen_name_is_kept(seen: Family, latest: Family, typed: Text) {
-  require latest.name != seen.name
-
   claim if Renaming { ..Renaming.of(seen), name: typed }.applied_to(latest) returns saved {
-    saved.name == latest.name
+    saved.name == latest.name or latest.name == seen.name
   }
 }
