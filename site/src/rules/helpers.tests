@@ -59,6 +59,18 @@ pub fn gorms_naming(namings: [(Str, Str)], seizures: [(Str, Year)] = []) -> Fami
   family
 }
 
+// A house in which everyone has three sons, until the last generation. Its founding is Gorm's.
+pub fn threes(generations: Int) -> Family {
+  var people: List<Person> = [man(1, 0, [], died: 60)]
+  for id in 2..=(3.pow(generations) - 1) / 2 {
+    father = copy people[(id + 1) / 3 - 1]
+    people.push(man(id, father.born + 25, [father.id], died: father.born + 85))
+  }
+
+  named = people.map(it => Person { ..it, name: "Person {it.id}" })
+  Family("Threes", named, Founding { founder: 1, year: 20 })
+}
+
 pub fn called(family: Family, name: Str) -> Person {
   family.people.values().first_where(it => it.name == name) else panic("nobody has that name")
 }

@@ -1,8 +1,11 @@
+import json
 import test_tabs { BoundingBox, BrowserTab, css, open_blank_tab, open_tab, wait }
 import ../reading {
-  fill_and_save, is_inside, long_names, odd_names, open_with_heirs, pick, rulers, select,
+  fill_and_save, is_inside, long_names, odd_names, open_file, open_with_heirs, pick, rulers, select,
   year_shown,
 }
+import ../rules/family { Family }
+import ../rules/helpers { gorms_naming, threes }
 
 with test_tabs
 
@@ -172,6 +175,37 @@ test "a card that's clicked at the frame's edge doesn't move out from under the 
   expect tab.bounding_box(css("[data-name=Edmer] .plate")) == before
   tab.pointer_up()
   expect tab.texts(css(".portrait h3")) == ["Edmer"]
+}
+
+fn open_house(tab: BrowserTab, family: Family) {
+  open_file(tab, json.encode(family))
+  if tab.is_visible("Replace") { tab.click("Replace") }
+  wait(1s)
+}
+
+fn is_crown_in_sight(tab: BrowserTab) -> Bool {
+  is_in_sight(tab, ".crown.gold") and is_in_sight(tab, ".member.gold .plate")
+}
+
+fn card_pixels(tab: BrowserTab) -> F64 { tab.bounding_box(css(".member.gold .plate")).height }
+
+fn cards_in_box(tab: BrowserTab) -> Int {
+  box = tab.bounding_box(css(".tree"))
+  tab.bounding_boxes(css(".plate")).count(card => is_inside(card, box))
+}
+
+test "a house doesn't keep the zoom of another that has the same founding" {
+  set_time_limit(120s)
+  tab = open_at_size(1280, 800)
+  open_house(tab, threes(5))
+  open_house(tab, gorms_naming([]))
+  expect card_pixels(tab).round() == 66.0 and is_crown_in_sight(tab) and cards_in_box(tab) == 8
+  tab.click("Undo")
+  wait(1s)
+  expect card_pixels(tab).round() == 37.0 and is_crown_in_sight(tab)
+  tab.click("Redo")
+  wait(1s)
+  expect card_pixels(tab).round() == 66.0 and is_crown_in_sight(tab) and cards_in_box(tab) == 8
 }
 
 test "a distant parent's line has a dot on that parent's card, and one on the child's" {
