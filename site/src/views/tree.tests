@@ -208,6 +208,44 @@ test "a house doesn't keep the zoom of another that has the same founding" {
   expect card_pixels(tab).round() == 66.0 and is_crown_in_sight(tab) and cards_in_box(tab) == 8
 }
 
+// How the crown is framed: the size of its wearer's card, and where that is in the tree's box.
+fn framing(tab: BrowserTab) -> List<F64> {
+  (card, box) = (tab.bounding_box(css(".member.gold .plate")), tab.bounding_box(css(".tree")))
+  [card.height, card.x - box.x, card.y - box.y].map(pixels => pixels.round())
+}
+
+type Arrival = opened | opened_again | undone | redone | opened_in_another_tab
+
+test "however a house arrives, and whatever was in sight before, it's framed as after a reload" {
+  set_time_limit(120s)
+  gorms = gorms_naming([]).renamed("Threes")
+  (width, last, next) = each((1280, threes(4), gorms), (390, gorms, threes(4)))
+  arrival = Arrival.all[each(0..Arrival.all.size)]
+  tab = open_at_size(width, 800)
+  for family in match arrival {
+    :opened | :opened_in_another_tab => [last][..]
+    :opened_again => [next]
+    :undone => [next, last]
+    :redone => [last, next]
+  } {
+    open_house(tab, family)
+  }
+
+  if arrival == :redone { tab.click("Undo") }
+  tab.click("Zoom in")
+  tab.press_in(css("#card-8"), "shift+tab")
+  wait(1s)
+  match arrival {
+    :opened | :opened_again => open_house(tab, next)
+    :undone => tab.click("Undo")
+    :redone => tab.click("Redo")
+    :opened_in_another_tab => tab.store(:unsent, "house", json.encode(next))
+  }
+
+  wait(1s)
+  expect framing(tab) == framing(open_at_size(width, 800))
+}
+
 test "a distant parent's line has a dot on that parent's card, and one on the child's" {
   tab = open_at_size(1280, 800)
   expect tab.count(css(".distant")) == 0
