@@ -21,13 +21,36 @@ live saved = storage.slot(
   Sample.varrow.family(),
   from_text: try_read_house,
   area: :unsent,
-  on.outside_change: @history.clear(),
+  on.outside_change: hear_other_tab(),
 )
 
 pub live family = @saved.value
 pub live is_unreadable = @saved.is_unreadable
 pub live can_undo = @history.can_undo()
 pub live can_redo = @history.can_redo()
+
+// Counts the times that a house has been opened, or brought back by Undo or Redo.
+pub var arrivals = 0
+
+// What this tab last saved or heard of.
+var known = @family
+
+fn hear_other_tab() {
+  @history.clear()
+  if is_another_house(@known, @family) { @arrivals += 1 }
+  @known = @family
+}
+
+// Another tab doesn't say whether it made an edit or opened a house. But an edit only changes the
+// house's name, or one person's name and birth, or else adds or removes one person.
+fn is_another_house(before: Family, after: Family) -> Bool {
+  added = after.people.count((id, _) => not before.people.has(id))
+  gone = before.people.count((id, then) => {
+    not (after.people.get(id) is some(now) and now.name == then.name and now.born == then.born)
+  })
+
+  added + gone + Int(before.name != after.name) > 1
+}
 
 fn current() -> Version { Version { family: @family, house_number: @house_number } }
 
@@ -42,7 +65,7 @@ fn save(changed: Version) -> ignorable Bool {
   })
 
   if not is_saved {
-    @history.clear()
+    hear_other_tab()
     toasts.show("Another tab has just changed the house. Look, and try again.")
     return false
   }
@@ -50,11 +73,12 @@ fn save(changed: Version) -> ignorable Bool {
   // Only a step that adds and removes nobody is sure to leave each id with its owner.
   if changed.house_number != @house_number {
     selection.clear()
+    @arrivals += 1
   } else if selected is some(id) and changed.family.people.size == shown.people.size {
     selection.set(id)
   }
 
-  @house_number = changed.house_number
+  (@house_number, @known) = (changed.house_number, changed.family)
   true
 }
 
@@ -69,6 +93,8 @@ pub fn change_to(changed: Family) -> ignorable Bool {
 }
 
 pub fn replace_with(other: Family) {
+  // Opening the house that's already open is no step, but it's shown afresh like any other.
+  if other == @family { @arrivals += 1 }
   step_to(Version { family: other, house_number: @house_number + 1 })
 }
 

@@ -54,7 +54,7 @@ pub view Tree() {
   live crown_area = @drawing.crown_area(crowns.all.first()?.court.ruler)
 
   task frame_each_house {
-    restart on house.family.founding
+    restart on house.arrivals, house.family.founding
 
     await next_draw()
     viewport = measure() else return
