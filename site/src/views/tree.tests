@@ -246,6 +246,26 @@ test "however a house arrives, and whatever was in sight before, it's framed as 
   expect framing(tab) == framing(open_at_size(width, 800))
 }
 
+test "a wide family opens with names that can be read, and can be zoomed in on or shown whole" {
+  set_time_limit(120s)
+  (generations, width) = each((6, 390), (7, 1280))
+  family = threes(generations)
+  tab = open_at_size(width, 800)
+  open_house(tab, family)
+  expect_to_be_readable(tab, family)
+}
+
+fn expect_to_be_readable(tab: BrowserTab, family: Family) {
+  pixels = card_pixels(tab)
+  expect pixels >= 36.0 and is_crown_in_sight(tab)
+  tab.click("Zoom in")
+  wait(1s)
+  expect card_pixels(tab) > 1.9 * pixels
+  tab.click("Show all")
+  wait(1s)
+  expect cards_in_box(tab) == family.people.size
+}
+
 test "a distant parent's line has a dot on that parent's card, and one on the child's" {
   tab = open_at_size(1280, 800)
   expect tab.count(css(".distant")) == 0
