@@ -5,7 +5,8 @@ import ../reading {
   year_shown,
 }
 import ../rules/family { Family }
-import ../rules/helpers { gorms_naming, threes }
+import ../rules/helpers { family_of, gorms_naming, man, threes }
+import ../rules/person { Person }
 
 with test_tabs
 
@@ -251,6 +252,25 @@ test "a wide family opens with names that can be read, and can be zoomed in on o
   (generations, width) = each((6, 390), (7, 1280))
   family = threes(generations)
   tab = open_at_size(width, 800)
+  open_house(tab, family)
+  expect_to_be_readable(tab, family)
+}
+
+// The founder heads a single line of this many generations, and the last has all these children.
+fn long_and_wide(generations: Int, children: Int) -> Family {
+  line = List.filled_by(generations, i => man(i + 1, i + 1, [i]))
+  brood = List.filled_by(children, i => Person {
+    ..man(generations + 1 + i, generations + 1, [generations]),
+    name: "W".repeat(40),
+  })
+
+  family_of([man(0, 0, [])] + line + brood)
+}
+
+test "so does a family of any shape, on the narrowest phone" {
+  set_time_limit(120s)
+  family = each(long_and_wide(300, 0), long_and_wide(0, 600), long_and_wide(200, 200))
+  tab = open_at_size(320, 800)
   open_house(tab, family)
   expect_to_be_readable(tab, family)
 }
