@@ -3,11 +3,17 @@ import extra/zoomable { Zoom }
 import extra/zoomable/zoom { Extent }
 import ./chart { Frame }
 
-pub const closest_zoom = 24.0
-
 // These are sizes on the screen, where 1 is a pixel for each unit of the drawing.
 const too_small = 0.55
 const readable = 0.8
+
+// A Zoom holds no larger scale than this.
+const largest_scale = 1000.0
+
+// However large a picture is, it can be zoomed in on until about one card fills the box.
+pub fn closest_zoom(picture: Frame) -> F64 {
+  (F64(max(picture.width, picture.height)) / 100.0).clamp(24.0, largest_scale)
+}
 
 // A drawing, in a box of this many pixels.
 pub data Viewport { frame: Frame, width: F64, height: F64 }
@@ -17,7 +23,7 @@ fn Viewport.fit(self) -> F64 {
 }
 
 pub fn Viewport.opening_zoom(self) -> Zoom {
-  Zoom.new(scale: if @fit() < too_small { min(readable / @fit(), closest_zoom) } else { 1.0 })
+  Zoom.new(scale: if @fit() < too_small { readable / @fit() } else { 1.0 })
 }
 
 // Centers the view on `area`, unless all of it is comfortably in sight already.

@@ -61,6 +61,6 @@ test "a drawing of any size opens at a size that can be read, with its crown in 
     expect view.scale == 1.0
   }
 
-  expect 2.0 * view.scale <= closest_zoom
+  expect 2.0 * view.scale <= closest_zoom(frame)
   expect shows(viewport, view, crown)
 }

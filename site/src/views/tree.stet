@@ -87,7 +87,7 @@ pub view Tree() {
   }
 
   <div class="tree">
-    <Zoomable label="Family tree" fills={true} most={closest_zoom} zoom={edit @zoom}>
+    <Zoomable label="Family tree" fills={true} most={closest_zoom(@frame)} zoom={edit @zoom}>
       <svg class="chart" viewBox="{@frame.left} {@frame.top} {@frame.width} {@frame.height}">
         for link in @drawing.links key (link.parent, link.child) {
           if not link.is_distant { <path class="descent" d={link.path}/> }
