@@ -7,8 +7,21 @@ import ./chart { Frame }
 const too_small = 0.55
 const readable = 0.8
 
-// A Zoom holds no larger scale than this.
+// A Zoom holds no larger scale than this, which isn't enough to read the widest drawings. So a
+// close look at one that's wider than `strip_width` is a zoom on just a strip of it.
 const largest_scale = 1000.0
+pub const strip_width = 100_000
+
+// What's in sight. `strip` is the x that the strip was cut around, if there is one.
+pub data Shot { zoom: Zoom = Zoom.new(), strip: Int? = none }
+
+// The part of the drawing that's zoomed.
+pub fn Shot.picture(self, whole: Frame) -> Frame {
+  middle = @strip else return whole
+  width = min(whole.width, strip_width)
+  left = (middle - width / 2).clamp(whole.left, whole.left + whole.width - width)
+  Frame { ..whole, left, width }
+}
 
 // However large a picture is, it can be zoomed in on until about one card fills the box.
 pub fn closest_zoom(picture: Frame) -> F64 {
@@ -22,21 +35,62 @@ fn Viewport.fit(self) -> F64 {
   min(@width / F64(@frame.width), @height / F64(@frame.height))
 }
 
-pub fn Viewport.opening_zoom(self) -> Zoom {
-  Zoom.new(scale: if @fit() < too_small { readable / @fit() } else { 1.0 })
+fn Viewport.cut_to(self, shot: Shot) -> Viewport {
+  Viewport { ..self, frame: shot.picture(@frame) }
+}
+
+// A house opens whole if it can be read that way, and otherwise on its crown.
+pub fn Viewport.opening_shot(self, crown: Frame) -> Shot {
+  strip = if @frame.width > strip_width { some(crown.middle()) } else { none }
+  fit = @cut_to(Shot { strip }).fit()
+  zoom = Zoom.new(scale: if fit < too_small { readable / fit } else { 1.0 })
+  @bring_into_sight(Shot { zoom, strip }, crown)
 }
 
 // Centers the view on `area`, unless all of it is comfortably in sight already.
-pub fn Viewport.bring_into_sight(self, zoom: Zoom, area: Frame) -> Zoom {
-  // A Zoom's x and y are shares of the picture, which is as wide as the box, and as tall as the
-  // drawing.
+pub fn Viewport.bring_into_sight(self, shot: Shot, area: Frame) -> Shot {
+  Shot { zoom, .. } = shot
+  (x, y) = @cut_to(shot).spans(area)
+  if x.is_in_sight(zoom.x, zoom.scale) and y.is_in_sight(zoom.y, zoom.scale) { return shot }
+
+  @centered_on(shot, area)
+}
+
+fn Viewport.centered_on(self, shot: Shot, area: Frame) -> Shot {
+  (scale, strip) = (shot.zoom.scale, shot.strip.map(_ => area.middle()))
+  (x, y) = @cut_to(Shot { strip }).spans(area)
+  Shot { zoom: Zoom.new(scale, x.centered(scale), y.centered(scale)), strip }
+}
+
+// Shows the same thing from a new strip, once she has zoomed far in on the whole drawing or moved
+// far along the last strip. Zooming all the way out goes back to the whole.
+pub fn Viewport.recut(self, shot: Shot) -> Shot {
+  Shot { zoom, strip } = shot
+  if zoom.scale == 1.0 { return Shot {} }
+
+  before = @cut_to(shot)
+  middle = F64(before.frame.middle()) + (zoom.x - 0.5) * @width / before.fit()
+  has_room = match strip {
+    some(x) => (middle - F64(x)).abs() < F64(strip_width) / 8.0
+    none => zoom.scale < largest_scale / 10.0
+  }
+
+  if has_room { return shot }
+
+  cut = Shot { strip: middle.to_int() else panic("a Zoom is never NaN") }
+  after = @cut_to(cut)
+  x = 0.5 + (middle - F64(after.frame.middle())) * after.fit() / @width
+  Shot { ..cut, zoom: Zoom.new(zoom.scale * (before.fit() / after.fit()), x, zoom.y) }
+}
+
+// A Zoom's x and y are shares of the picture, which is as wide as the box, and as tall as the
+// drawing.
+fn Viewport.spans(self, area: Frame) -> (Span, Span) {
   across = Extent(@width, @width)
   down = Extent(@height, F64(@frame.height) * @fit())
   x = Span.of(area.left - @frame.left, area.width, @frame.width, @fit(), across)
   y = Span.of(area.top - @frame.top, area.height, @frame.height, @fit(), down)
-  if x.is_in_sight(zoom.x, zoom.scale) and y.is_in_sight(zoom.y, zoom.scale) { return zoom }
-
-  Zoom.new(zoom.scale, x.centered(zoom.scale), y.centered(zoom.scale))
+  (x, y)
 }
 
 // One direction of an area, in shares of the picture.

@@ -9,7 +9,8 @@ fn is_shown(from: F64, length: Int, fit: F64, extent: Extent, middle: F64, scale
   size > extent.frame or (-0.01 < start and start + size < extent.frame + 0.01)
 }
 
-fn shows(viewport: Viewport, view: Zoom, area: Frame) -> Bool {
+fn shows(whole: Viewport, shot: Shot, area: Frame) -> Bool {
+  (viewport, view) = (whole.cut_to(shot), shot.zoom)
   Viewport { frame, width, height } = viewport
   (across, down) = (Extent(width, width), Extent(height, F64(frame.height) * viewport.fit()))
   left = F64(area.left - frame.left) - F64(frame.width) / 2.0
@@ -28,39 +29,68 @@ test "from any view, each card and crown that fits comes wholly into sight, at t
   (width, height) = (200.0 + 5.0 * F64(size.0), 200.0 + 3.0 * F64(size.1))
   viewport = Viewport { frame, width, height }
   areas = drawing.cards.values().flat_map(card => [card_area(card), drawing.crown_area(card.id)])
-  var view = Zoom.new(1.0 + F64(start.0) / 20.0, F64(start.1) / 255.0, F64(start.2) / 255.0)
-  scale = view.scale
+  scale = 1.0 + F64(start.0) / 20.0
+  var shot = Shot { zoom: Zoom.new(scale, F64(start.1) / 255.0, F64(start.2) / 255.0) }
   for area in areas + [drawing.crown_area(none)] {
-    view = viewport.bring_into_sight(view, area)
-    expect view.scale == scale and shows(viewport, view, area)
+    shot = viewport.bring_into_sight(shot, area)
+    expect shot.zoom.scale == scale and shows(viewport, shot, area)
   }
 }
 
 // No row is longer, and no column taller, than it can be with 2,000 people who have wide names.
 type Cards = Int where 0 <= it <= 2000
 
+fn viewport_for(cards: (Cards, Cards), size: (u8, u8)) -> Viewport {
+  frame = Frame { left: -90, top: -34, width: 640 + 720 * cards.0, height: 340 + 86 * cards.1 }
+  Viewport { frame, width: 280.0 + 6.0 * F64(size.0), height: 300.0 + 3.0 * F64(size.1) }
+}
+
+// A crowned card, anywhere in the frame.
+fn crown_at(spot: (u8, u8), frame: Frame) -> Frame {
+  left = frame.left + (frame.width - 100) * Int(spot.0) / 255
+  top = frame.top + (frame.height - 76) * Int(spot.1) / 255
+  Frame { left, top, width: 100, height: 76 }
+}
+
+fn card_pixels(viewport: Viewport, shot: Shot) -> F64 {
+  46.0 * viewport.cut_to(shot).fit() * shot.zoom.scale
+}
+
 test "a drawing of any size opens at a size that can be read, with its crown in sight" (
   cards: (Cards, Cards),
   size: (u8, u8),
   spot: (u8, u8),
 ) {
-  frame = Frame { left: -90, top: -34, width: 640 + 720 * cards.0, height: 340 + 86 * cards.1 }
-  (width, height) = (280.0 + 6.0 * F64(size.0), 300.0 + 3.0 * F64(size.1))
-  viewport = Viewport { frame, width, height }
-  crown = Frame {
-    left: frame.left + (frame.width - 100) * Int(spot.0) / 255,
-    top: frame.top + (frame.height - 76) * Int(spot.1) / 255,
-    width: 100,
-    height: 76,
-  }
-
-  view = viewport.bring_into_sight(viewport.opening_zoom(), crown)
+  viewport = viewport_for(cards, size)
+  crown = crown_at(spot, viewport.frame)
+  shot = viewport.opening_shot(crown)
   if viewport.fit() < 0.55 {
-    expect 36.0 <= 46.0 * viewport.fit() * view.scale < 37.0
+    expect 36.0 <= card_pixels(viewport, shot) < 37.0
   } else {
-    expect view.scale == 1.0
+    expect shot.zoom.scale == 1.0
   }
 
-  expect 2.0 * view.scale <= closest_zoom(frame)
-  expect shows(viewport, view, crown)
+  expect 2.0 * shot.zoom.scale <= closest_zoom(shot.picture(viewport.frame))
+  expect shows(viewport, shot, crown)
+}
+
+test "from the whole of any drawing, she can zoom in on any card until it can be read" (
+  cards: (Cards, Cards),
+  size: (u8, u8),
+  spot: (u8, u8),
+) {
+  viewport = viewport_for(cards, size)
+  card = crown_at(spot, viewport.frame)
+  var shot = Shot {}
+  for _ in 0..15 {
+    scale = min(2.0 * shot.zoom.scale, closest_zoom(shot.picture(viewport.frame)))
+    shot.zoom = Zoom.new(scale, shot.zoom.x, shot.zoom.y)
+    zoomed = viewport.bring_into_sight(shot, card)
+    shot = viewport.recut(zoomed)
+    expect (card_pixels(viewport, shot) / card_pixels(viewport, zoomed) - 1.0).abs() < 0.001
+    expect shows(viewport, shot, card) and viewport.recut(shot) == shot
+  }
+
+  expect card_pixels(viewport, shot) >= 72.0
+  expect viewport.recut(Shot { ..shot, zoom: Zoom.new() }).picture(viewport.frame) == viewport.frame
 }

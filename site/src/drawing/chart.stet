@@ -25,6 +25,8 @@ pub data Chart { cards: Map<Id, Card>, links: List<Link>, throne_x: Int, frame: 
 
 pub data Frame { left: Int, top: Int, width: Int, height: Int }
 
+pub fn Frame.middle(self) -> Int { @left + @width / 2 }
+
 pub fn Chart.new(family: Family) -> Chart {
   cards = lay_out(family)
   by_id = Map.of(cards, card => (card.id, card))

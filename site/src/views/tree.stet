@@ -3,7 +3,7 @@ import browser
 import page
 import viewport as window_size
 import extra/zoomable { Zoom, Zoomable }
-import ../drawing/camera { Viewport, closest_zoom }
+import ../drawing/camera { Shot, Viewport, closest_zoom, strip_width }
 import ../drawing/chart { Chart, Frame, Link, card_area }
 import ../drawing/layout { Card, card_height, text_margins }
 import ../rules/person { Person }
@@ -19,7 +19,7 @@ const glide_time = 250ms
 
 live drawing = Chart(house.family)
 
-var zoom = Zoom.new()
+var shot = Shot {}
 
 // The scale that the page last chose, and the width of the box then. Any other scale is her own.
 var chosen_scale = 1.0
@@ -32,7 +32,7 @@ fn measure() -> Viewport? {
 
 fn pan_to(area: Frame) {
   viewport = measure() else return
-  @zoom = viewport.bring_into_sight(@zoom, area)
+  @shot = viewport.bring_into_sight(@shot, area)
 }
 
 // Part of the tree may be outside the window, so this also scrolls the page to the element `id`.
@@ -50,7 +50,8 @@ pub fn show_crown(crown: Crown) {
 }
 
 pub view Tree() {
-  live frame = @drawing.frame
+  live frame = @shot.picture(@drawing.frame)
+  live is_flat = @frame.width > 8 * @frame.height  // The tree's box is never as flat as this.
   live crown_area = @drawing.crown_area(crowns.all.first()?.court.ruler)
 
   task frame_each_house {
@@ -58,8 +59,8 @@ pub view Tree() {
 
     await next_draw()
     viewport = measure() else return
-    @zoom = viewport.bring_into_sight(viewport.opening_zoom(), @crown_area)
-    (@chosen_scale, @chosen_width) = (@zoom.scale, viewport.width)
+    @shot = viewport.opening_shot(@crown_area)
+    (@chosen_scale, @chosen_width) = (@shot.zoom.scale, viewport.width)
   }
 
   task keep_readable {
@@ -67,17 +68,17 @@ pub view Tree() {
 
     await next_draw()
     viewport = measure() else return
-    if @zoom.scale != @chosen_scale { return }
+    if @shot.zoom.scale != @chosen_scale { return }
 
     // A phone's window changes height as she scrolls, which mustn't take her back to the crown.
-    opening = viewport.opening_zoom()
-    @zoom = if viewport.width == @chosen_width {
-      Zoom.new(opening.scale, @zoom.x, @zoom.y)
+    opening = viewport.opening_shot(@crown_area)
+    if viewport.width == @chosen_width {
+      @shot.zoom = Zoom.new(opening.zoom.scale, @shot.zoom.x, @shot.zoom.y)
     } else {
-      viewport.bring_into_sight(opening, @crown_area)
+      @shot = opening
     }
 
-    (@chosen_scale, @chosen_width) = (@zoom.scale, viewport.width)
+    (@chosen_scale, @chosen_width) = (@shot.zoom.scale, viewport.width)
   }
 
   task follow_crown {
@@ -86,9 +87,22 @@ pub view Tree() {
     pan_to(@crown_area)
   }
 
+  task cut_strips {
+    run while @drawing.frame.width > strip_width
+    restart on @shot.zoom
+
+    viewport = measure() else return
+    @shot = viewport.recut(@shot)
+  }
+
   <div class="tree">
-    <Zoomable label="Family tree" fills={true} most={closest_zoom(@frame)} zoom={edit @zoom}>
-      <svg class="chart" viewBox="{@frame.left} {@frame.top} {@frame.width} {@frame.height}">
+    <Zoomable label="Family tree" fills={true} most={closest_zoom(@frame)} zoom={edit @shot.zoom}>
+      // A browser rounds a flat picture's height down, which mustn't shrink its width to match.
+      <svg
+        class="chart"
+        viewBox="{@frame.left} {@frame.top} {@frame.width} {@frame.height}"
+        preserveAspectRatio={if @is_flat { "xMidYMid slice" } else { "xMidYMid meet" }}
+      >
         for link in @drawing.links key (link.parent, link.child) {
           if not link.is_distant { <path class="descent" d={link.path}/> }
         }

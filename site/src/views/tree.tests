@@ -275,12 +275,41 @@ test "so does a family of any shape, on the narrowest phone" {
   expect_to_be_readable(tab, family)
 }
 
+test "the widest family follows her hand from strip to strip" {
+  set_time_limit(120s)
+  tab = open_at_size(320, 800)
+  open_house(tab, long_and_wide(0, 600))
+  for _ in 0..4 { tab.click("Zoom out") }
+
+  wait(1s)
+  strip = tab.attribute(css(".chart"), "viewBox")
+  for _ in 0..5 {
+    before = framing(tab)
+    tab.point_at(css(".tree"), 50.0, 250.0)
+    tab.pointer_down()
+    tab.point_at(css(".tree"), 250.0, 250.0)
+    tab.pointer_up()
+    wait(1s)
+    expect framing(tab) == [before[0], before[1] + 200.0, before[2]]
+  }
+
+  expect tab.attribute(css(".chart"), "viewBox") != strip
+}
+
 fn expect_to_be_readable(tab: BrowserTab, family: Family) {
   pixels = card_pixels(tab)
   expect pixels >= 36.0 and is_crown_in_sight(tab)
   tab.click("Zoom in")
   wait(1s)
   expect card_pixels(tab) > 1.9 * pixels
+
+  // The youngest is at the far end of the last row, where any slip in the scale shows most.
+  ids = family.people.keys()
+  tab.press_in(css("#card-{ids[ids.size - 2]}"), "tab")
+  wait(1s)
+  (card, box) = (tab.bounding_box(css(".member:focus .plate")), tab.bounding_box(css(".tree")))
+  (x, y) = (card.x + card.width / 2.0, card.y + card.height / 2.0)
+  expect is_inside(BoundingBox { x, y, width: 0.0, height: 0.0 }, box)
   tab.click("Show all")
   wait(1s)
   expect cards_in_box(tab) == family.people.size
