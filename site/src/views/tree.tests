@@ -315,6 +315,47 @@ fn expect_to_be_readable(tab: BrowserTab, family: Family) {
   expect cards_in_box(tab) == family.people.size
 }
 
+// The first sample in 431, when Edmer reigns under "Sons first".
+fn open_on_edmer(width: Int) -> BrowserTab {
+  tab = open_at_size(width, 800)
+  tab.click("Sons first")
+  tab.click("Next succession")
+  wait(1s)
+  tab
+}
+
+// This is the zoom, where 1 shows the whole tree.
+fn scale_of(tab: BrowserTab) -> Text {
+  (tab.bounding_box(css(".chart")).width / tab.bounding_box(css(".tree")).width).to_fixed(3)
+}
+
+test "an edit that moves the monarch's card doesn't carry the crown out of sight" {
+  tab = open_on_edmer(390)
+  scale = scale_of(tab)
+  select(tab, "Edmer")
+  tab.click("Edit")
+  fill_and_save(tab, [("Born", "408")])
+  wait(1s)
+  expect rulers(tab) == ["King Edmer"] and is_crown_in_sight(tab) and scale_of(tab) == scale
+  tab.press("control+z")
+  wait(1s)
+  expect tab.is_disabled("Undo") and is_crown_in_sight(tab) and scale_of(tab) == scale
+}
+
+test "a change on another branch doesn't pull her back to the crown" {
+  set_time_limit(120s)
+  tab = open_on_edmer(390)
+  tab.focus(css("[data-name=Aldric]"))
+  for _ in 0..21 { tab.press("tab") }
+
+  tab.press("enter")
+  tab.click("Add a child")
+  fill_and_save(tab, [("Name", "Ida"), ("Born", "520")])
+  wait(1s)
+  expect tab.count(css("[data-name=Ida]")) == 1 and is_in_sight(tab, "[data-name=Bram] .plate")
+  expect not tab.bounding_box(css(".crown.gold")).overlaps(tab.bounding_box(css(".tree")))
+}
+
 test "a distant parent's line has a dot on that parent's card, and one on the child's" {
   tab = open_at_size(1280, 800)
   expect tab.count(css(".distant")) == 0
