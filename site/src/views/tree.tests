@@ -7,6 +7,7 @@ import ../reading {
 import ../rules/family { Family }
 import ../rules/helpers { family_of, gorms_naming, man, threes }
 import ../rules/person { Person }
+import ../rules/samples { Sample }
 
 with test_tabs
 
@@ -354,6 +355,77 @@ test "a change on another branch doesn't pull her back to the crown" {
   wait(1s)
   expect tab.count(css("[data-name=Ida]")) == 1 and is_in_sight(tab, "[data-name=Bram] .plate")
   expect not tab.bounding_box(css(".crown.gold")).overlaps(tab.bounding_box(css(".tree")))
+}
+
+type Change = birth | name | addition | removal | crowning | other_tab
+
+// Each of these leaves Edmer on the throne, and all but the crowning move his card.
+fn make(tab: BrowserTab, change: Change) {
+  wide_name = "W".repeat(40)
+  match change {
+    :birth => edit_person(tab, "Edmer", "Born", "408")
+    :name => edit_person(tab, "Wystan", "Name", wide_name)
+    :crowning => edit_person(tab, "Aldric", "Crowned", "403")
+    :addition => {
+      tab.click("Add a person")
+      fill_and_save(tab, [("Name", wide_name), ("Born", "430"), ("Parents", "Corvin")])
+    }
+    :removal => {
+      tab.fire_event(css("[data-name=Maren]"), "click")
+      tab.click("Remove")
+    }
+    :other_tab => {
+      varrow = Sample.varrow.family()
+      edited = varrow.with_person(Person { ..varrow.person(3), name: "Edgar", born: 408 })
+      tab.store(:unsent, "house", json.encode(edited))
+    }
+  }
+}
+
+// This doesn't click on the card, which may be out of sight.
+fn edit_person(tab: BrowserTab, name: Str, label: Str, text: Str) {
+  tab.fire_event(css("[data-name={name}]"), "click")
+  tab.click("Edit")
+  fill_and_save(tab, [(label, text)])
+  tab.click("Close")
+}
+
+// Makes the change, then undoes and redoes it if it was her own, and checks after each.
+fn expect_throughout(tab: BrowserTab, change: Change, holds: fn() -> Bool) {
+  make(tab, change)
+  wait(1s)
+  expect holds()
+  if change == :other_tab { return }
+  for button in ["Undo", "Redo"] {
+    tab.click(button)
+    wait(1s)
+    expect holds()
+  }
+}
+
+test "a crown that's in sight stays there through every kind of change, at her own zoom" {
+  set_time_limit(120s)
+  tab = open_on_edmer(each(390, 1280))
+  tab.click("Zoom in")
+  tab.click("King Edmer")
+  wait(1s)
+  scale = scale_of(tab)
+  expect_throughout(tab, Change.all[each(0..Change.all.size)], () => {
+    is_crown_in_sight(tab) and scale_of(tab) == scale
+  })
+}
+
+test "once she has moved away, no change but to the founding or the monarch moves the view" {
+  set_time_limit(120s)
+  tab = open_on_edmer(390)
+  tab.click("Zoom in")
+  tab.press_in(css("[data-name=Odile]"), "tab")
+  wait(1s)
+  before = tab.attribute(css(".zoomable-picture"), "style")
+  expect before is not none and not is_crown_in_sight(tab)
+  expect_throughout(tab, each(Change.name, :addition, :removal, :other_tab), () => {
+    tab.attribute(css(".zoomable-picture"), "style") == before
+  })
 }
 
 test "a distant parent's line has a dot on that parent's card, and one on the child's" {
