@@ -49,11 +49,24 @@ pub fn Viewport.opening_shot(self, crown: Frame) -> Shot {
 
 // Centers the view on `area`, unless all of it is comfortably in sight already.
 pub fn Viewport.bring_into_sight(self, shot: Shot, area: Frame) -> Shot {
+  if @shows(shot, area, share: 0.8) { shot } else { @centered_on(shot, area) }
+}
+
+// Whether the middle of `area` is in the box. A sliver at the edge doesn't count.
+pub fn Viewport.shows_middle(self, shot: Shot, area: Frame) -> Bool {
+  @shows(shot, Frame { left: area.middle(), top: area.top + area.height / 2, width: 0, height: 0 })
+}
+
+// Centers the view on `area`, unless all of it is in the box.
+pub fn Viewport.keep_in_sight(self, shot: Shot, area: Frame) -> Shot {
+  if @shows(shot, area) { shot } else { @centered_on(shot, area) }
+}
+
+// Whether all of `area` is in this share of the box, around its middle.
+fn Viewport.shows(self, shot: Shot, area: Frame, share: F64 = 1.0) -> Bool {
   Shot { zoom, .. } = shot
   (x, y) = @cut_to(shot).spans(area)
-  if x.is_in_sight(zoom.x, zoom.scale) and y.is_in_sight(zoom.y, zoom.scale) { return shot }
-
-  @centered_on(shot, area)
+  x.is_in_sight(zoom.x, zoom.scale, share) and y.is_in_sight(zoom.y, zoom.scale, share)
 }
 
 fn Viewport.centered_on(self, shot: Shot, area: Frame) -> Shot {
@@ -105,8 +118,8 @@ fn Span.of(start: Int, length: Int, whole: Int, fit: F64, extent: Extent) -> Spa
 // How much of the picture the box has room for.
 fn Span.room(self, scale: F64) -> F64 { @extent.frame / (@extent.picture * scale) }
 
-fn Span.is_in_sight(self, view: F64, scale: F64) -> Bool {
-  (@middle - view).abs() + @length / 2.0 < 0.4 * @room(scale)
+fn Span.is_in_sight(self, view: F64, scale: F64, share: F64) -> Bool {
+  (@middle - view).abs() + @length / 2.0 < share / 2.0 * @room(scale)
 }
 
 // The view stops at the picture's edges.

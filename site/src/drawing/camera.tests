@@ -94,3 +94,22 @@ test "from the whole of any drawing, she can zoom in on any card until it can be
   expect card_pixels(viewport, shot) >= 72.0
   expect viewport.recut(Shot { ..shot, zoom: Zoom.new() }).picture(viewport.frame) == viewport.frame
 }
+
+test "wherever a crown moves to, it can be kept in sight, and the view stays if it's still there" (
+  cards: (Cards, Cards),
+  size: (u8, u8),
+  spots: ((u8, u8), (u8, u8)),
+) {
+  viewport = viewport_for(cards, size)
+  (before, after) = (crown_at(spots.0, viewport.frame), crown_at(spots.1, viewport.frame))
+  shot = viewport.opening_shot(before)
+  kept = viewport.keep_in_sight(shot, after)
+  expect viewport.shows_middle(shot, before) and viewport.shows_middle(kept, after)
+  expect shows(viewport, kept, after) and kept.zoom.scale == shot.zoom.scale
+  expect kept == shot or not shows(viewport, shot, Frame {
+    left: after.left - 1,
+    top: after.top - 1,
+    width: after.width + 2,
+    height: after.height + 2,
+  })
+}

@@ -6,7 +6,8 @@ import extra/zoomable { Zoom, Zoomable }
 import ../drawing/camera { Shot, Viewport, closest_zoom, strip_width }
 import ../drawing/chart { Chart, Frame, Link, card_area }
 import ../drawing/layout { Card, card_height, text_margins }
-import ../rules/person { Person }
+import ../rules/family { Founding }
+import ../rules/person { Id, Person }
 import ../rules/story
 import ../state/crowns { Crown }
 import ../state/house
@@ -30,16 +31,11 @@ fn measure() -> Viewport? {
   Viewport { frame: @drawing.frame, width: box.width, height: box.height }
 }
 
-fn pan_to(area: Frame) {
-  viewport = measure() else return
-  @shot = viewport.bring_into_sight(@shot, area)
-}
-
 // Part of the tree may be outside the window, so this also scrolls the page to the element `id`.
 action seek(area: Frame, id: Text) {
   restart if running
 
-  pan_to(area)
+  if measure() is some(viewport) { @shot = viewport.bring_into_sight(@shot, area) }
   await sleep(glide_time)
   Window.scroll_into_view(id)
 }
@@ -49,18 +45,53 @@ pub fn show_crown(crown: Crown) {
   seek(@drawing.crown_area(ruler), if ruler is some(id) { "card-{id}" } else { "throne" })
 }
 
+// What the view has to follow. `crown` is the area of the chosen custom's crown.
+data Scene { arrival: Int, founding: Founding?, ruler: Id?, frame: Frame, crown: Frame }
+
+// Moves the view as the scene changes. `seen` is the scene before, as it was in its box.
+fn follow(before: Scene, seen: Viewport, now: Scene, viewport: Viewport) {
+  was_in_sight = seen.shows_middle(@shot, before.crown)
+  if now.arrival != before.arrival or (now.founding != before.founding and not was_in_sight) {
+    frame_afresh(viewport, now.crown)
+  } else if now.ruler != before.ruler {
+    @shot = viewport.bring_into_sight(@shot, now.crown)
+  } else if was_in_sight and (viewport, now.crown) != (seen, before.crown) {
+    @shot = viewport.keep_in_sight(@shot, now.crown)
+  }
+}
+
+fn frame_afresh(viewport: Viewport, crown: Frame) {
+  @shot = viewport.opening_shot(crown)
+  (@chosen_scale, @chosen_width) = (@shot.zoom.scale, viewport.width)
+}
+
 pub view Tree() {
+  var drawn: Scene? = none
   live frame = @shot.picture(@drawing.frame)
   live is_flat = @frame.width > 8 * @frame.height  // The tree's box is never as flat as this.
-  live crown_area = @drawing.crown_area(crowns.all.first()?.court.ruler)
+  live ruler = crowns.all.first()?.court.ruler
+  live scene = Scene {
+    arrival: house.arrivals,
+    founding: house.family.founding,
+    ruler: @ruler,
+    frame: @drawing.frame,
+    crown: @drawing.crown_area(@ruler),
+  }
 
-  task frame_each_house {
-    restart on house.arrivals, house.family.founding
+  task follow_crown {
+    restart on @scene, house.family
 
+    // The change may resize the box too, as when it closes someone's details.
+    old_box = measure()
     await next_draw()
     viewport = measure() else return
-    @shot = viewport.opening_shot(@crown_area)
-    (@chosen_scale, @chosen_width) = (@shot.zoom.scale, viewport.width)
+    if @drawn is some(before) and old_box is some(box) {
+      follow(before, Viewport { ..box, frame: before.frame }, @scene, viewport)
+    } else {
+      frame_afresh(viewport, @scene.crown)
+    }
+
+    @drawn = @scene
   }
 
   task keep_readable {
@@ -71,7 +102,7 @@ pub view Tree() {
     if @shot.zoom.scale != @chosen_scale { return }
 
     // A phone's window changes height as she scrolls, which mustn't take her back to the crown.
-    opening = viewport.opening_shot(@crown_area)
+    opening = viewport.opening_shot(@scene.crown)
     if viewport.width == @chosen_width {
       @shot.zoom = Zoom.new(opening.zoom.scale, @shot.zoom.x, @shot.zoom.y)
     } else {
@@ -79,12 +110,6 @@ pub view Tree() {
     }
 
     (@chosen_scale, @chosen_width) = (@shot.zoom.scale, viewport.width)
-  }
-
-  task follow_crown {
-    restart on crowns.all.first()?.court.ruler
-
-    pan_to(@crown_area)
   }
 
   task cut_strips {
