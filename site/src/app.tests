@@ -1,16 +1,16 @@
-import json
 import test_tabs { css, open_tab }
-import ./reading { is_crowned, line, rulers, select }
 import ./rules/custom { Custom }
 import ./rules/helpers { Seed }
 import ./rules/rivalry { first_parting }
 import ./rules/succession { Succession }
+import ./testing/reading { is_crowned, line, rulers, year_shown }
+import ./testing/steps { save_in_another_tab, select }
 
 with test_tabs
 
 test "the page opens on the eve of the first succession" {
   tab = open_tab("/")
-  expect tab.texts(css(".year strong")) == ["430"] and rulers(tab) == ["King Aldric"]
+  expect year_shown(tab) == "430" and rulers(tab) == ["King Aldric"]
   expect is_crowned(tab, "gold", "Aldric") and not is_crowned(tab, "gold", "Isaude")
   expect tab.count(css(".member")) == 22 and tab.count(css(".member.unborn")) == 11
   expect tab.count(css(".descent")) == 27
@@ -61,7 +61,7 @@ test "the page draws the crowns, the lines and the parting that the rules give" 
   tab = open_tab("/")
   tab.click(gold.custom.label)
   tab.click("Compare with {silver.custom.label}")
-  tab.store(:unsent, "house", json.encode(family))
+  save_in_another_tab(tab, family)
   expect tab.texts(css(".member:has(.fateful) .name")).join(" ")
     == (first_parting(gold, silver).map(it => "P{it.last_shared}") else "")
 

@@ -1,7 +1,8 @@
 import json
 import test_tabs { BrowserTab, css, open_tab, wait }
-import ../reading { fill_and_save, line, pick, rulers, select }
 import ../rules/helpers { gorms_naming }
+import ../testing/reading { house_name, line, rulers }
+import ../testing/steps { edit_selected, fill_and_save, pick, rename, save_in_another_tab, select }
 
 with test_tabs
 
@@ -70,12 +71,10 @@ test "a child isn't given to a stranger who has their removed parent's id" {
   expect one.is_visible("Bram was changed in another tab. Cancel, and look again.")
 }
 
-fn house_name(tab: BrowserTab) -> Text { tab.texts(css(".house-name")).join("") }
-
 // Two tabs on the house called "Gorm", with "Rename…" open in the first.
 fn open_renaming() -> (BrowserTab, BrowserTab) {
   one = open_tab("/")
-  one.store(:unsent, "house", json.encode(gorms_naming([]).renamed("Gorm")))
+  save_in_another_tab(one, gorms_naming([]).renamed("Gorm"))
   other = open_tab("/")
   pick(one, "Rename…")
   (one, other)
@@ -85,8 +84,7 @@ const house_changed = "The house was changed in another tab. Cancel, and look ag
 
 test "renaming doesn't take back a name that another tab has given the house" {
   (one, other) = open_renaming()
-  pick(other, "Rename…")
-  fill_and_save(other, [("Name of the house", "Ashby")])
+  rename(other, "Ashby")
   for _ in 0..2 {
     wait(1s)
     one.click("Save")
@@ -144,14 +142,8 @@ fn make(tab: BrowserTab, change: Change) {
   match change {
     :what_if => tab.click("Dies in 430")
     :removal => tab.click("Remove")
-    :form => {
-      tab.click("Edit")
-      fill_and_save(tab, [("Name", "Sabine")])
-    }
-    :renaming => {
-      pick(tab, "Rename…")
-      fill_and_save(tab, [("Name of the house", "Sabine")])
-    }
+    :form => edit_selected(tab, [("Name", "Sabine")])
+    :renaming => rename(tab, "Sabine")
     :replacement => {
       pick(tab, "Start a new house")
       tab.click("Replace")
@@ -169,7 +161,7 @@ test "a tab that missed another's save doesn't write over it" {
   change = Change.all[each(0..Change.all.size)]
   make(tab, change)
   expect tab.stored(:unsent, "house") == elsewhere
-  expect tab.texts(css(".house-name")) == ["Ashby"]
+  expect house_name(tab) == "Ashby"
   expect tab.is_visible("Another tab has just changed the house. Look, and try again.")
   expect not tab.has_text(css("body"), "was removed")
   if change == :form { expect tab.value("Name") == "Sabine" }

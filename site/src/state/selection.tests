@@ -1,19 +1,20 @@
 import json
-import test_tabs { BrowserTab, css, open_tab }
-import ../reading { fill_and_save, open_file, pick, select }
+import test_tabs { css, open_tab }
 import ../rules/person { Person }
 import ../rules/samples { Sample }
+import ../testing/reading { house_name, selected }
+import ../testing/steps {
+  edit_selected, fill_and_save, open_file, pick, rename, save_in_another_tab, select,
+}
 
 with test_tabs
-
-fn selected(tab: BrowserTab) -> Text { tab.texts(css(".portrait h3")).join("") }
 
 test "undoing a change of house selects nobody, and undoing an edit keeps the selection" {
   tab = open_tab("/")
   pick(tab, "Sample: an empty throne")
   select(tab, "Garrick")
   tab.click("Undo")
-  expect tab.texts(css(".house-name")) == ["House of Varrow"] and selected(tab) == ""
+  expect house_name(tab) == "House of Varrow" and selected(tab) == ""
   select(tab, "Edmer")
   tab.click("Renounces in 430")
   tab.click("Undo")
@@ -29,12 +30,10 @@ test "through every kind of step, back and forth, the selection lasts just as lo
   var stays = List<Bool>()
   open_file(tab, json.encode(Sample.varrow.family().renamed("Ashby")))
   stays.push(false)
-  pick(tab, "Rename…")
-  fill_and_save(tab, [("Name of the house", "Birch")])
+  rename(tab, "Birch")
   stays.push(true)
   tab.click(css("#card-3"))
-  tab.click("Edit")
-  fill_and_save(tab, [("Name", "Edgar"), ("Born", "405")])
+  edit_selected(tab, [("Name", "Edgar"), ("Born", "405")])
   stays.push(true)
   pick(tab, "Sample: an empty throne")
   tab.click("Replace")
@@ -42,8 +41,7 @@ test "through every kind of step, back and forth, the selection lasts just as lo
 
   // Opening the house that's already open is no step.
   pick(tab, "Sample: an empty throne")
-  pick(tab, "Rename…")
-  fill_and_save(tab, [("Name of the house", "Birch")])
+  rename(tab, "Birch")
   stays.push(true)
 
   for (control, steps) in [(back, stays.reversed()), (forth, stays)] {
@@ -80,6 +78,6 @@ test "another tab may edit whoever is selected, but can't put a stranger in thei
 
   tab = open_tab("/")
   select(tab, "Edmer")
-  tab.store(:unsent, "house", json.encode(family))
+  save_in_another_tab(tab, family)
   expect selected(tab) == name
 }

@@ -1,6 +1,7 @@
 import random
 import test_tabs { BrowserTab, css, open_tab, wait }
-import ../reading { fill_and_save, pick, rulers, select }
+import ../testing/reading { house_name, rulers }
+import ../testing/steps { rename, select }
 
 with test_tabs
 
@@ -81,11 +82,6 @@ test "whatever happens in two tabs, each offers just the texts that haven't been
   }
 }
 
-fn rename(tab: BrowserTab, name: Str) {
-  pick(tab, "Rename…")
-  fill_and_save(tab, [("Name of the house", name)])
-}
-
 test "in a full browser, the text is still offered, and discarding it keeps what's on the page" {
   tab = open_tab("/")
   tab.store(:unsent, "house", "not a house")
@@ -105,7 +101,7 @@ test "a discard doesn't touch a house that another tab has saved while it asked"
   rename(other, "Ashby")
   one.click("Discard")
   one.reload()
-  expect offered(one) == [] and one.texts(css(".house-name")) == ["Ashby"]
+  expect offered(one) == [] and house_name(one) == "Ashby"
 }
 
 test "a tab that missed another's save doesn't offer to discard the house that was saved" {

@@ -1,10 +1,10 @@
 import test_tabs { BrowserTab, css, open_tab, wait }
-import ../reading {
-  fill_and_save, is_crowned, line, numbers_in, open_file, open_gorms, open_gorms_naming, pick,
-  reigns, rulers, select, year_shown,
-}
-import ../rules/helpers { family_of, gorms, gorms_naming, man }
 import ../rules/custom { Custom }
+import ../rules/helpers { family_of, gorms, gorms_naming, house_of_gorm, man }
+import ../testing/reading { house_name, is_crowned, line, numbers_in, reigns, rulers, year_shown }
+import ../testing/steps {
+  edit_by_name, fill_and_save, open_file, open_page, pick, rename, save_in_another_tab, select,
+}
 
 with test_tabs
 
@@ -47,8 +47,7 @@ test "the third sample has a usurper and a restoration" {
 
 test "the writer's own house isn't replaced without asking, and Undo brings it back" {
   tab = open_tab("/")
-  pick(tab, "Rename…")
-  fill_and_save(tab, [("Name of the house", " ")])
+  rename(tab, " ")
   expect tab.is_visible("A name is needed.")
   fill_and_save(tab, [("Name of the house", "Ashby")])
   pick(tab, "Start a new house")
@@ -77,14 +76,10 @@ test "no work is replaced until the writer has been asked about that very house"
   work = each(Family.empty().renamed("Ashby"), varrow.renamed("Ashby"), varrow.without(22))
   comes_while_asking = each(false, true)
   tab = open_tab("/")
-  tab.store(
-    :unsent,
-    "house",
-    json.encode(if comes_while_asking { varrow.without(21) } else { work }),
-  )
+  save_in_another_tab(tab, if comes_while_asking { varrow.without(21) } else { work })
   pick(tab, "Sample: an empty throne")
   if comes_while_asking {
-    tab.store(:unsent, "house", json.encode(work))
+    save_in_another_tab(tab, work)
     tab.click("Replace")
     wait(1s)
   }
@@ -98,8 +93,7 @@ test "no work is replaced until the writer has been asked about that very house"
 test "a house that's renamed keeps its people" {
   tab = open_tab("/")
   pick(tab, "Sample: an empty throne")
-  pick(tab, "Rename…")
-  fill_and_save(tab, [("Name of the house", "Ashby")])
+  rename(tab, "Ashby")
   expect tab.is_visible("Ashby") and rulers(tab) == ["Queen Morwen"]
   expect tab.count(css(".member")) == 8
 }
@@ -168,12 +162,12 @@ test "a file that's written by hand opens" {
 test "a file with a field that the page doesn't know is refused, and the field is named" {
   set_time_limit(120s)
   tab = open_tab("/")
-  tab.store(:unsent, "house", json.encode(Sample.varrow.family().renamed("Ashby")))
+  save_in_another_tab(tab, Sample.varrow.family().renamed("Ashby"))
   expect refusal(tab, ash.replace(`"died":50`, `"dies":50`)).contains("“dies”")
   expect refusal(tab, ash.replace(`"parents"`, `"parent"`)).contains("“parent”")
   expect refusal(tab, ash.replace(`"year":20`, `"year":20,"place":"x"`)).contains("“place”")
   expect refusal(tab, ash.replace(`"Ash"`, `"Ash","notes":"x"`)).contains("“notes”")
-  expect tab.texts(css(".house-name")) == ["Ashby"]
+  expect house_name(tab) == "Ashby"
 }
 
 test "a file with an impossible family gets the form's complaint" {
@@ -198,7 +192,7 @@ test "no field is ignored, whichever is misspelt and wherever one is added, in a
       expect refusal(tab, text).contains("_odd”")
     } else {
       tab.store(:unsent, "house", text)
-      expect tab.texts(css(".house-name")) == ["House of Varrow"] and tab.count(css(".unread")) == 1
+      expect house_name(tab) == "House of Varrow" and tab.count(css(".unread")) == 1
     }
   }
 }
@@ -219,9 +213,7 @@ test "a file and the form make the same complaint" {
     ("Ada", "Crowned", "50", `"year":20`, `"year":50`),
     ("Ada", "Crowned", "-1000000", `"year":20`, `"year":-1000000`),
   ] {
-    select(tab, name)
-    tab.click("Edit")
-    fill_and_save(tab, [(label, typed)])
+    edit_by_name(tab, name, [(label, typed)])
     complaint = copy tab.texts(css("form .alert"))[0]
     tab.click("Cancel")
     select(tab, name)
@@ -230,7 +222,7 @@ test "a file and the form make the same complaint" {
 }
 
 test "a seizure outlasts a reload, and a download that's opened again" {
-  tab = open_gorms([])
+  tab = open_page(house_of_gorm([]))
   tab.type("Year", "65")
   select(tab, "Cai")
   tab.click("Seizes the crown in 65")
@@ -246,7 +238,7 @@ test "a seizure outlasts a reload, and a download that's opened again" {
 
 test "a file and the form both refuse an impossible seizure, and name the seizer and the year" {
   set_time_limit(120s)
-  tab = open_gorms([("Hal", 65)])
+  tab = open_page(house_of_gorm([("Hal", 65)]))
   for (name, year) in [("Ulf", 66), ("Ada", 60), ("Finn", 44), ("Gorm", 20), ("Bo", 65)] {
     select(tab, name)
     tab.click("Edit")
@@ -283,7 +275,7 @@ test "a file may list seizures in any order, and they hold under every custom" {
 
 test "a file is refused if someone names themselves or a stranger, or if the field is misspelt" {
   text = json.encode(gorms_naming([("Ada", "Cai")]))
-  tab = open_gorms([])
+  tab = open_page(house_of_gorm([]))
   for (field, complaint) in [
     (`"heir":2`, "Ada can't be her own heir."),
     (`"heir":99`, "Ada names an heir who isn't listed."),
@@ -294,10 +286,8 @@ test "a file is refused if someone names themselves or a stranger, or if the fie
 }
 
 test "a naming outlasts a reload and a download, and setting it back to nobody undoes it" {
-  tab = open_gorms_naming([])
-  select(tab, "Ada")
-  tab.click("Edit")
-  fill_and_save(tab, [("Named heir", "Cai")])
+  tab = open_page(gorms_naming([]))
+  edit_by_name(tab, "Ada", [("Named heir", "Cai")])
   tab.reload()
   pick(tab, "Download as a file")
   other = open_tab("/", browser: "other")

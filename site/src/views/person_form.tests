@@ -1,10 +1,12 @@
-import json
 import test_tabs { css, open_tab, wait }
-import ../reading { fill_and_save, line, open_gorms, open_gorms_naming, reigns, rulers, select }
 import ../rules/family { Family }
-import ../rules/helpers { gorms_naming, man, woman }
+import ../rules/helpers { gorms_naming, house_of_gorm, man, woman }
 import ../rules/person { Person }
 import ../rules/samples { Sample }
+import ../testing/reading { line, reigns, rulers }
+import ../testing/steps {
+  edit_by_name, edit_selected, fill_and_save, open_page, save_in_another_tab, select,
+}
 
 with test_tabs
 
@@ -137,7 +139,7 @@ test "whatever another tab does, a form shows and saves only the parent who was 
     tab.press("enter")
   }
 
-  tab.store(:unsent, "house", json.encode(elsewhere))
+  save_in_another_tab(tab, elsewhere)
   wait(1s)
   fill_and_save(tab, [("Name", "Ida"), ("Born", "429")])
   if not still_has_her {
@@ -153,7 +155,7 @@ test "whatever another tab does, a form shows and saves only the parent who was 
 }
 
 test "a form adds, changes and removes seizures, and ignores one that's left blank" {
-  tab = open_gorms([("Bo", 70), ("Bo", 55)])
+  tab = open_page(house_of_gorm([("Bo", 70), ("Bo", 55)]))
   select(tab, "Bo")
   tab.click("Edit")
   tab.click("Save")
@@ -172,17 +174,15 @@ test "a form adds, changes and removes seizures, and ignores one that's left bla
 }
 
 test "a form can't end a seizer's claim by the year of their seizure" {
-  tab = open_gorms([("Hal", 65)])
-  select(tab, "Hal")
-  tab.click("Edit")
-  fill_and_save(tab, [(each("Dies", "Renounces"), "65")])
+  tab = open_page(house_of_gorm([("Hal", 65)]))
+  edit_by_name(tab, "Hal", [(each("Dies", "Renounces"), "65")])
   expect tab.has_text(css("form .alert"), "Hal can't seize the crown in 65")
   tab.click("Cancel")
   expect tab.is_disabled("Undo")
 }
 
 test "a form names one other person as heir, or nobody, and an edit keeps the naming" {
-  tab = open_gorms_naming([])
+  tab = open_page(gorms_naming([]))
   life = "Daughter of Gorm. Born in 20, dies in 60."
   select(tab, "Ada")
   tab.click("Edit")
@@ -190,11 +190,9 @@ test "a form names one other person as heir, or nobody, and an edit keeps the na
   expect tab.texts(css("[role=option]")) == ["Dag (40–90)"]
   fill_and_save(tab, [("Named heir", "Cai")])
   expect tab.texts(css(".life")) == ["{life} Names Cai as heir."]
-  tab.click("Edit")
-  fill_and_save(tab, [("Name", "Ida")])
+  edit_selected(tab, [("Name", "Ida")])
   expect tab.texts(css(".life")) == ["{life} Names Cai as heir."]
-  tab.click("Edit")
-  fill_and_save(tab, [("Named heir", "Bo")])
+  edit_selected(tab, [("Named heir", "Bo")])
   expect tab.texts(css(".life")) == ["{life} Names Bo as heir."]
   tab.click("Edit")
   tab.click(css(".named-heir .chip-remove"))
@@ -205,7 +203,7 @@ test "a form names one other person as heir, or nobody, and an edit keeps the na
 }
 
 test "someone new can name an heir, and one who's typed but not picked isn't quietly dropped" {
-  tab = open_gorms_naming([])
+  tab = open_page(gorms_naming([]))
   tab.click("Add a person")
   tab.type("Named heir", "Cai")
   fill_and_save(tab, [("Name", "Hob"), ("Born", "25")])
@@ -219,13 +217,13 @@ test "someone new can name an heir, and one who's typed but not picked isn't qui
 }
 
 test "a form doesn't name a stranger whom another tab has put in the heir's place" {
-  tab = open_gorms_naming([])
+  tab = open_page(gorms_naming([]))
   select(tab, "Ada")
   tab.click("Edit")
   tab.type("Named heir", "Hal")
   tab.press("enter")
   smaller = gorms_naming([]).without(8)
-  tab.store(:unsent, "house", json.encode(each(smaller, smaller.with_person(man(8, 30, [1])))))
+  save_in_another_tab(tab, each(smaller, smaller.with_person(man(8, 30, [1]))))
   wait(1s)
   tab.click("Save")
   expect tab.is_visible("Hal was changed in another tab. Cancel, and look again.")
@@ -241,7 +239,7 @@ test "typing a whole name and pressing Enter picks that person" {
 
   (maeve, evelyn, eve) = ("Maeve (20–70)", "Evelyn (21–75)", "Eve (22–80)")
   tab = open_tab("/")
-  tab.store(:unsent, "house", json.encode(family))
+  save_in_another_tab(tab, family)
   select(tab, "Gorm")
   tab.click("Edit")
 
@@ -264,7 +262,7 @@ test "typing a whole name and pressing Enter picks that person" {
 }
 
 test "Enter picks a parent whose name begins with what was typed, before an elder who only has it" {
-  tab = open_gorms_naming([])
+  tab = open_page(gorms_naming([]))
   tab.click("Add a person")
   tab.type("Parents", "Da")
   expect tab.texts(css("[role=option]")) == ["Dag (40–90)", "Ada (20–60)"]

@@ -1,7 +1,7 @@
 import test_tabs { css, open_tab }
-import ../reading {
-  fill_and_save, line, open_gorms, open_gorms_naming, reigns, rulers, select, year_shown,
-}
+import ../rules/helpers { gorms_naming, house_of_gorm }
+import ../testing/reading { line, reigns, rulers, selected, year_shown }
+import ../testing/steps { edit_selected, fill_and_save, open_page, select }
 
 with test_tabs
 
@@ -22,7 +22,7 @@ test "a person can be selected by the keys, or from the line" {
   tab.press_in(css("[data-name=Corvin]"), "enter")
   expect tab.is_visible("Son of Aldric and Isaude. Born in 410, renounces in 436, dies in 478.")
   tab.click(css(".line li:first-child button"))
-  expect tab.texts(css(".portrait h3")) == ["Edmer"]
+  expect selected(tab) == "Edmer"
 }
 
 test "an edit starts from what's there, and moves the crown" {
@@ -33,8 +33,7 @@ test "an edit starts from what's there, and moves the crown" {
     == ["Aldric", "380", "431", "", "402"]
   tab.click("Save")
   expect tab.is_disabled("Undo")
-  tab.click("Edit")
-  fill_and_save(tab, [("Renounces", "420")])
+  edit_selected(tab, [("Renounces", "420")])
   tab.type("Year", "420")
   expect rulers(tab) == ["King Edmer"] and tab.texts(css(".standing b")) == ["Has renounced"]
 }
@@ -83,7 +82,7 @@ test "removing someone takes their branch out of the line, until it's undone" {
 }
 
 test "a seizure can be tried in the year that's shown, and undone" {
-  tab = open_gorms([])
+  tab = open_page(house_of_gorm([]))
   tab.type("Year", "65")
   select(tab, "Cai")
   tab.click("Seizes the crown in 65")
@@ -98,7 +97,7 @@ test "a seizure can be tried in the year that's shown, and undone" {
 }
 
 test "a second seizure in one year is refused, and so is cutting a seizer off from the founder" {
-  tab = open_gorms([("Hal", 65)])
+  tab = open_page(house_of_gorm([("Hal", 65)]))
   tab.type("Year", "65")
   select(tab, "Cai")
   tab.click("Seizes the crown in 65")
@@ -111,7 +110,7 @@ test "a second seizure in one year is refused, and so is cutting a seizer off fr
 }
 
 test "a death or a renunciation drops one's own seizures from then on, and a removal drops all" {
-  tab = open_gorms([("Cai", 65), ("Cai", 75), ("Dag", 70)])
+  tab = open_page(house_of_gorm([("Cai", 65), ("Cai", 75), ("Dag", 70)]))
   tab.type("Year", "75")
   select(tab, "Cai")
   tab.click(each("Renounces in 75", "Dies in 75"))
@@ -126,7 +125,7 @@ test "a death or a renunciation drops one's own seizures from then on, and a rem
 }
 
 test "removing a named heir clears the naming, and one Undo brings back both" {
-  tab = open_gorms_naming([("Dag", "Hal")])
+  tab = open_page(gorms_naming([("Dag", "Hal")]))
   life = "Son of Ada. Born in 40, dies in 90."
   select(tab, "Hal")
   tab.click("Remove")

@@ -1,5 +1,6 @@
 import test_tabs { css, open_tab }
-import ../reading { fill_and_save, open_gorms, open_gorms_naming }
+import ../rules/helpers { gorms_naming, house_of_gorm }
+import ../testing/steps { fill_and_save, open_page }
 
 with test_tabs
 
@@ -31,7 +32,7 @@ test "the chronicle can be copied" {
 }
 
 test "the chronicle that's copied tells of a seizure and a restoration" {
-  tab = open_gorms([("Cai", 65), ("Dag", 70)])
+  tab = open_page(house_of_gorm([("Cai", 65), ("Dag", 70)]))
   tab.click("Copy the chronicle of Eldest child first")
   expect (tab.copied() else "").lines()[3..6] == [
     "60–65  King Dag. Succeeds his mother Ada in 60, aged 20. Deposed after 5 years.",
@@ -41,7 +42,7 @@ test "the chronicle that's copied tells of a seizure and a restoration" {
 }
 
 test "a named heir's succession is told above the tree and in the chronicle, and isn't force" {
-  tab = open_gorms_naming([("Ada", "Cai")])
+  tab = open_page(gorms_naming([("Ada", "Cai")]))
   told = "Succeeds his sister Ada as named heir in 60, aged 36."
   tab.type("Year", "60")
   expect tab.texts(css(".reign p")) == [told] and tab.count(css(".band .seized")) == 0

@@ -1,7 +1,7 @@
 import test_tabs { css, open_tab, wait }
-import ../reading {
-  fill_and_save, is_crowned, numbers_in, open_gorms, reigns, rulers, select, year_shown,
-}
+import ../rules/helpers { house_of_gorm }
+import ../testing/reading { is_crowned, numbers_in, reigns, rulers, year_shown }
+import ../testing/steps { edit_by_name, fill_and_save, open_page }
 
 with test_tabs
 
@@ -85,11 +85,7 @@ test "a long history plays in strides, which never step over a coronation" {
 
 test "the years run on past a last renunciation, and its empty throne is marked" {
   tab = open_tab("/")
-  for name in ["Odile", "Bram"] {
-    select(tab, name)
-    tab.click("Edit")
-    fill_and_save(tab, [("Renounces", "600")])
-  }
+  for name in ["Odile", "Bram"] { edit_by_name(tab, name, [("Renounces", "600")]) }
 
   tab.type("Year", "608")
   expect year_shown(tab) == "608" and tab.texts(css(".band .vacant")) == ["empty"]
@@ -98,7 +94,7 @@ test "the years run on past a last renunciation, and its empty throne is marked"
 }
 
 test "only a reign that begins by force is marked" {
-  tab = open_gorms([("Finn", 65)])
+  tab = open_page(house_of_gorm([("Finn", 65)]))
   expect tab.texts(css(".band li")).join(" ") == "Gorm Ada Dag Finn Dag Eve Hal"
   expect tab.texts(css(".band li:has([aria-label='Begins by force'])")) == ["Finn"]
   tab.type("Year", "80")
@@ -107,10 +103,8 @@ test "only a reign that begins by force is marked" {
 }
 
 test "the years run on to a seizure that comes after everything else" {
-  tab = open_gorms([("Hal", 200)])
-  select(tab, "Eve")
-  tab.click("Edit")
-  fill_and_save(tab, [("Dies", "")])
+  tab = open_page(house_of_gorm([("Hal", 200)]))
+  edit_by_name(tab, "Eve", [("Dies", "")])
   expect reigns(tab).ends_with("Queen Eve 90–200, King Hal from 200")
   tab.type("Year", "200")
   expect year_shown(tab) == "200" and rulers(tab) == ["King Hal"]

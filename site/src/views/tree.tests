@@ -1,20 +1,19 @@
-import json
-import test_tabs { BoundingBox, BrowserTab, css, open_blank_tab, open_tab, wait }
-import ../reading {
-  fill_and_save, is_inside, long_names, odd_names, open_file, open_with_heirs, pick, rulers, select,
-  year_shown,
-}
+import test_tabs { BoundingBox, BrowserTab, css, open_tab, wait }
 import ../rules/family { Family }
 import ../rules/helpers { family_of, gorms_naming, man, threes }
 import ../rules/person { Person }
 import ../rules/samples { Sample }
+import ../testing/names { house_with_heirs, long_names, odd_names }
+import ../testing/reading { is_inside, rulers, selected, year_shown }
+import ../testing/steps {
+  edit_by_name, edit_selected, fill_and_save, open_house, open_page, pick, save_in_another_tab,
+  select,
+}
 
 with test_tabs
 
 test "on a phone, the tree is readable and follows the crown, and the page fits" {
-  tab = open_blank_tab()
-  tab.resize(390, 800)
-  tab.visit("/")
+  tab = open_page(width: 390)
   tab.click("Compare with Sons first")
   for (year, name) in [("402", "Aldric"), ("483", "Elspeth"), ("541", "Odile")] {
     tab.type("Year", year)
@@ -27,18 +26,9 @@ test "on a phone, the tree is readable and follows the crown, and the page fits"
 }
 
 test "on a wide screen, the whole tree is in sight" {
-  tab = open_tab("/")
-  wait(1s)
+  tab = open_page()
   box = tab.bounding_box(css(".tree"))
   expect tab.bounding_boxes(css(".plate")).count(card => card.overlaps(box)) == 22
-}
-
-fn open_at_size(width: Int, height: Int) -> BrowserTab {
-  tab = open_blank_tab()
-  tab.resize(width, height)
-  tab.visit("/")
-  wait(1s)
-  tab
 }
 
 // Whether all of it is in the tree's frame, and in a window of this height.
@@ -54,11 +44,11 @@ fn card_width(tab: BrowserTab) -> Text {
 
 test "a window that's resized shows the tree as it would on loading" {
   set_time_limit(120s)
-  tab = open_at_size(1280, 800)
+  tab = open_page()
   for (width, height) in [(390, 800), (700, 800), (320, 480), (1280, 800), (390, 800)] {
     tab.resize(width, height)
     wait(1s)
-    expect card_width(tab) == card_width(open_at_size(width, height))
+    expect card_width(tab) == card_width(open_page(width: width, height: height))
     expect is_in_sight(tab, "[data-name=Aldric] .plate")
   }
 
@@ -66,7 +56,7 @@ test "a window that's resized shows the tree as it would on loading" {
 }
 
 test "dragging the tree isn't zooming it" {
-  tab = open_at_size(390, 800)
+  tab = open_page(width: 390)
   before = tab.bounding_box(css("[data-name=Aldric] .plate"))
   tab.point_at(css(".tree"), 50.0, 200.0)
   tab.pointer_down()
@@ -80,7 +70,7 @@ test "dragging the tree isn't zooming it" {
 
 test "resizing the window leaves her own zoom alone" {
   (from, button, to, scale) = each((1280, "Zoom in", 390, 2.0), (390, "Show all", 360, 1.0))
-  tab = open_at_size(from, 800)
+  tab = open_page(width: from)
   tab.click(button)
   tab.resize(to, 800)
   wait(1s)
@@ -89,7 +79,7 @@ test "resizing the window leaves her own zoom alone" {
 }
 
 test "a window that only changes height stays on the part that she's looking at" {
-  tab = open_at_size(390, 800)
+  tab = open_page(width: 390)
   tab.press_in(css("[data-name=Odile]"), "tab")
   before = tab.bounding_box(css("[data-name=Bram] .plate"))
   tab.resize(390, 850)
@@ -100,7 +90,7 @@ test "a window that only changes height stays on the part that she's looking at"
 
 test "on a phone, Tab brings each card into sight" {
   set_time_limit(120s)
-  tab = open_at_size(390, 800)
+  tab = open_page(width: 390)
   tab.focus(css("[data-name=Aldric]"))
   for _ in 0..21 {
     tab.press("tab")
@@ -111,7 +101,7 @@ test "on a phone, Tab brings each card into sight" {
 }
 
 test "pressing a monarch's name brings that crown into sight" {
-  tab = open_at_size(390, 800)
+  tab = open_page(width: 390)
   tab.click("Compare with Oldest living relative")
   tab.type("Year", "490")
   expect not is_in_sight(tab, ".crown.silver")
@@ -133,7 +123,7 @@ test "pressing a monarch's name brings that crown into sight" {
 test "in any window and at any zoom, what she looks for comes into sight, at that zoom" {
   set_time_limit(120s)
   (width, height, zooms) = each((390, 800, 1), (320, 480, 0), (800, 240, 1), (1280, 800, 2))
-  tab = open_at_size(width, height)
+  tab = open_page(width: width, height: height)
   tab.click("Compare with Oldest living relative")
   tab.type("Year", "490")
   for _ in 0..zooms { tab.click("Zoom in") }
@@ -157,7 +147,7 @@ test "in any window and at any zoom, what she looks for comes into sight, at tha
 }
 
 test "an empty throne can be brought into sight too" {
-  tab = open_at_size(390, 800)
+  tab = open_page(width: 390)
   pick(tab, "Sample: an empty throne")
   tab.type("Year", "119")
   tab.click("Zoom in")
@@ -169,20 +159,14 @@ test "an empty throne can be brought into sight too" {
 }
 
 test "a card that's clicked at the frame's edge doesn't move out from under the pointer" {
-  tab = open_at_size(390, 800)
+  tab = open_page(width: 390)
   before = tab.bounding_box(css("[data-name=Edmer] .plate"))
   expect not is_in_sight(tab, "[data-name=Edmer] .plate")
   tab.point_at(css("[data-name=Edmer] .plate"), before.width - 10.0, 20.0)
   tab.pointer_down()
   expect tab.bounding_box(css("[data-name=Edmer] .plate")) == before
   tab.pointer_up()
-  expect tab.texts(css(".portrait h3")) == ["Edmer"]
-}
-
-fn open_house(tab: BrowserTab, family: Family) {
-  open_file(tab, json.encode(family))
-  if tab.is_visible("Replace") { tab.click("Replace") }
-  wait(1s)
+  expect selected(tab) == "Edmer"
 }
 
 fn is_crown_in_sight(tab: BrowserTab) -> Bool {
@@ -198,7 +182,7 @@ fn cards_in_box(tab: BrowserTab) -> Int {
 
 test "a house doesn't keep the zoom of another that has the same founding" {
   set_time_limit(120s)
-  tab = open_at_size(1280, 800)
+  tab = open_page()
   open_house(tab, threes(5))
   open_house(tab, gorms_naming([]))
   expect card_pixels(tab).round() == 66.0 and is_crown_in_sight(tab) and cards_in_box(tab) == 8
@@ -223,7 +207,7 @@ test "however a house arrives, and whatever was in sight before, it's framed as 
   gorms = gorms_naming([]).renamed("Threes")
   (width, last, next) = each((1280, threes(4), gorms), (390, gorms, threes(4)))
   arrival = Arrival.all[each(0..Arrival.all.size)]
-  tab = open_at_size(width, 800)
+  tab = open_page(width: width)
   for family in match arrival {
     :opened | :opened_in_another_tab => [last][..]
     :opened_again => [next]
@@ -241,18 +225,18 @@ test "however a house arrives, and whatever was in sight before, it's framed as 
     :opened | :opened_again => open_house(tab, next)
     :undone => tab.click("Undo")
     :redone => tab.click("Redo")
-    :opened_in_another_tab => tab.store(:unsent, "house", json.encode(next))
+    :opened_in_another_tab => save_in_another_tab(tab, next)
   }
 
   wait(1s)
-  expect framing(tab) == framing(open_at_size(width, 800))
+  expect framing(tab) == framing(open_page(width: width))
 }
 
 test "a wide family opens with names that can be read, and can be zoomed in on or shown whole" {
   set_time_limit(120s)
   (generations, width) = each((6, 390), (7, 1280))
   family = threes(generations)
-  tab = open_at_size(width, 800)
+  tab = open_page(width: width)
   open_house(tab, family)
   expect_to_be_readable(tab, family)
 }
@@ -271,14 +255,14 @@ fn long_and_wide(generations: Int, children: Int) -> Family {
 test "so does a family of any shape, on the narrowest phone" {
   set_time_limit(120s)
   family = each(long_and_wide(300, 0), long_and_wide(0, 600), long_and_wide(200, 200))
-  tab = open_at_size(320, 800)
+  tab = open_page(width: 320)
   open_house(tab, family)
   expect_to_be_readable(tab, family)
 }
 
 test "the widest family follows her hand from strip to strip" {
   set_time_limit(120s)
-  tab = open_at_size(320, 800)
+  tab = open_page(width: 320)
   open_house(tab, long_and_wide(0, 600))
   for _ in 0..4 { tab.click("Zoom out") }
 
@@ -318,7 +302,7 @@ fn expect_to_be_readable(tab: BrowserTab, family: Family) {
 
 // The first sample in 431, when Edmer reigns under "Sons first".
 fn open_on_edmer(width: Int) -> BrowserTab {
-  tab = open_at_size(width, 800)
+  tab = open_page(width: width)
   tab.click("Sons first")
   tab.click("Next succession")
   wait(1s)
@@ -333,9 +317,7 @@ fn scale_of(tab: BrowserTab) -> Text {
 test "an edit that moves the monarch's card doesn't carry the crown out of sight" {
   tab = open_on_edmer(390)
   scale = scale_of(tab)
-  select(tab, "Edmer")
-  tab.click("Edit")
-  fill_and_save(tab, [("Born", "408")])
+  edit_by_name(tab, "Edmer", [("Born", "408")])
   wait(1s)
   expect rulers(tab) == ["King Edmer"] and is_crown_in_sight(tab) and scale_of(tab) == scale
   tab.press("control+z")
@@ -363,9 +345,9 @@ type Change = birth | name | addition | removal | crowning | other_tab
 fn make(tab: BrowserTab, change: Change) {
   wide_name = "W".repeat(40)
   match change {
-    :birth => edit_person(tab, "Edmer", "Born", "408")
-    :name => edit_person(tab, "Wystan", "Name", wide_name)
-    :crowning => edit_person(tab, "Aldric", "Crowned", "403")
+    :birth => edit_unseen(tab, "Edmer", "Born", "408")
+    :name => edit_unseen(tab, "Wystan", "Name", wide_name)
+    :crowning => edit_unseen(tab, "Aldric", "Crowned", "403")
     :addition => {
       tab.click("Add a person")
       fill_and_save(tab, [("Name", wide_name), ("Born", "430"), ("Parents", "Corvin")])
@@ -377,16 +359,15 @@ fn make(tab: BrowserTab, change: Change) {
     :other_tab => {
       varrow = Sample.varrow.family()
       edited = varrow.with_person(Person { ..varrow.person(3), name: "Edgar", born: 408 })
-      tab.store(:unsent, "house", json.encode(edited))
+      save_in_another_tab(tab, edited)
     }
   }
 }
 
 // This doesn't click on the card, which may be out of sight.
-fn edit_person(tab: BrowserTab, name: Str, label: Str, text: Str) {
+fn edit_unseen(tab: BrowserTab, name: Str, label: Str, text: Str) {
   tab.fire_event(css("[data-name={name}]"), "click")
-  tab.click("Edit")
-  fill_and_save(tab, [(label, text)])
+  edit_selected(tab, [(label, text)])
   tab.click("Close")
 }
 
@@ -429,7 +410,7 @@ test "once she has moved away, no change but to the founding or the monarch move
 }
 
 test "a distant parent's line has a dot on that parent's card, and one on the child's" {
-  tab = open_at_size(1280, 800)
+  tab = open_page()
   expect tab.count(css(".distant")) == 0
   select(tab, "Tamsin")
   tab.click("Edit")
@@ -455,14 +436,14 @@ fn overflowing(tab: BrowserTab) -> List<Text> {
 }
 
 test "a name in wide letters stays inside its card" {
-  tab = open_with_heirs(long_names, each(1280, 390))
+  tab = open_page(house_with_heirs(long_names), width: each(1280, 390))
   expect tab.texts(css(".member .name"))[1..] == long_names
   expect overflowing(tab) == []
 }
 
 test "every name stays inside its card, whatever its letters and length, and at any zoom" {
   set_time_limit(120s)
-  tab = open_with_heirs(odd_names(each(9, 40)), each(1280, 390))
+  tab = open_page(house_with_heirs(odd_names(each(9, 40))), width: each(1280, 390))
   expect overflowing(tab) == []
   tab.click("Zoom in")
   expect overflowing(tab) == []
@@ -474,8 +455,7 @@ test "a name stays inside its card when it's changed, and a narrow one isn't str
   tab = open_tab("/")
   select(tab, each("Edmer", "Liora"))
   for name in ["⸻".repeat(5), "@".repeat(40), "Ж."] {
-    tab.click("Edit")
-    fill_and_save(tab, [("Name", name)])
+    edit_selected(tab, [("Name", name)])
     wait(1s)
     expect overflowing(tab) == []
   }
