@@ -1,4 +1,4 @@
-import ./helpers { Seed, family_of, gorms_naming, house_of_gorm, man, woman }
+import ./helpers { Seed, family_of, house_of_gorm, man, woman }
 
 fn small_family() -> Family {
   family_of([man(1, 0, [], died: 60), woman(4, 45, [3]), woman(2, 2, []), man(3, 20, [1, 2])])
@@ -68,7 +68,7 @@ test "a seizer has to be eligible after the founding, and a year has one seizure
     ("Hal", 65, "Hal can't seize the crown twice in 65."),
   )
 
-  _ = house_of_gorm([("Hal", 65), (name, year)]) catch problem {
+  _ = house_of_gorm(seizures: [("Hal", 65), (name, year)]) catch problem {
     expect problem.explain() == complaint
     return
   }
@@ -76,10 +76,10 @@ test "a seizer has to be eligible after the founding, and a year has one seizure
   panic("it was accepted")
 }
 
-expect house_of_gorm([("Ada", 59), ("Finn", 45), ("Gorm", 21)]).person(7).seizes == [45]
+expect house_of_gorm(seizures: [("Ada", 59), ("Finn", 45), ("Gorm", 21)]).person(7).seizes == [45]
 
 test "no change may leave a seizure impossible" {
-  family = house_of_gorm([("Hal", 65)])
+  family = house_of_gorm(seizures: [("Hal", 65)])
   hal = family.person(8)
   expect family.with_person(Person { ..hal, died: 65 }) fails :seizer_not_eligible(_, 65, :dead)
   expect family.with_person(Person { ..hal, renounced: 65 }) fails :seizer_not_eligible(
@@ -99,7 +99,7 @@ test "no change may leave a seizure impossible" {
   )
   expect family.with_person(hal, crowned: 65) fails :seizes_too_early(_, 65, 65)
   expect family.without(4) fails :seizer_not_eligible(_, 65, :outsider)
-  expect family.without(8) == house_of_gorm([]).without(8)
+  expect family.without(8) == house_of_gorm().without(8)
   expect family.with_person(Person { ..hal, parents: [4, 2] }).without(4).person(8).seizes == [65]
 }
 
@@ -114,8 +114,8 @@ test "anyone else in the family can be named as heir, and nobody who isn't in it
 }
 
 test "removing someone clears every naming of them, and no other" {
-  family = gorms_naming([("Ada", "Hal"), ("Dag", "Hal"), ("Bo", "Eve"), ("Hal", "Bo")])
-  expect family.without(8) == gorms_naming([("Bo", "Eve")]).without(8)
+  family = house_of_gorm(namings: [("Ada", "Hal"), ("Dag", "Hal"), ("Bo", "Eve"), ("Hal", "Bo")])
+  expect family.without(8) == house_of_gorm(namings: [("Bo", "Eve")]).without(8)
   expect family.without(8).people.values().filter_map(it => it.heir) == [6]
 }
 

@@ -28,30 +28,27 @@ pub fn family_of(people: [Person]) -> Family {
   Family("Test", people, Founding { founder: people[0].id, year: people[0].born })
 }
 
-// The house of the cases for seizures. Each pair is someone's name, and a year in which they seize
-// the crown.
-pub fn gorms(seizures: [(Str, Year)]) -> Register {
-  people = [
+// Gorm is crowned in 20. His children are Ada, Bo and Cai. Ada has Dag and Eve, Bo has Finn, and
+// Cai has Hal. Ulf is nobody's kin, so he's never eligible.
+// Each seizure is a name and a year, and each naming is a namer and their heir.
+pub fn house_of_gorm(
+  seizures: [(Str, Year)] = [],
+  namings: [(Str, Str)] = [],
+  has_ulf: Bool = true,
+) -> Family {
+  members = [
     ("Gorm", man(1, 0, [], died: 50)), ("Ada", woman(2, 20, [1], died: 60)),
     ("Bo", man(3, 22, [1], died: 85)), ("Cai", man(4, 24, [1], died: 88)),
     ("Dag", man(5, 40, [2], died: 90)), ("Eve", woman(6, 42, [2], died: 95)),
     ("Finn", man(7, 45, [3], died: 80)), ("Hal", man(8, 47, [4])),
     ("Ulf", man(9, 18, [], died: 70)),
-  ].map(((name, person)) => {
+  ].filter(((name, _)) => has_ulf or name != "Ulf")
+
+  people = members.map(((name, person)) => {
     Person { ..person, name, seizes: seizures.filter(it => it.0 == name).map(it => it.1) }
   })
 
-  Register { name: "House of Gorm", founding: Founding { founder: 1, year: 20 }, people }
-}
-
-pub fn house_of_gorm(seizures: [(Str, Year)]) -> Family {
-  Register { name, founding, people } = gorms(seizures)
-  Family(name, people, founding)
-}
-
-// The house of the cases for named heirs, which has no Ulf. Each naming is a namer and their heir.
-pub fn gorms_naming(namings: [(Str, Str)], seizures: [(Str, Year)] = []) -> Family {
-  var family = house_of_gorm(seizures).without(9)
+  var family = Family("Gorm", people, Founding { founder: 1, year: 20 })
   for (namer, heir) in namings {
     family = family.with_person(Person { ..called(family, namer), heir: called(family, heir).id })
   }
@@ -59,7 +56,8 @@ pub fn gorms_naming(namings: [(Str, Str)], seizures: [(Str, Year)] = []) -> Fami
   family
 }
 
-// A house in which everyone has three sons, until the last generation. Its founding is Gorm's.
+// A house in which everyone has three sons, until the last generation. It has the same founding
+// as the House of Gorm.
 pub fn threes(generations: Int) -> Family {
   var people: List<Person> = [man(1, 0, [], died: 60)]
   for id in 2..=(3.pow(generations) - 1) / 2 {

@@ -1,4 +1,4 @@
-import ./helpers { called, family_of, gorms_naming, house_of_gorm, man }
+import ./helpers { called, family_of, house_of_gorm, man }
 import ./samples { Sample }
 
 test "each era says how it came about" {
@@ -20,7 +20,7 @@ fn entries(family: Family) -> List<Text> {
 }
 
 test "a seizure says from whom, and a later reign says that it's restored" {
-  expect entries(house_of_gorm([("Cai", 65), ("Dag", 70), ("Finn", 75)]))[2..7] == [
+  expect entries(house_of_gorm(seizures: [("Cai", 65), ("Dag", 70), ("Finn", 75)]))[2..7] == [
     "Succeeds his mother Ada in 60, aged 20. Deposed after 5 years.",
     "Seizes the crown from his nephew Dag in 65, aged 41. Deposed after 5 years.",
     "Seizes the crown from his uncle Cai in 70, aged 30, and is restored. Deposed after 5 years.",
@@ -30,7 +30,7 @@ test "a seizure says from whom, and a later reign says that it's restored" {
 }
 
 test "a monarch who dies or renounces in the year of a seizure isn't deposed" {
-  family = house_of_gorm([("Bo", 50)])
+  family = house_of_gorm(seizures: [("Bo", 50)])
   expect entries(family)[..2] == [
     "Founds the house in 20, aged 20. Dies after 30 years.",
     "Seizes the crown in 50, aged 28, while his sister Ada is passed over. Dies after 35 years.",
@@ -42,19 +42,19 @@ test "a monarch who dies or renounces in the year of a seizure isn't deposed" {
 }
 
 test "a seizure that changes nothing isn't told" {
-  expect chronicle(Succession(house_of_gorm([("Bo", each(50, 55))]), :sons_first))
-    == chronicle(Succession(house_of_gorm([]), :sons_first))
+  expect chronicle(Succession(house_of_gorm(seizures: [("Bo", each(50, 55))]), :sons_first))
+    == chronicle(Succession(house_of_gorm(), :sons_first))
 }
 
 test "a named heir is said to succeed as one, even if the custom would have chosen them" {
-  named = gorms_naming([("Ada", "Finn"), ("Finn", "Eve")])
+  named = house_of_gorm(namings: [("Ada", "Finn"), ("Finn", "Eve")])
   expect entries(named.with_person(called(named, "Ada").renouncing_in(55)))[1..] == [
     "Succeeds her father Gorm in 50, aged 30. Abdicates after 5 years.",
     "Succeeds his aunt Ada as named heir in 55, aged 10. Dies after 25 years.",
     "Succeeds her first cousin Finn as named heir in 80, aged 38. Dies after 15 years.",
     "Succeeds his first cousin Eve in 95, aged 48.",
   ]
-  expect entries(gorms_naming([("Ada", "Dag")]))[2]
+  expect entries(house_of_gorm(namings: [("Ada", "Dag")]))[2]
     == "Succeeds his mother Ada as named heir in 60, aged 20. Dies after 30 years."
 }
 
@@ -65,22 +65,23 @@ test "a seizure is told as one, unless the named heir makes it in the year that 
     ("Dag", 60, "Seizes the crown in 60, aged 20, while his uncle Cai is passed over."),
   )
 
-  expect entries(gorms_naming([("Ada", "Cai")], [(seizer, year)]))[2].starts_with(told)
+  expect entries(house_of_gorm(seizures: [(seizer, year)], namings: [("Ada", "Cai")]))[2]
+    .starts_with(told)
 }
 
-expect entries(gorms_naming([("Cai", "Dag")], [("Cai", 65)]))[4]
+expect entries(house_of_gorm(seizures: [("Cai", 65)], namings: [("Cai", "Dag")]))[4]
   .starts_with("Succeeds his uncle Cai as named heir in 88, aged 48, and is restored.")
 
 test "a naming isn't told if the namer never reigns, or the heir comes to an empty throne" {
-  expect chronicle(Succession(gorms_naming([("Ada", "Cai")]), :sons_first))
-    == chronicle(Succession(gorms_naming([]), :sons_first))
+  expect chronicle(Succession(house_of_gorm(namings: [("Ada", "Cai")]), :sons_first))
+    == chronicle(Succession(house_of_gorm(), :sons_first))
   namer = Person { ..man(1, 0, [], died: 30), heir: 2 }
   expect entries(family_of([namer, man(2, 31, [1])]))[2]
     == "Takes the empty throne in 31, at birth."
 }
 
 test "a biography lists the seizures in order" {
-  family = house_of_gorm([("Cai", 75), ("Cai", 65), ("Cai", 70), ("Hal", 200)])
+  family = house_of_gorm(seizures: [("Cai", 75), ("Cai", 65), ("Cai", 70), ("Hal", 200)])
   expect [4, 8].map(id => biography(family, family.person(id))) == [
     "Son of Gorm. Born in 24, seizes the crown in 65, 70 and 75, dies in 88.",
     "Son of Cai. Born in 47, seizes the crown in 200.",

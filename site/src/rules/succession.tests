@@ -1,4 +1,4 @@
-import ./helpers { called, family_of, gorms_naming, house_of_gorm, man, woman }
+import ./helpers { called, family_of, house_of_gorm, man, woman }
 import ./person { Person }
 
 // Writes the eras as in "P1 0, empty 30, P2 31", with the year in which each begins.
@@ -84,10 +84,10 @@ fn line_in(family: Family, year: Int, custom: Custom = :eldest_child) -> Text {
     .join(" ")
 }
 
-expect reigns(house_of_gorm([])) == "Gorm 20, Ada 50, Dag 60, Eve 90, Hal 95"
+expect reigns(house_of_gorm()) == "Gorm 20, Ada 50, Dag 60, Eve 90, Hal 95"
 
 test "a seizure deposes the monarch, and the custom goes on from the seizer" {
-  family = house_of_gorm([("Cai", 65)])
+  family = house_of_gorm(seizures: [("Cai", 65)])
   expect reigns(family) == "Gorm 20, Ada 50, Dag 60, Cai 65 by force, Hal 88"
   expect line_in(family, 64) == "Eve Bo Finn Cai Hal"
   expect line_in(family, 65) == "Hal Dag* Eve Bo Finn"
@@ -97,27 +97,27 @@ test "a seizure deposes the monarch, and the custom goes on from the seizer" {
 }
 
 test "a beaten usurper gains no place by having reigned" {
-  family = house_of_gorm([("Cai", 65), ("Dag", 70)])
+  family = house_of_gorm(seizures: [("Cai", 65), ("Dag", 70)])
   expect reigns(family)
     == "Gorm 20, Ada 50, Dag 60, Cai 65 by force, Dag 70 by force, Eve 90, Hal 95"
   expect line_in(family, 70) == "Eve Bo Finn Cai* Hal"
 }
 
 test "the custom can restore a deposed monarch" {
-  family = house_of_gorm([("Finn", 65)])
+  family = house_of_gorm(seizures: [("Finn", 65)])
   expect line_in(family, 65) == "Dag* Eve Bo Cai Hal"
   expect reigns(family) == "Gorm 20, Ada 50, Dag 60, Finn 65 by force, Dag 80, Eve 90, Hal 95"
 }
 
 test "an heir who is passed over hasn't reigned, and an heir who seizes changes nothing" {
-  family = house_of_gorm([("Bo", 50)])
+  family = house_of_gorm(seizures: [("Bo", 50)])
   expect reigns(family) == "Gorm 20, Bo 50 by force, Dag 85, Eve 90, Hal 95"
   expect line_in(family, 50) == "Finn Ada Dag Eve Cai Hal"
   expect reigns(family, :sons_first) == "Gorm 20, Bo 50, Cai 85, Hal 88"
 }
 
 test "a monarch's own seizure splits no reign" {
-  family = house_of_gorm([("Bo", 55)])
+  family = house_of_gorm(seizures: [("Bo", 55)])
   expect reigns(family) == "Gorm 20, Ada 50, Bo 55 by force, Dag 85, Eve 90, Hal 95"
   expect reigns(family, :sons_first) == "Gorm 20, Bo 50, Cai 85, Hal 88"
 }
@@ -129,7 +129,7 @@ test "a twin can seize the empty throne at birth" {
 }
 
 test "a named heir alone moves up while the namer reigns, and the custom goes on from them" {
-  family = gorms_naming([("Ada", "Cai")])
+  family = house_of_gorm(namings: [("Ada", "Cai")])
   expect line_in(family, 49) == "Ada Dag Eve Bo Finn Cai Hal"
   expect line_in(family, 50) == "Cai! Dag Eve Bo Finn Hal"
   expect line_in(family, 60) == "Hal Dag Eve Bo Finn"
@@ -140,14 +140,14 @@ test "a named heir alone moves up while the namer reigns, and the custom goes on
 }
 
 test "a named heir succeeds at an abdication, and can name another" {
-  named = gorms_naming([("Ada", "Finn"), ("Finn", "Eve")])
+  named = house_of_gorm(namings: [("Ada", "Finn"), ("Finn", "Eve")])
   family = named.with_person(called(named, "Ada").renouncing_in(55))
   expect reigns(family) == "Gorm 20, Ada 50, Finn 55, Eve 80, Hal 95"
   expect line_in(family, 55) == "Eve! Dag Bo Cai Hal"
 }
 
 test "to name the custom's own heir changes nothing but the tag" {
-  (family, plain) = (gorms_naming([("Ada", "Dag")]), gorms_naming([]))
+  (family, plain) = (house_of_gorm(namings: [("Ada", "Dag")]), house_of_gorm())
   expect reigns(family) == reigns(plain)
   for year in 20..100 {
     tagged = if 50 <= year <= 59 { "Dag!" } else { "Dag" }
@@ -156,7 +156,7 @@ test "to name the custom's own heir changes nothing but the tag" {
 }
 
 test "a naming counts in each reign, and not while the namer is deposed" {
-  family = gorms_naming([("Dag", "Hal")], [("Bo", 65), ("Dag", 70)])
+  family = house_of_gorm(seizures: [("Bo", 65), ("Dag", 70)], namings: [("Dag", "Hal")])
   expect line_in(family, 64) == "Hal! Eve Bo Finn Cai"
   expect line_in(family, 65) == "Finn Dag* Eve Cai Hal"
   expect line_in(family, 70) == "Hal! Eve Bo* Finn Cai"
@@ -164,7 +164,7 @@ test "a naming counts in each reign, and not while the namer is deposed" {
 }
 
 test "a naming makes nobody eligible" {
-  named = gorms_naming([("Ada", "Hal")])
+  named = house_of_gorm(namings: [("Ada", "Hal")])
   hal = called(named, "Hal")
   family = named.with_person(
     each(
@@ -191,14 +191,14 @@ test "a seizure comes before a naming, unless it's the heir's own in the year th
     ("Cai", 59, "Cai 59 by force, Hal 88", some("Ada")),
   )
 
-  family = gorms_naming([("Ada", "Cai")], [(seizer, year)])
+  family = house_of_gorm(seizures: [(seizer, year)], namings: [("Ada", "Cai")])
   expect reigns(family) == "Gorm 20, Ada 50, {ending}"
   expect Succession(family, :eldest_child).eras[2].displaced
     == displaced.map(name => called(family, name).id)
 }
 
 test "a deposed monarch who is named is restored, which wipes out the interruption" {
-  family = gorms_naming([("Cai", "Dag")], [("Cai", 65)])
+  family = house_of_gorm(seizures: [("Cai", 65)], namings: [("Cai", "Dag")])
   expect line_in(family, 65) == "Dag*! Hal Eve Bo Finn"
   expect reigns(family).ends_with("Cai 65 by force, Dag 88, Eve 90, Hal 95")
 }

@@ -1,8 +1,8 @@
 import json
 import test_tabs { BrowserTab, css, open_tab, wait }
-import ../rules/helpers { gorms_naming }
+import ../rules/helpers { house_of_gorm }
 import ../testing/reading { house_name, line, rulers }
-import ../testing/steps { edit_selected, fill_and_save, pick, rename, save_in_another_tab, select }
+import ../testing/steps { edit_selected, fill_and_save, open_page, pick, rename, select }
 
 with test_tabs
 
@@ -71,11 +71,9 @@ test "a child isn't given to a stranger who has their removed parent's id" {
   expect one.is_visible("Bram was changed in another tab. Cancel, and look again.")
 }
 
-// Two tabs on the house called "Gorm", with "Rename…" open in the first.
+// Two tabs on the House of Gorm, with "Rename…" open in the first.
 fn open_renaming() -> (BrowserTab, BrowserTab) {
-  one = open_tab("/")
-  save_in_another_tab(one, gorms_naming([]).renamed("Gorm"))
-  other = open_tab("/")
+  (one, other) = (open_page(house_of_gorm(has_ulf: false)), open_page())
   pick(one, "Rename…")
   (one, other)
 }

@@ -1,5 +1,5 @@
 import test_tabs { BoundingBox, BrowserTab, css, open_tab, wait }
-import ../rules/helpers { gorms_naming, house_of_gorm }
+import ../rules/helpers { house_of_gorm }
 import ../testing/names { house_with_heirs, long_names, odd_names }
 import ../testing/reading { is_inside, line, numbers_in }
 import ../testing/steps { open_page }
@@ -59,7 +59,7 @@ fn tagged(tab: BrowserTab) -> List<Text> {
 }
 
 test "a deposed monarch is tagged while they're eligible and off the throne" {
-  tab = open_page(house_of_gorm([("Cai", 65), ("Dag", 70)]))
+  tab = open_page(house_of_gorm(seizures: [("Cai", 65), ("Dag", 70)]))
   for (year, name) in [(64, ""), (65, "Dag"), (69, "Dag"), (70, "Cai"), (87, "Cai"), (88, "")] {
     tab.type("Year", "{year}")
     expect tagged(tab) == [name, name, ""]
@@ -67,7 +67,7 @@ test "a deposed monarch is tagged while they're eligible and off the throne" {
 }
 
 test "the tree tags whom the chosen custom has deposed, and each line whom its own has" {
-  tab = open_page(house_of_gorm([("Cai", 65)]))
+  tab = open_page(house_of_gorm(seizures: [("Cai", 65)]))
   tab.type("Year", "65")
   tab.click("Compare with Oldest living relative")
   expect tagged(tab) == ["Dag", "Dag", "Bo"]
@@ -76,13 +76,13 @@ test "the tree tags whom the chosen custom has deposed, and each line whom its o
 }
 
 test "an heir who was passed over isn't tagged" {
-  tab = open_page(house_of_gorm([("Bo", 50)]))
+  tab = open_page(house_of_gorm(seizures: [("Bo", 50)]))
   tab.type("Year", "50")
   expect line(tab, "gold") == "Finn Ada Dag Eve Cai Hal" and tagged(tab) == ["", "", ""]
 }
 
 test "a named heir is tagged in the line of each custom under which the namer reigns" {
-  tab = open_page(gorms_naming([("Ada", "Cai")]))
+  tab = open_page(house_of_gorm(namings: [("Ada", "Cai")]))
   tab.click("Compare with Sons first")
   for (year, heirs, named) in [
     (49, "Ada Dag Eve Bo Finn Cai Hal", ""),
@@ -99,7 +99,7 @@ test "a named heir is tagged in the line of each custom under which the namer re
 }
 
 test "a deposed monarch who is named has both tags, side by side and clear of their place" {
-  tab = open_page(gorms_naming([("Cai", "Dag")], [("Cai", 65)]))
+  tab = open_page(house_of_gorm(seizures: [("Cai", 65)], namings: [("Cai", "Dag")]))
   tab.resize(each(1280, 320), 800)
   tab.type("Year", "65")
   wait(1s)

@@ -1,6 +1,7 @@
 import test_tabs { BrowserTab, css, open_tab, wait }
 import ../rules/custom { Custom }
-import ../rules/helpers { family_of, gorms, gorms_naming, house_of_gorm, man }
+import ../rules/family { Register }
+import ../rules/helpers { family_of, house_of_gorm, man }
 import ../testing/reading { house_name, is_crowned, line, numbers_in, reigns, rulers, year_shown }
 import ../testing/steps {
   edit_by_name, fill_and_save, open_file, open_page, pick, rename, save_in_another_tab, select,
@@ -222,7 +223,7 @@ test "a file and the form make the same complaint" {
 }
 
 test "a seizure outlasts a reload, and a download that's opened again" {
-  tab = open_page(house_of_gorm([]))
+  tab = open_page(house_of_gorm())
   tab.type("Year", "65")
   select(tab, "Cai")
   tab.click("Seizes the crown in 65")
@@ -238,7 +239,8 @@ test "a seizure outlasts a reload, and a download that's opened again" {
 
 test "a file and the form both refuse an impossible seizure, and name the seizer and the year" {
   set_time_limit(120s)
-  tab = open_page(house_of_gorm([("Hal", 65)]))
+  family = house_of_gorm(seizures: [("Hal", 65)])
+  tab = open_page(family)
   for (name, year) in [("Ulf", 66), ("Ada", 60), ("Finn", 44), ("Gorm", 20), ("Bo", 65)] {
     select(tab, name)
     tab.click("Edit")
@@ -246,7 +248,9 @@ test "a file and the form both refuse an impossible seizure, and name the seizer
     fill_and_save(tab, [("Seizure 1", "{year}")])
     complaint = copy tab.texts(css("form .alert"))[0]
     tab.click("Cancel")
-    said = refusal(tab, json.encode(gorms([("Hal", 65), (name, year)])))
+    people =
+      family.people.values().map(it => if it.name == name { it.seizing_in(year) } else { it })
+    said = refusal(tab, json.encode(Register { ..family.stand_in(), people }))
     for text in [complaint, said] { expect text.contains(name) and text.contains("in {year}") }
   }
 
@@ -274,8 +278,8 @@ test "a file may list seizures in any order, and they hold under every custom" {
 }
 
 test "a file is refused if someone names themselves or a stranger, or if the field is misspelt" {
-  text = json.encode(gorms_naming([("Ada", "Cai")]))
-  tab = open_page(house_of_gorm([]))
+  text = json.encode(house_of_gorm(namings: [("Ada", "Cai")]))
+  tab = open_page(house_of_gorm())
   for (field, complaint) in [
     (`"heir":2`, "Ada can't be her own heir."),
     (`"heir":99`, "Ada names an heir who isn't listed."),
@@ -286,7 +290,7 @@ test "a file is refused if someone names themselves or a stranger, or if the fie
 }
 
 test "a naming outlasts a reload and a download, and setting it back to nobody undoes it" {
-  tab = open_page(gorms_naming([]))
+  tab = open_page(house_of_gorm())
   edit_by_name(tab, "Ada", [("Named heir", "Cai")])
   tab.reload()
   pick(tab, "Download as a file")

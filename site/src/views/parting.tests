@@ -1,5 +1,5 @@
 import test_tabs { css, open_tab }
-import ../rules/helpers { gorms_naming, house_of_gorm }
+import ../rules/helpers { house_of_gorm }
 import ../testing/reading { is_crowned, line, numbers_in, rulers }
 import ../testing/steps { edit_by_name, open_page }
 
@@ -69,14 +69,14 @@ test "the parting names those who are crowned in its own year, however briefly" 
 }
 
 test "a seizure can make two customs meet again" {
-  tab = open_page(house_of_gorm([("Cai", 65)]))
+  tab = open_page(house_of_gorm(seizures: [("Cai", 65)]))
   tab.click("Compare with Oldest living relative")
   expect tab.is_visible("The claims part in 60, at the death of Queen Ada.")
   expect tab.has_text(css(".parting"), "They meet again in 65.")
 }
 
 test "two customs that a seizure holds together part later, and only one of them tells it" {
-  tab = open_page(house_of_gorm([("Bo", 50)]))
+  tab = open_page(house_of_gorm(seizures: [("Bo", 50)]))
   tab.click("Compare with Sons first")
   expect tab.is_visible("The claims part in 85, at the death of King Bo.")
   expect tab.has_text(css(".parting"), "They meet again in 95.")
@@ -89,7 +89,7 @@ test "two customs that a seizure holds together part later, and only one of them
 }
 
 test "a naming can hold two customs together until the heir's death" {
-  tab = open_page(gorms_naming([("Ada", "Cai")]))
+  tab = open_page(house_of_gorm(namings: [("Ada", "Cai")]))
   tab.click("Compare with Oldest living relative")
   expect tab.is_visible("The claims part in 88, at the death of King Cai.")
   expect tab.has_text(css(".parting"), "They meet again in 95.")

@@ -1,6 +1,6 @@
 import test_tabs { css, open_tab, wait }
 import ../rules/family { Family }
-import ../rules/helpers { gorms_naming, house_of_gorm, man, woman }
+import ../rules/helpers { house_of_gorm, man, woman }
 import ../rules/person { Person }
 import ../rules/samples { Sample }
 import ../testing/reading { line, reigns, rulers }
@@ -155,7 +155,7 @@ test "whatever another tab does, a form shows and saves only the parent who was 
 }
 
 test "a form adds, changes and removes seizures, and ignores one that's left blank" {
-  tab = open_page(house_of_gorm([("Bo", 70), ("Bo", 55)]))
+  tab = open_page(house_of_gorm(seizures: [("Bo", 70), ("Bo", 55)]))
   select(tab, "Bo")
   tab.click("Edit")
   tab.click("Save")
@@ -174,7 +174,7 @@ test "a form adds, changes and removes seizures, and ignores one that's left bla
 }
 
 test "a form can't end a seizer's claim by the year of their seizure" {
-  tab = open_page(house_of_gorm([("Hal", 65)]))
+  tab = open_page(house_of_gorm(seizures: [("Hal", 65)]))
   edit_by_name(tab, "Hal", [(each("Dies", "Renounces"), "65")])
   expect tab.has_text(css("form .alert"), "Hal can't seize the crown in 65")
   tab.click("Cancel")
@@ -182,7 +182,7 @@ test "a form can't end a seizer's claim by the year of their seizure" {
 }
 
 test "a form names one other person as heir, or nobody, and an edit keeps the naming" {
-  tab = open_page(gorms_naming([]))
+  tab = open_page(house_of_gorm())
   life = "Daughter of Gorm. Born in 20, dies in 60."
   select(tab, "Ada")
   tab.click("Edit")
@@ -203,7 +203,7 @@ test "a form names one other person as heir, or nobody, and an edit keeps the na
 }
 
 test "someone new can name an heir, and one who's typed but not picked isn't quietly dropped" {
-  tab = open_page(gorms_naming([]))
+  tab = open_page(house_of_gorm())
   tab.click("Add a person")
   tab.type("Named heir", "Cai")
   fill_and_save(tab, [("Name", "Hob"), ("Born", "25")])
@@ -217,12 +217,12 @@ test "someone new can name an heir, and one who's typed but not picked isn't qui
 }
 
 test "a form doesn't name a stranger whom another tab has put in the heir's place" {
-  tab = open_page(gorms_naming([]))
+  tab = open_page(house_of_gorm())
   select(tab, "Ada")
   tab.click("Edit")
   tab.type("Named heir", "Hal")
   tab.press("enter")
-  smaller = gorms_naming([]).without(8)
+  smaller = house_of_gorm().without(8)
   save_in_another_tab(tab, each(smaller, smaller.with_person(man(8, 30, [1]))))
   wait(1s)
   tab.click("Save")
@@ -262,7 +262,7 @@ test "typing a whole name and pressing Enter picks that person" {
 }
 
 test "Enter picks a parent whose name begins with what was typed, before an elder who only has it" {
-  tab = open_page(gorms_naming([]))
+  tab = open_page(house_of_gorm())
   tab.click("Add a person")
   tab.type("Parents", "Da")
   expect tab.texts(css("[role=option]")) == ["Dag (40–90)", "Ada (20–60)"]

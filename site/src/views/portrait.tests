@@ -1,5 +1,5 @@
 import test_tabs { css, open_tab }
-import ../rules/helpers { gorms_naming, house_of_gorm }
+import ../rules/helpers { house_of_gorm }
 import ../testing/reading { line, reigns, rulers, selected, year_shown }
 import ../testing/steps { edit_selected, fill_and_save, open_page, select }
 
@@ -82,7 +82,7 @@ test "removing someone takes their branch out of the line, until it's undone" {
 }
 
 test "a seizure can be tried in the year that's shown, and undone" {
-  tab = open_page(house_of_gorm([]))
+  tab = open_page(house_of_gorm())
   tab.type("Year", "65")
   select(tab, "Cai")
   tab.click("Seizes the crown in 65")
@@ -97,7 +97,7 @@ test "a seizure can be tried in the year that's shown, and undone" {
 }
 
 test "a second seizure in one year is refused, and so is cutting a seizer off from the founder" {
-  tab = open_page(house_of_gorm([("Hal", 65)]))
+  tab = open_page(house_of_gorm(seizures: [("Hal", 65)]))
   tab.type("Year", "65")
   select(tab, "Cai")
   tab.click("Seizes the crown in 65")
@@ -110,7 +110,7 @@ test "a second seizure in one year is refused, and so is cutting a seizer off fr
 }
 
 test "a death or a renunciation drops one's own seizures from then on, and a removal drops all" {
-  tab = open_page(house_of_gorm([("Cai", 65), ("Cai", 75), ("Dag", 70)]))
+  tab = open_page(house_of_gorm(seizures: [("Cai", 65), ("Cai", 75), ("Dag", 70)]))
   tab.type("Year", "75")
   select(tab, "Cai")
   tab.click(each("Renounces in 75", "Dies in 75"))
@@ -125,7 +125,7 @@ test "a death or a renunciation drops one's own seizures from then on, and a rem
 }
 
 test "removing a named heir clears the naming, and one Undo brings back both" {
-  tab = open_page(gorms_naming([("Dag", "Hal")]))
+  tab = open_page(house_of_gorm(namings: [("Dag", "Hal")]))
   life = "Son of Ada. Born in 40, dies in 90."
   select(tab, "Hal")
   tab.click("Remove")

@@ -1,5 +1,5 @@
 import test_tabs { css, open_tab }
-import ../rules/helpers { gorms_naming, house_of_gorm }
+import ../rules/helpers { house_of_gorm }
 import ../testing/steps { fill_and_save, open_page }
 
 with test_tabs
@@ -32,7 +32,7 @@ test "the chronicle can be copied" {
 }
 
 test "the chronicle that's copied tells of a seizure and a restoration" {
-  tab = open_page(house_of_gorm([("Cai", 65), ("Dag", 70)]))
+  tab = open_page(house_of_gorm(seizures: [("Cai", 65), ("Dag", 70)]))
   tab.click("Copy the chronicle of Eldest child first")
   expect (tab.copied() else "").lines()[3..6] == [
     "60–65  King Dag. Succeeds his mother Ada in 60, aged 20. Deposed after 5 years.",
@@ -42,7 +42,7 @@ test "the chronicle that's copied tells of a seizure and a restoration" {
 }
 
 test "a named heir's succession is told above the tree and in the chronicle, and isn't force" {
-  tab = open_page(gorms_naming([("Ada", "Cai")]))
+  tab = open_page(house_of_gorm(namings: [("Ada", "Cai")]))
   told = "Succeeds his sister Ada as named heir in 60, aged 36."
   tab.type("Year", "60")
   expect tab.texts(css(".reign p")) == [told] and tab.count(css(".band .seized")) == 0

@@ -94,7 +94,7 @@ test "the years run on past a last renunciation, and its empty throne is marked"
 }
 
 test "only a reign that begins by force is marked" {
-  tab = open_page(house_of_gorm([("Finn", 65)]))
+  tab = open_page(house_of_gorm(seizures: [("Finn", 65)]))
   expect tab.texts(css(".band li")).join(" ") == "Gorm Ada Dag Finn Dag Eve Hal"
   expect tab.texts(css(".band li:has([aria-label='Begins by force'])")) == ["Finn"]
   tab.type("Year", "80")
@@ -103,7 +103,7 @@ test "only a reign that begins by force is marked" {
 }
 
 test "the years run on to a seizure that comes after everything else" {
-  tab = open_page(house_of_gorm([("Hal", 200)]))
+  tab = open_page(house_of_gorm(seizures: [("Hal", 200)]))
   edit_by_name(tab, "Eve", [("Dies", "")])
   expect reigns(tab).ends_with("Queen Eve 90–200, King Hal from 200")
   tab.type("Year", "200")

@@ -1,6 +1,6 @@
 import test_tabs { BoundingBox, BrowserTab, css, open_tab, wait }
 import ../rules/family { Family }
-import ../rules/helpers { family_of, gorms_naming, man, threes }
+import ../rules/helpers { family_of, house_of_gorm, man, threes }
 import ../rules/person { Person }
 import ../rules/samples { Sample }
 import ../testing/names { house_with_heirs, long_names, odd_names }
@@ -184,7 +184,7 @@ test "a house doesn't keep the zoom of another that has the same founding" {
   set_time_limit(120s)
   tab = open_page()
   open_house(tab, threes(5))
-  open_house(tab, gorms_naming([]))
+  open_house(tab, house_of_gorm(has_ulf: false))
   expect card_pixels(tab).round() == 66.0 and is_crown_in_sight(tab) and cards_in_box(tab) == 8
   tab.click("Undo")
   wait(1s)
@@ -204,7 +204,7 @@ type Arrival = opened | opened_again | undone | redone | opened_in_another_tab
 
 test "however a house arrives, and whatever was in sight before, it's framed as after a reload" {
   set_time_limit(120s)
-  gorms = gorms_naming([]).renamed("Threes")
+  gorms = house_of_gorm(has_ulf: false).renamed("Threes")
   (width, last, next) = each((1280, threes(4), gorms), (390, gorms, threes(4)))
   arrival = Arrival.all[each(0..Arrival.all.size)]
   tab = open_page(width: width)
