@@ -1,6 +1,6 @@
 import test_tabs { css, open_tab }
 import ./rules/custom { Custom }
-import ./rules/helpers { Seed }
+import ./rules/generated { Seed }
 import ./rules/rivalry { first_parting }
 import ./rules/succession { Succession }
 import ./testing/reading { is_crowned, line, rulers, year_shown }

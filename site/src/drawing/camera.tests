@@ -1,5 +1,5 @@
 import extra/zoomable/zoom { Extent, drawn_at }
-import ../rules/helpers { Seed }
+import ../rules/generated { Seed }
 import ./chart { Chart, card_area }
 
 // Whether a stretch of the drawing, measured from its middle, is all in the box or too large to be.

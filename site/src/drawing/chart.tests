@@ -1,4 +1,4 @@
-import ../rules/helpers { Seed }
+import ../rules/generated { Seed }
 import ../rules/samples { Sample }
 
 fn Chart.card(self, id: Id) -> Card { @cards.get(id) else panic("there's no card for {id}") }

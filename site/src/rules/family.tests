@@ -1,4 +1,5 @@
-import ./helpers { Seed, family_of, house_of_gorm, man, woman }
+import ./generated { Seed }
+import ./helpers { family_of, house_of_gorm, man, woman }
 
 fn small_family() -> Family {
   family_of([man(1, 0, [], died: 60), woman(4, 45, [3]), woman(2, 2, []), man(3, 20, [1, 2])])

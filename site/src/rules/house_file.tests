@@ -1,4 +1,4 @@
-import ./helpers { Seed }
+import ./generated { Seed }
 import ./samples { Sample }
 
 test "every house that the page writes is read back as it was" (seed: Seed) {

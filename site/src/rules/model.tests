@@ -2,7 +2,7 @@
 // descent. It's a second opinion on the order that precedence.stet defines.
 import ./custom { Custom }
 import ./family { Family, Founding, Register }
-import ./helpers { Seed }
+import ./generated { Seed }
 import ./person { Id, Person }
 import ./succession { Court, Succession }
 
@@ -79,59 +79,6 @@ fn compare_with_model(seed: Seed) {
 
     expect succession.eras[1..].map(era => (Int(era.from), era.displaced)) == beginnings
   }
-}
-
-test "the generated families often have each kind of seizure and restoration" {
-  var seen = Map<Text, Int>()
-  for luck in 0..256 {
-    family = Seed { luck: u32(luck), size: u8(luck), unrest: u8(luck) }.family()
-    succession = Succession(family, :eldest_child)
-    for at, era in succession.eras {
-      ruler = era.ruler else continue
-      is_restored = succession.eras[..at].any(it => it.ruler == ruler)
-      before = succession.ruler_in(era.from - 1)
-      seizes = family.person(ruler).seizes
-      for (kind, is_there) in [
-        ("a deposition", era.displaced is not none and era.displaced == before),
-        ("a passing over", era.displaced is not none and era.displaced != before),
-        ("a seizure by the heir", era.displaced is none and seizes.has(era.from)),
-        ("a seizure by the monarch", seizes.any(year => year != era.from and era.covers(year))),
-        ("a restoration by custom", is_restored and era.displaced is none),
-        ("a restoration by force", is_restored and era.displaced is not none),
-      ] {
-        seen.get_or_insert(kind, 0) += Int(is_there)
-      }
-    }
-  }
-
-  expect seen.keys().filter(kind => (seen.get(kind) else 0) < 10) == []
-}
-
-test "the generated families often have each kind of naming" {
-  var seen = Map<Text, Int>()
-  for luck in 0..1024 {
-    byte = u8.wrap(luck)
-    family = Seed { luck: u32(luck), size: byte, unrest: byte, favor: 31 }.family()
-    succession = Succession(family, :eldest_child)
-    for at, era in succession.eras {
-      namer = succession.ruler_in(era.from - 1) else continue
-      heir = family.person(namer).heir else continue
-      is_peaceful = era.ruler == heir and era.displaced is none
-      has_reigned = succession.eras[..at].any(it => it.ruler == heir)
-      for (kind, is_there) in [
-        ("a named heir who succeeds", is_peaceful),
-        ("a named heir who is restored", is_peaceful and has_reigned),
-        ("a named heir who is passed over", era.displaced == heir),
-        ("a named heir who deposes the namer", era.ruler == heir and era.displaced == namer),
-        ("a named heir who isn't of the blood", not family.blood.has(heir)),
-        ("a named heir who isn't living", not family.person(heir).is_living(era.from)),
-      ] {
-        seen.get_or_insert(kind, 0) += Int(is_there)
-      }
-    }
-  }
-
-  expect seen.keys().filter(kind => (seen.get(kind) else 0) < 10) == []
 }
 
 test "under a custom that never crowns the namer, a naming changes no reign and no line" (

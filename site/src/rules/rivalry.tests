@@ -1,6 +1,7 @@
 import ./custom { Custom }
 import ./family { Family }
-import ./helpers { Seed, family_of, man, woman }
+import ./generated { Seed }
+import ./helpers { family_of, man, woman }
 
 fn parting_of(family: Family) -> Parting? {
   first_parting(Succession(family, :eldest_child), Succession(family, :sons_first))

@@ -1,11 +1,26 @@
 import ./helpers { called, family_of, house_of_gorm, man, woman }
 import ./person { Person }
 
-// Writes the eras as in "P1 0, empty 30, P2 31", with the year in which each begins.
-fn outline(family: Family, custom: Custom) -> Text {
+// Writes the eras as in "Dag 60, Cai 65 by force, empty 88", with the year in which each begins.
+fn reigns(family: Family, custom: Custom = :eldest_child) -> Text {
   Succession(family, custom).eras
-    .map(era => if era.ruler is some(id) { "P{id} {era.from}" } else { "empty {era.from}" })
+    .map(era => {
+      name = era.ruler.map(id => family.person(id).name) else "empty"
+      if era.displaced is none { "{name} {era.from}" } else { "{name} {era.from} by force" }
+    })
     .join(", ")
+}
+
+// Writes the line as in "Hal! Dag* Eve", where Hal has been named and Dag has been deposed.
+fn line_in(family: Family, year: Int, custom: Custom = :eldest_child) -> Text {
+  court = Succession(family, custom).court_in(year)
+  court.heirs
+    .map(id => {
+      family.person(id).name
+        + "*".repeat(Int(court.deposed.has(id)))
+        + "!".repeat(Int(court.named == id))
+    })
+    .join(" ")
 }
 
 test "each custom sends the crown its own way" {
@@ -16,29 +31,29 @@ test "each custom sends the crown its own way" {
     woman(4, 40, [2]),
   ])
 
-  expect outline(family, :eldest_child) == "P1 0, P2 50, P4 60"
-  expect outline(family, :sons_first) == "P1 0, P3 50, P4 70"
-  expect outline(family, :oldest_relative) == "P1 0, P2 50, P3 60, P4 70"
+  expect reigns(family, :eldest_child) == "P1 0, P2 50, P4 60"
+  expect reigns(family, :sons_first) == "P1 0, P3 50, P4 70"
+  expect reigns(family, :oldest_relative) == "P1 0, P2 50, P3 60, P4 70"
 }
 
 test "a monarch who renounces gives up the crown for good" {
   family = family_of([man(1, 0, [], renounced: 30), man(2, 20, [1], died: 40)])
-  expect outline(family, :eldest_child) == "P1 0, P2 30, empty 40"
+  expect reigns(family, :eldest_child) == "P1 0, P2 30, empty 40"
 }
 
 test "the throne stands empty until a posthumous child is born, though the consort lives" {
   family = family_of([man(1, 0, [], died: 30), woman(2, 1, []), woman(3, 31, [1, 2])])
-  expect outline(family, :oldest_relative) == "P1 0, empty 30, P3 31"
+  expect reigns(family, :oldest_relative) == "P1 0, empty 30, P3 31"
 }
 
 test "a child who dies at birth doesn't fill an empty throne" {
   family = family_of([man(1, 0, [], died: 30), woman(2, 31, [1], died: 31)])
-  expect outline(family, :eldest_child) == "P1 0, empty 30"
+  expect reigns(family, :eldest_child) == "P1 0, empty 30"
 }
 
 test "an heir who dies in the same year as the monarch is passed over" {
   family = family_of([man(1, 0, [], died: 50), man(2, 20, [1], died: 50), man(3, 50, [1])])
-  expect outline(family, :eldest_child) == "P1 0, P3 50"
+  expect reigns(family, :eldest_child) == "P1 0, P3 50"
 }
 
 test "a brother who is born later doesn't unseat a queen" {
@@ -59,29 +74,7 @@ test "after a childless monarch, a late-born cousin in an elder branch comes bef
   ])
 
   crowned = family.with_person(family.person(1), crowned: 20)
-  expect outline(crowned, :eldest_child) == "P1 20, P4 50, P6 60, empty 99"
-}
-
-// Writes the eras as in "Dag 60, Cai 65 by force".
-fn reigns(family: Family, custom: Custom = :eldest_child) -> Text {
-  Succession(family, custom).eras
-    .map(era => {
-      name = era.ruler.map(id => family.person(id).name) else "empty"
-      if era.displaced is none { "{name} {era.from}" } else { "{name} {era.from} by force" }
-    })
-    .join(", ")
-}
-
-// Writes the line as in "Hal! Dag* Eve", where Hal has been named and Dag has been deposed.
-fn line_in(family: Family, year: Int, custom: Custom = :eldest_child) -> Text {
-  court = Succession(family, custom).court_in(year)
-  court.heirs
-    .map(id => {
-      family.person(id).name
-        + "*".repeat(Int(court.deposed.has(id)))
-        + "!".repeat(Int(court.named == id))
-    })
-    .join(" ")
+  expect reigns(crowned, :eldest_child) == "P1 20, P4 50, P6 60, empty 99"
 }
 
 expect reigns(house_of_gorm()) == "Gorm 20, Ada 50, Dag 60, Eve 90, Hal 95"
@@ -221,7 +214,7 @@ test "sons first retraces the Tudors, down to James, who descends from Margaret 
     man(12, 1566, [10, 11]),           // James VI and I
   ])
 
-  expect outline(family, :sons_first) == "P1 1457, P4 1509, P7 1547, P5 1553, P6 1558, P12 1603"
+  expect reigns(family, :sons_first) == "P1 1457, P4 1509, P7 1547, P5 1553, P6 1558, P12 1603"
   expect Succession(family, :sons_first).court_in(1566).heirs == [10, 12, 9, 11]
 }
 
