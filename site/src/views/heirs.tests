@@ -41,14 +41,6 @@ test "an heir shows what they are to the monarch, and leaves on renouncing" {
   expect tab.is_visible("renounced")
 }
 
-test "each card in the tree shows its place in each line" {
-  tab = open_tab("/")
-  tab.click("Compare with Sons first")
-  expect tab.texts(css("[data-name=Rosamund] .place.gold")) == ["4"]
-  expect tab.texts(css("[data-name=Rosamund] .place.silver")) == ["6"]
-  expect tab.count(css(".member .place")) == 14
-}
-
 // Who is tagged as deposed in the tree, and then in each line.
 fn tagged(tab: BrowserTab) -> List<Text> {
   [

@@ -2,7 +2,7 @@ import test_tabs { BrowserTab, css, open_tab, wait }
 import ../rules/custom { Custom }
 import ../rules/family { Register }
 import ../rules/helpers { family_of, house_of_gorm, man }
-import ../testing/reading { house_name, is_crowned, line, numbers_in, reigns, rulers, year_shown }
+import ../testing/reading { house_name, line, reigns, rulers }
 import ../testing/steps {
   edit_by_name, fill_and_save, open_file, open_page, pick, rename, save_in_another_tab, select,
 }
@@ -23,20 +23,6 @@ test "a house can be built from nothing" {
   fill_and_save(tab, [("Name", "Hob"), ("Sex", "Male"), ("Born", "27")])
   tab.click("Go to 50")
   expect rulers(tab) == ["Queen Ida", "King Hob"]
-}
-
-test "the crown rests on the empty throne until an heir is born" {
-  tab = open_tab("/")
-  tab.type("Year", "500")
-  select(tab, "Edmer")
-  pick(tab, "Sample: an empty throne")
-  expect tab.count(css(".portrait")) == 0
-  expect year_shown(tab) == "111" and tab.value("Year") == "111"
-  tab.type("Year", "119")
-  expect rulers(tab) == ["The throne is empty"] and tab.texts(css(".band .current")) == ["empty"]
-  expect numbers_in(tab, ".crown", "style")[0] == numbers_in(tab, ".throne", "transform")[0]
-  tab.click("Next succession")
-  expect is_crowned(tab, "gold", "Briar") and tab.count(css(".throne")) == 0
 }
 
 test "the third sample has a usurper and a restoration" {

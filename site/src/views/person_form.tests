@@ -4,9 +4,7 @@ import ../rules/helpers { house_of_gorm, man, woman }
 import ../rules/person { Person }
 import ../rules/samples { Sample }
 import ../testing/reading { line, reigns, rulers }
-import ../testing/steps {
-  edit_by_name, edit_selected, fill_and_save, open_page, save_in_another_tab, select,
-}
+import ../testing/steps { edit_by_name, edit_selected, fill_and_save, open_page, save_in_another_tab, select }
 
 with test_tabs
 
