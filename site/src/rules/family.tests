@@ -1,9 +1,4 @@
-import ./generated { Seed }
-import ./helpers { family_of, house_of_gorm, man, woman }
-
-fn small_family() -> Family {
-  family_of([man(1, 0, [], died: 60), woman(4, 45, [3]), woman(2, 2, []), man(3, 20, [1, 2])])
-}
+import ./helpers { family_of, house_of_gorm, man, small_family, woman }
 
 test "the blood runs down from the founder, and not to a consort or a stepchild" {
   family = small_family().with_person(man(5, 30, [2]))
@@ -143,22 +138,4 @@ test "a naming follows its heir through a renumbering" {
   expect larger.people.values().filter_map(it => it.heir).map(id => larger.person(id).name)
     == ["P{most}", "P9"]
   expect family.with_newcomer(Person { ..man(0, 30, []), heir: 2 }) fails :names_stranger(_)
-}
-
-test "a family reads back as it was saved" (seed: Seed) {
-  family = seed.family()
-  expect json.try_decode<Family>(json.encode(family)) == family
-}
-
-test "a file keeps the text that writers already have" {
-  family = family_of([woman(1, -5, [], died: 60, renounced: 40), man(2, 20, [1])])
-  text = `{"name":"Test","founding":{"founder":1,"year":-5},"people":[`
-    + `{"id":1,"name":"P1","sex":"female","born":-5,"died":60,"renounced":40,"parents":[]},`
-    + `{"id":2,"name":"P2","sex":"male","born":20,"parents":[1]}]}`
-  expect json.encode(family) == text and json.try_decode<Family>(text) == family
-}
-
-test "an impossible family isn't read" {
-  text = json.encode(small_family())
-  expect json.try_decode<Family>(text.replace(`"born":45`, `"born":15`)) is none
 }

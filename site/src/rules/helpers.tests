@@ -71,3 +71,8 @@ pub fn threes(generations: Int) -> Family {
 pub fn called(family: Family, name: Str) -> Person {
   family.people.values().first_where(it => it.name == name) else panic("nobody has that name")
 }
+
+// The founder (1) and his consort (2) have a son (3), who has a daughter (4).
+pub fn small_family() -> Family {
+  family_of([man(1, 0, [], died: 60), woman(4, 45, [3]), woman(2, 2, []), man(3, 20, [1, 2])])
+}

@@ -1,4 +1,5 @@
 import ./generated { Seed }
+import ./helpers { family_of, man, small_family, woman }
 import ./samples { Sample }
 
 test "every house that the page writes is read back as it was" (seed: Seed) {
@@ -6,6 +7,24 @@ test "every house that the page writes is read back as it was" (seed: Seed) {
     text = json.encode(family)
     expect read_house(text) == family and try_read_house(text) == family
   }
+}
+
+test "a family reads back as it was saved" (seed: Seed) {
+  family = seed.family()
+  expect json.try_decode<Family>(json.encode(family)) == family
+}
+
+test "a file keeps the text that writers already have" {
+  family = family_of([woman(1, -5, [], died: 60, renounced: 40), man(2, 20, [1])])
+  text = `{"name":"Test","founding":{"founder":1,"year":-5},"people":[`
+    + `{"id":1,"name":"P1","sex":"female","born":-5,"died":60,"renounced":40,"parents":[]},`
+    + `{"id":2,"name":"P2","sex":"male","born":20,"parents":[1]}]}`
+  expect json.encode(family) == text and json.try_decode<Family>(text) == family
+}
+
+test "an impossible family isn't read" {
+  text = json.encode(small_family())
+  expect json.try_decode<Family>(text.replace(`"born":45`, `"born":15`)) is none
 }
 
 test "a field may be left out, or be null, wherever the family can do without it" {

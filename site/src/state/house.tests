@@ -1,7 +1,10 @@
 import json
 import test_tabs { BrowserTab, css, open_tab, wait }
-import ../testing/reading { house_name, line, rulers }
-import ../testing/steps { edit_selected, fill_and_save, pick, rename, select }
+import ../rules/helpers { house_of_gorm }
+import ../testing/reading { house_name, line, reigns, rulers }
+import ../testing/steps {
+  edit_by_name, edit_selected, fill_and_save, open_file, open_page, pick, rename, select,
+}
 
 with test_tabs
 
@@ -15,6 +18,39 @@ test "a change outlasts a reload, and so does undoing one" {
   expect line(tab, "gold") == "Maren Osric Rosamund Sabeth Corvin Wystan"
 }
 
+test "a seizure outlasts a reload, and a download that's opened again" {
+  tab = open_page(house_of_gorm())
+  tab.type("Year", "65")
+  select(tab, "Cai")
+  tab.click("Seizes the crown in 65")
+  tab.reload()
+  pick(tab, "Download as a file")
+  other = open_tab("/", browser: "other")
+  open_file(other, tab.downloads()[0].body)
+  for either in [tab, other] {
+    expect reigns(either)
+      == "King Gorm 20–50, Queen Ada 50–60, King Dag 60–65, King Cai 65–88, King Hal from 88"
+  }
+}
+
+test "a naming outlasts a reload and a download, and setting it back to nobody undoes it" {
+  tab = open_page(house_of_gorm())
+  edit_by_name(tab, "Ada", [("Named heir", "Cai")])
+  tab.reload()
+  pick(tab, "Download as a file")
+  other = open_tab("/", browser: "other")
+  open_file(other, tab.downloads()[0].body)
+  for either in [tab, other] {
+    expect reigns(either) == "King Gorm 20–50, Queen Ada 50–60, King Cai 60–88, King Hal from 88"
+  }
+
+  select(tab, "Ada")
+  tab.click("Edit")
+  tab.press_in("Named heir", "backspace")
+  tab.click("Save")
+  expect reigns(tab).ends_with("Queen Ada 50–60, King Dag 60–90, Queen Eve 90–95, King Hal from 95")
+}
+
 test "two tabs that each have a form open keep each other's work" {
   (one, other) = (open_tab("/"), open_tab("/"))
   select(one, "Aldric")
@@ -26,48 +62,6 @@ test "two tabs that each have a form open keep each other's work" {
   wait(1s)
   expect rulers(other) == ["King Alaric"] and other.count(css(".member")) == 23
   expect other.is_disabled("Undo")
-}
-
-test "a form doesn't overwrite someone whom another tab has changed" {
-  (one, other) = (open_tab("/"), open_tab("/"))
-  select(one, "Aldric")
-  one.click("Edit")
-  select(other, "Aldric")
-  other.click("Dies in 430")
-  wait(1s)
-  one.click("Save")
-  expect one.is_visible("Aldric was changed in another tab. Cancel, and look again.")
-}
-
-test "a founder's form doesn't take back a crowning that another tab has moved" {
-  (one, other) = (open_tab("/"), open_tab("/"))
-  for tab in [one, other] {
-    select(tab, "Aldric")
-    tab.click("Edit")
-  }
-
-  fill_and_save(other, [("Crowned", "410")])
-  wait(1s)
-  fill_and_save(one, [("Name", "Alaric")])
-  wait(1s)
-  expect other.texts(css(".reign p")) == ["Founds the house in 410, aged 30."]
-  expect one.is_visible("The founding was changed in another tab. Cancel, and look again.")
-}
-
-test "a child isn't given to a stranger who has their removed parent's id" {
-  (one, other) = (open_tab("/"), open_tab("/"))
-  select(one, "Bram")
-  one.click("Add a child")
-  select(other, "Bram")
-  other.click("Remove")
-  other.click("Add a person")
-  fill_and_save(other, [("Name", "Hob"), ("Born", "420")])
-  wait(1s)
-  fill_and_save(one, [("Name", "Ida"), ("Born", "520")])
-  wait(1s)
-  other.click("Family roll")
-  expect other.texts(css("tr:has([aria-label='Edit Ida']) > *")) == []
-  expect one.is_visible("Bram was changed in another tab. Cancel, and look again.")
 }
 
 type Change = what_if | removal | form | renaming | replacement | undo | redo
@@ -122,14 +116,4 @@ test "while the browser is full, changes go on in the page, and they're saved on
   make(tab, :what_if)
   tab.reload()
   expect tab.texts(css(".house-name, .dead .name")) == ["Sabine", "Sabine"]
-}
-
-test "the page says so if the saved house can't be read" {
-  tab = open_tab("/")
-  tab.store(:unsent, "house", "not a house")
-  tab.reload()
-  expect tab.is_visible("Your saved house couldn't be read, so this is a sample.")
-  select(tab, "Aldric")
-  tab.click("Dies in 430")
-  expect rulers(tab) == ["King Edmer"] and tab.stored(:unsent, "house.unread") == "not a house"
 }

@@ -3,7 +3,9 @@ import test_tabs { css, open_tab }
 import ../rules/person { Person }
 import ../rules/samples { Sample }
 import ../testing/reading { house_name, selected }
-import ../testing/steps { edit_selected, fill_and_save, open_file, pick, rename, save_in_another_tab, select }
+import ../testing/steps {
+  edit_selected, fill_and_save, open_file, pick, rename, save_in_another_tab, select,
+}
 
 with test_tabs
 

@@ -21,6 +21,16 @@ fn discard_first(tab: BrowserTab, answer: Str) {
   tab.click(answer)
 }
 
+test "the page says so if the saved house can't be read" {
+  tab = open_tab("/")
+  tab.store(:unsent, "house", "not a house")
+  tab.reload()
+  expect tab.is_visible("Your saved house couldn't be read, so this is a sample.")
+  select(tab, "Aldric")
+  tab.click("Dies in 430")
+  expect rulers(tab) == ["King Edmer"] and tab.stored(:unsent, "house.unread") == "not a house"
+}
+
 test "a house that can't be read stays on offer until its discarding is confirmed" {
   tab = open_tab("/")
   tab.store(:unsent, "house", "not a house")

@@ -5,7 +5,9 @@ import ../rules/helpers { family_of, house_of_gorm, man, threes }
 import ../rules/person { Person }
 import ../rules/samples { Sample }
 import ../testing/reading { is_inside, rulers, selected, year_shown }
-import ../testing/steps { edit_by_name, edit_selected, fill_and_save, open_house, open_page, pick, save_in_another_tab }
+import ../testing/steps {
+  edit_by_name, edit_selected, fill_and_save, open_house, open_page, pick, save_in_another_tab,
+}
 
 with test_tabs
 

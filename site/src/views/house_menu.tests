@@ -1,9 +1,7 @@
 import test_tabs { css, open_tab, wait }
-import ../rules/helpers { family_of, house_of_gorm, man }
+import ../rules/helpers { family_of, man }
 import ../testing/reading { reigns, rulers }
-import ../testing/steps {
-  edit_by_name, fill_and_save, open_file, open_page, pick, rename, save_in_another_tab, select,
-}
+import ../testing/steps { fill_and_save, open_file, pick, rename, save_in_another_tab, select }
 
 with test_tabs
 
@@ -71,37 +69,4 @@ test "no work is replaced until the writer has been asked about that very house"
   expect tab.stored(:unsent, "house") == json.encode(work)
   tab.click("Replace")
   expect rulers(tab) == ["Queen Morwen"]
-}
-
-test "a seizure outlasts a reload, and a download that's opened again" {
-  tab = open_page(house_of_gorm())
-  tab.type("Year", "65")
-  select(tab, "Cai")
-  tab.click("Seizes the crown in 65")
-  tab.reload()
-  pick(tab, "Download as a file")
-  other = open_tab("/", browser: "other")
-  open_file(other, tab.downloads()[0].body)
-  for either in [tab, other] {
-    expect reigns(either)
-      == "King Gorm 20–50, Queen Ada 50–60, King Dag 60–65, King Cai 65–88, King Hal from 88"
-  }
-}
-
-test "a naming outlasts a reload and a download, and setting it back to nobody undoes it" {
-  tab = open_page(house_of_gorm())
-  edit_by_name(tab, "Ada", [("Named heir", "Cai")])
-  tab.reload()
-  pick(tab, "Download as a file")
-  other = open_tab("/", browser: "other")
-  open_file(other, tab.downloads()[0].body)
-  for either in [tab, other] {
-    expect reigns(either) == "King Gorm 20–50, Queen Ada 50–60, King Cai 60–88, King Hal from 88"
-  }
-
-  select(tab, "Ada")
-  tab.click("Edit")
-  tab.press_in("Named heir", "backspace")
-  tab.click("Save")
-  expect reigns(tab).ends_with("Queen Ada 50–60, King Dag 60–90, Queen Eve 90–95, King Hal from 95")
 }

@@ -4,7 +4,9 @@ import ../rules/helpers { house_of_gorm, man, woman }
 import ../rules/person { Person }
 import ../rules/samples { Sample }
 import ../testing/reading { line, reigns, rulers }
-import ../testing/steps { edit_by_name, edit_selected, fill_and_save, open_page, save_in_another_tab, select }
+import ../testing/steps {
+  edit_by_name, edit_selected, fill_and_save, open_page, save_in_another_tab, select,
+}
 
 with test_tabs
 
@@ -22,6 +24,19 @@ test "a new child takes their place in line, which can be undone and redone" {
   expect rulers(tab) == ["Queen Maren"] and tab.is_disabled("Undo")
   tab.click("Redo")
   expect rulers(tab) == ["King Hob"] and tab.is_disabled("Redo")
+}
+
+test "an edit starts from what's there, and moves the crown" {
+  tab = open_tab("/")
+  select(tab, "Aldric")
+  tab.click("Edit")
+  expect ["Name", "Born", "Dies", "Renounces", "Crowned"].map(it => tab.value(it))
+    == ["Aldric", "380", "431", "", "402"]
+  tab.click("Save")
+  expect tab.is_disabled("Undo")
+  edit_selected(tab, [("Renounces", "420")])
+  tab.type("Year", "420")
+  expect rulers(tab) == ["King Edmer"] and tab.texts(css(".standing b")) == ["Has renounced"]
 }
 
 test "each mistake is explained, and what was typed stays" {
@@ -116,42 +131,6 @@ test "nobody is offered as their own parent" {
   expect tab.texts(css("[role=option]")) == ["Tancred (402–455)"]
 }
 
-test "whatever another tab does, a form shows and saves only the parent who was picked" {
-  set_time_limit(120s)
-  varrow = Sample.varrow.family()
-  (elsewhere, still_has_her) = each(
-    (varrow.without(22), true),
-    (varrow.without(5), false),
-    (varrow.without(5).with_person(man(5, 400, [])), false),
-    (Sample.thorne.family(), false),
-    (Family.empty().with_person(man(5, 400, []), crowned: 400), false),
-  )
-
-  tab = open_tab("/")
-  if each("from her portrait", "from the list") == "from her portrait" {
-    select(tab, "Rosamund")
-    tab.click("Add a child")
-  } else {
-    tab.click("Add a person")
-    tab.type("Parents", "Rosamund")
-    tab.press("enter")
-  }
-
-  save_in_another_tab(tab, elsewhere)
-  wait(1s)
-  fill_and_save(tab, [("Name", "Ida"), ("Born", "429")])
-  if not still_has_her {
-    expect tab.is_visible("Rosamund was changed in another tab. Cancel, and look again.")
-    expect tab.has_text(css(".parents"), "Rosamund (407–471)")
-    tab.press_in("Parents", "backspace")
-    tab.click("Save")
-  }
-
-  tab.press_in(css("[data-name=Ida]"), "enter")
-  descent = if still_has_her { "Daughter of Rosamund. " } else { "" }
-  expect tab.texts(css(".life")) == ["{descent}Born in 429."]
-}
-
 test "a form adds, changes and removes seizures, and ignores one that's left blank" {
   tab = open_page(house_of_gorm(seizures: [("Bo", 70), ("Bo", 55)]))
   select(tab, "Bo")
@@ -214,20 +193,6 @@ test "someone new can name an heir, and one who's typed but not picked isn't qui
   expect tab.texts(css(".life")) == ["Born in 25.{naming}"]
 }
 
-test "a form doesn't name a stranger whom another tab has put in the heir's place" {
-  tab = open_page(house_of_gorm())
-  select(tab, "Ada")
-  tab.click("Edit")
-  tab.type("Named heir", "Hal")
-  tab.press("enter")
-  smaller = house_of_gorm().without(8)
-  save_in_another_tab(tab, each(smaller, smaller.with_person(man(8, 30, [1]))))
-  wait(1s)
-  tab.click("Save")
-  expect tab.is_visible("Hal was changed in another tab. Cancel, and look again.")
-  expect tab.has_text(css(".named-heir"), "Hal (born 47)")
-}
-
 test "typing a whole name and pressing Enter picks that person" {
   var family =
     Family.empty().with_person(Person { ..man(1, 0, [], died: 50), name: "Gorm" }, crowned: 20)
@@ -268,4 +233,96 @@ test "Enter picks a parent whose name begins with what was typed, before an elde
   fill_and_save(tab, [("Name", "Ida"), ("Born", "60")])
   tab.press_in(css("[data-name=Ida]"), "enter")
   expect tab.texts(css(".life")) == ["Daughter of Dag. Born in 60."]
+}
+
+test "a form doesn't overwrite someone whom another tab has changed" {
+  (one, other) = (open_tab("/"), open_tab("/"))
+  select(one, "Aldric")
+  one.click("Edit")
+  select(other, "Aldric")
+  other.click("Dies in 430")
+  wait(1s)
+  one.click("Save")
+  expect one.is_visible("Aldric was changed in another tab. Cancel, and look again.")
+}
+
+test "a founder's form doesn't take back a crowning that another tab has moved" {
+  (one, other) = (open_tab("/"), open_tab("/"))
+  for tab in [one, other] {
+    select(tab, "Aldric")
+    tab.click("Edit")
+  }
+
+  fill_and_save(other, [("Crowned", "410")])
+  wait(1s)
+  fill_and_save(one, [("Name", "Alaric")])
+  wait(1s)
+  expect other.texts(css(".reign p")) == ["Founds the house in 410, aged 30."]
+  expect one.is_visible("The founding was changed in another tab. Cancel, and look again.")
+}
+
+test "a child isn't given to a stranger who has their removed parent's id" {
+  (one, other) = (open_tab("/"), open_tab("/"))
+  select(one, "Bram")
+  one.click("Add a child")
+  select(other, "Bram")
+  other.click("Remove")
+  other.click("Add a person")
+  fill_and_save(other, [("Name", "Hob"), ("Born", "420")])
+  wait(1s)
+  fill_and_save(one, [("Name", "Ida"), ("Born", "520")])
+  wait(1s)
+  other.click("Family roll")
+  expect other.texts(css("tr:has([aria-label='Edit Ida']) > *")) == []
+  expect one.is_visible("Bram was changed in another tab. Cancel, and look again.")
+}
+
+test "whatever another tab does, a form shows and saves only the parent who was picked" {
+  set_time_limit(120s)
+  varrow = Sample.varrow.family()
+  (elsewhere, still_has_her) = each(
+    (varrow.without(22), true),
+    (varrow.without(5), false),
+    (varrow.without(5).with_person(man(5, 400, [])), false),
+    (Sample.thorne.family(), false),
+    (Family.empty().with_person(man(5, 400, []), crowned: 400), false),
+  )
+
+  tab = open_tab("/")
+  if each("from her portrait", "from the list") == "from her portrait" {
+    select(tab, "Rosamund")
+    tab.click("Add a child")
+  } else {
+    tab.click("Add a person")
+    tab.type("Parents", "Rosamund")
+    tab.press("enter")
+  }
+
+  save_in_another_tab(tab, elsewhere)
+  wait(1s)
+  fill_and_save(tab, [("Name", "Ida"), ("Born", "429")])
+  if not still_has_her {
+    expect tab.is_visible("Rosamund was changed in another tab. Cancel, and look again.")
+    expect tab.has_text(css(".parents"), "Rosamund (407–471)")
+    tab.press_in("Parents", "backspace")
+    tab.click("Save")
+  }
+
+  tab.press_in(css("[data-name=Ida]"), "enter")
+  descent = if still_has_her { "Daughter of Rosamund. " } else { "" }
+  expect tab.texts(css(".life")) == ["{descent}Born in 429."]
+}
+
+test "a form doesn't name a stranger whom another tab has put in the heir's place" {
+  tab = open_page(house_of_gorm())
+  select(tab, "Ada")
+  tab.click("Edit")
+  tab.type("Named heir", "Hal")
+  tab.press("enter")
+  smaller = house_of_gorm().without(8)
+  save_in_another_tab(tab, each(smaller, smaller.with_person(man(8, 30, [1]))))
+  wait(1s)
+  tab.click("Save")
+  expect tab.is_visible("Hal was changed in another tab. Cancel, and look again.")
+  expect tab.has_text(css(".named-heir"), "Hal (born 47)")
 }

@@ -1,7 +1,7 @@
 import test_tabs { css, open_tab }
 import ../rules/helpers { house_of_gorm }
 import ../testing/reading { line, reigns, rulers, selected, year_shown }
-import ../testing/steps { edit_selected, fill_and_save, open_page, select }
+import ../testing/steps { fill_and_save, open_page, select }
 
 with test_tabs
 
@@ -23,19 +23,6 @@ test "a person can be selected by the keys, or from the line" {
   expect tab.is_visible("Son of Aldric and Isaude. Born in 410, renounces in 436, dies in 478.")
   tab.click(css(".line li:first-child button"))
   expect selected(tab) == "Edmer"
-}
-
-test "an edit starts from what's there, and moves the crown" {
-  tab = open_tab("/")
-  select(tab, "Aldric")
-  tab.click("Edit")
-  expect ["Name", "Born", "Dies", "Renounces", "Crowned"].map(it => tab.value(it))
-    == ["Aldric", "380", "431", "", "402"]
-  tab.click("Save")
-  expect tab.is_disabled("Undo")
-  edit_selected(tab, [("Renounces", "420")])
-  tab.type("Year", "420")
-  expect rulers(tab) == ["King Edmer"] and tab.texts(css(".standing b")) == ["Has renounced"]
 }
 
 test "a child is added with the parent filled in" {
