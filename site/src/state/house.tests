@@ -18,6 +18,17 @@ test "a change outlasts a reload, and so does undoing one" {
   expect line(tab, "gold") == "Maren Osric Rosamund Sabeth Corvin Wystan"
 }
 
+test "the last 200 changes can be undone" {
+  set_time_limit(600s)  // Its 1,000 steps take about two minutes.
+  tab = open_page(house_of_gorm(has_ulf: false))
+  tab.set_frame_rate(4)
+  for draft in 1..=201 { rename(tab, "Draft {draft}") }
+
+  for _ in 0..200 { tab.click("Undo") }
+
+  expect tab.is_disabled("Undo") and house_name(tab) == "Draft 1"
+}
+
 test "a seizure outlasts a reload, and a download that's opened again" {
   tab = open_page(house_of_gorm())
   tab.type("Year", "65")

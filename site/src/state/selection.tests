@@ -4,7 +4,7 @@ import ../rules/person { Person }
 import ../rules/samples { Sample }
 import ../testing/reading { house_name, selected }
 import ../testing/steps {
-  edit_selected, fill_and_save, open_file, pick, rename, save_in_another_tab, select,
+  edit_selected, fill_and_save, open_file, open_house, pick, rename, save_in_another_tab, select,
 }
 
 with test_tabs
@@ -80,4 +80,23 @@ test "another tab may edit whoever is selected, but can't put a stranger in thei
   select(tab, "Edmer")
   save_in_another_tab(tab, family)
   expect selected(tab) == name
+}
+
+test "whoever is selected stays so in another tab's house, if they're in it too" {
+  varrow = Sample.varrow.family()
+  tab = open_tab("/")
+  select(tab, "Edmer")
+  save_in_another_tab(tab, varrow.without(21).without(22).renamed("Ashby"))
+  expect house_name(tab) == "Ashby" and selected(tab) == "Edmer"
+}
+
+test "opening the house that's already open selects nobody, and leaves it the same house to Undo" {
+  tab = open_tab("/")
+  rename(tab, "Ashby")
+  select(tab, "Edmer")
+  open_house(tab, Sample.varrow.family().renamed("Ashby"))
+  expect selected(tab) == ""
+  select(tab, "Edmer")
+  tab.click("Undo")
+  expect house_name(tab) == "House of Varrow" and selected(tab) == "Edmer"
 }

@@ -1,12 +1,13 @@
 // What part of the tree is in sight, and when the page moves the view.
 import test_tabs { BoundingBox, BrowserTab, css, wait }
-import ../rules/family { Family }
-import ../rules/helpers { family_of, house_of_gorm, man, threes }
+import ../rules/family { Family, Founding }
+import ../rules/helpers { called, family_of, house_of_gorm, man, threes, woman }
 import ../rules/person { Person }
 import ../rules/samples { Sample }
-import ../testing/reading { is_inside, rulers, selected, year_shown }
+import ../testing/reading { house_name, is_inside, reigns, rulers, selected, year_shown }
 import ../testing/steps {
   edit_by_name, edit_selected, fill_and_save, open_house, open_page, pick, save_in_another_tab,
+  select,
 }
 
 with test_tabs
@@ -231,6 +232,38 @@ test "however a house arrives, and whatever was in sight before, it's framed as 
   expect framing(tab) == framing(open_page(width: width))
 }
 
+test "another tab's file is framed afresh only if it differs by more than one edit" {
+  set_time_limit(120s)
+  gorms = house_of_gorm(has_ulf: false)
+  hob = gorms.with_person(Person { ..called(gorms, "Hal"), name: "Hob" })
+  hob_and_dan = hob.with_person(Person { ..called(gorms, "Dag"), name: "Dan" })
+  (one, other) = (open_page(gorms), open_page())
+  expect card_pixels(one).round() == 66.0
+  one.click("Zoom in")
+  wait(1s)
+  expect card_pixels(one).round() == 133.0
+  if each("one edit", "two edits") == "one edit" {
+    open_house(other, hob)
+    expect one.count(css("[data-name=Hob]")) == 1 and card_pixels(one).round() == 133.0
+  } else {
+    open_house(other, hob_and_dan)
+    expect card_pixels(one).round() == 66.0 and is_crown_in_sight(one)
+  }
+}
+
+test "a house whose last person is removed comes back with its crown in sight" {
+  ada = Person { ..woman(1, 0, [], died: 50), name: "Ada" }
+  tab = open_page(Family("Solo", [ada], Founding { founder: 1, year: 20 }))
+  select(tab, "Ada")
+  tab.click("Remove")
+  expect house_name(tab) == "Solo" and tab.count(css(".member")) == 0
+  expect tab.is_visible("Crown a founder")
+  tab.click("Undo")
+  wait(1s)
+  expect reigns(tab) == "Queen Ada 20–50, The throne is empty from 50"
+  expect rulers(tab) == ["Queen Ada"] and is_crown_in_sight(tab) and selected(tab) == ""
+}
+
 test "a wide family opens with names that can be read, and can be zoomed in on or shown whole" {
   set_time_limit(120s)
   (generations, width) = each((6, 390), (7, 1280))
@@ -395,15 +428,48 @@ test "a crown that's in sight stays there through every kind of change, at her o
   })
 }
 
-test "once she has moved away, no change but to the founding or the monarch moves the view" {
-  set_time_limit(120s)
+// She has zoomed in, and gone on to Bram's card.
+fn open_away_from_edmer() -> BrowserTab {
   tab = open_on_edmer(390)
   tab.click("Zoom in")
   tab.press_in(css("[data-name=Odile]"), "tab")
   wait(1s)
+  expect tab.is_focused(css("[data-name=Bram]")) and not is_crown_in_sight(tab)
+  tab
+}
+
+test "once she has moved away, no change but to the founding or the monarch moves the view" {
+  set_time_limit(120s)
+  tab = open_away_from_edmer()
   before = tab.attribute(css(".zoomable-picture"), "style")
-  expect before is not none and not is_crown_in_sight(tab)
+  expect before is not none
   expect_throughout(tab, each(Change.name, :addition, :removal, :other_tab), () => {
     tab.attribute(css(".zoomable-picture"), "style") == before
   })
+}
+
+// The roll is below the tree, so the page may have scrolled away from the tree's box.
+fn edit_from_roll(tab: BrowserTab, name: Str, label: Str, text: Str) {
+  tab.click("Family roll")
+  tab.click("Edit {name}")
+  fill_and_save(tab, [(label, text)])
+  wait(1s)
+}
+
+fn is_crown_in_box(tab: BrowserTab) -> Bool {
+  box = tab.bounding_box(css(".tree"))
+  [".crown.gold", ".member.gold .plate"].all(it => is_inside(tab.bounding_box(css(it)), box))
+}
+
+test "once she has moved away, a change to the founding frames the house afresh" {
+  tab = open_away_from_edmer()
+  edit_from_roll(tab, "Aldric", "Crowned", "403")
+  expect rulers(tab) == ["King Edmer"] and is_crown_in_box(tab) and card_pixels(tab).round() == 37.0
+}
+
+test "once she has moved away, a change that crowns someone else is followed, at her own zoom" {
+  tab = open_away_from_edmer()
+  edit_from_roll(tab, "Edmer", "Born", "411")
+  expect rulers(tab) == ["King Corvin"] and is_crown_in_box(tab)
+  expect card_pixels(tab).round() == 72.0
 }

@@ -1,5 +1,5 @@
 import test_tabs { css, open_tab, wait }
-import ../rules/family { Family }
+import ../rules/family { Family, Founding }
 import ../rules/helpers { house_of_gorm, man, woman }
 import ../rules/person { Person }
 import ../rules/samples { Sample }
@@ -193,6 +193,21 @@ test "someone new can name an heir, and one who's typed but not picked isn't qui
   expect tab.texts(css(".life")) == ["Born in 25.{naming}"]
 }
 
+test "one warning tells of both a parent and an heir who weren't picked" {
+  tab = open_page(house_of_gorm(has_ulf: false))
+  tab.click("Add a person")
+  tab.type("Parents", "Zed")
+  tab.type("Named heir", "Yan")
+  fill_and_save(tab, [("Name", "Ida"), ("Born", "30")])
+  expect tab.texts(css("form .alert")) == [
+    "“Zed” wasn't picked from the list of parents. “Yan” wasn't picked from the list of heirs. "
+      + "Pick them, or save again to go without.",
+  ]
+  tab.click("Save")
+  select(tab, "Ida")
+  expect tab.texts(css(".life")) == ["Born in 30."]
+}
+
 test "typing a whole name and pressing Enter picks that person" {
   var family =
     Family.empty().with_person(Person { ..man(1, 0, [], died: 50), name: "Gorm" }, crowned: 20)
@@ -222,6 +237,28 @@ test "typing a whole name and pressing Enter picks that person" {
 
   expect reigns(tab).starts_with("King Gorm 20–50, Queen Eve 50–80")
   expect tab.texts(css(".chronicle p"))[1].contains("as named heir")
+}
+
+test "of two who have the very name that was typed, Enter picks the elder" {
+  people = [
+    Person { ..man(1, 0, [], died: 50), name: "Gorm" },
+    Person { ..man(2, 20, [1], died: 70), name: "Edward the Elder" },
+    Person { ..man(3, 24, [1], died: 90), name: "Edward" },
+    Person { ..man(4, 22, [1], died: 80), name: "Edward" },
+  ]
+
+  tab = open_page(Family("Gorm", people, Founding { founder: 1, year: 20 }))
+  select(tab, "Gorm")
+  tab.click("Edit")
+  tab.type("Named heir", "edward")
+  expect tab.texts(css("[role=option]"))
+    == ["Edward (22–80)", "Edward (24–90)", "Edward the Elder (20–70)"]
+  for _ in 0..2 { tab.press("enter") }
+
+  expect reigns(tab)
+    == "King Gorm 20–50, King Edward 50–80, King Edward 80–90, The throne is empty from 90"
+  expect tab.texts(css(".chronicle p")).map(it => it.contains("as named heir"))
+    == [false, true, false, false]
 }
 
 test "Enter picks a parent whose name begins with what was typed, before an elder who only has it" {

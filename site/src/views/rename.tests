@@ -75,3 +75,19 @@ test "renaming keeps what another tab has done to the people" {
     expect tab.count(css("[data-name=Hal]")) == 0
   }
 }
+
+test "renaming works again once another tab has put the name back, and trims what was typed" {
+  (one, other) = open_renaming()
+  one.type("Name of the house", "  Gormlings ")
+  rename(other, "Ashby")
+  wait(1s)
+  one.click("Save")
+  expect one.is_visible(house_changed)
+  rename(other, "Gorm")
+  wait(1s)
+  one.click("Save")
+  wait(1s)
+  expect house_name(one) == "Gormlings" and house_name(other) == "Gormlings"
+  pick(one, "Download as a file")
+  expect one.downloads().map(file => file.name) == ["Gormlings.json"]
+}
