@@ -44,12 +44,18 @@ pub fn Viewport.opening_shot(self, crown: Frame) -> Shot {
   strip = if @frame.width > strip_width { some(crown.middle()) } else { none }
   fit = @cut_to(Shot { strip }).fit()
   zoom = Zoom.new(scale: if fit < too_small { readable / fit } else { 1.0 })
-  @bring_into_sight(Shot { zoom, strip }, crown)
+  @bring_into(:inner_box, Shot { zoom, strip }, crown)
 }
 
-// Centers the view on `area`, unless all of it is comfortably in sight already.
-pub fn Viewport.bring_into_sight(self, shot: Shot, area: Frame) -> Shot {
-  if @shows(shot, area, share: 0.8) { shot } else { @centered_on(shot, area) }
+// A part of the box, as a share of its width and height around its middle.
+pub table Zone | share: F64 {
+  whole_box    | 1.0
+  inner_box    | 0.8  // This is comfortably clear of the edges.
+}
+
+// Centers the view on `area`, unless all of it is in `zone` already.
+pub fn Viewport.bring_into(self, zone: Zone, shot: Shot, area: Frame) -> Shot {
+  if @shows(shot, area, zone) { shot } else { @centered_on(shot, area) }
 }
 
 // Whether the middle of `area` is in the box. A sliver at the edge doesn't count.
@@ -57,16 +63,11 @@ pub fn Viewport.shows_middle(self, shot: Shot, area: Frame) -> Bool {
   @shows(shot, Frame { left: area.middle(), top: area.top + area.height / 2, width: 0, height: 0 })
 }
 
-// Centers the view on `area`, unless all of it is in the box.
-pub fn Viewport.keep_in_sight(self, shot: Shot, area: Frame) -> Shot {
-  if @shows(shot, area) { shot } else { @centered_on(shot, area) }
-}
-
-// Whether all of `area` is in this share of the box, around its middle.
-fn Viewport.shows(self, shot: Shot, area: Frame, share: F64 = 1.0) -> Bool {
+// Whether all of `area` is in `zone`.
+fn Viewport.shows(self, shot: Shot, area: Frame, zone: Zone = :whole_box) -> Bool {
   Shot { zoom, .. } = shot
   (x, y) = @cut_to(shot).spans(area)
-  x.is_in_sight(zoom.x, zoom.scale, share) and y.is_in_sight(zoom.y, zoom.scale, share)
+  x.is_in_sight(zoom.x, zoom.scale, zone.share) and y.is_in_sight(zoom.y, zoom.scale, zone.share)
 }
 
 fn Viewport.centered_on(self, shot: Shot, area: Frame) -> Shot {

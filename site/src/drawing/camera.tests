@@ -32,7 +32,7 @@ test "from any view, each card and crown that fits comes wholly into sight, at t
   scale = 1.0 + F64(start.0) / 20.0
   var shot = Shot { zoom: Zoom.new(scale, F64(start.1) / 255.0, F64(start.2) / 255.0) }
   for area in areas + [drawing.crown_area(none)] {
-    shot = viewport.bring_into_sight(shot, area)
+    shot = viewport.bring_into(:inner_box, shot, area)
     expect shot.zoom.scale == scale and shows(viewport, shot, area)
   }
 }
@@ -85,7 +85,7 @@ test "from the whole of any drawing, she can zoom in on any card until it can be
   for _ in 0..15 {
     scale = min(2.0 * shot.zoom.scale, closest_zoom(shot.picture(viewport.frame)))
     shot.zoom = Zoom.new(scale, shot.zoom.x, shot.zoom.y)
-    zoomed = viewport.bring_into_sight(shot, card)
+    zoomed = viewport.bring_into(:inner_box, shot, card)
     shot = viewport.recut(zoomed)
     expect (card_pixels(viewport, shot) / card_pixels(viewport, zoomed) - 1.0).abs() < 0.001
     expect shows(viewport, shot, card) and viewport.recut(shot) == shot
@@ -103,7 +103,7 @@ test "wherever a crown moves to, it can be kept in sight, and the view stays if 
   viewport = viewport_for(cards, size)
   (before, after) = (crown_at(spots.0, viewport.frame), crown_at(spots.1, viewport.frame))
   shot = viewport.opening_shot(before)
-  kept = viewport.keep_in_sight(shot, after)
+  kept = viewport.bring_into(:whole_box, shot, after)
   expect viewport.shows_middle(shot, before) and viewport.shows_middle(kept, after)
   expect shows(viewport, kept, after) and kept.zoom.scale == shot.zoom.scale
   expect kept == shot or not shows(viewport, shot, Frame {

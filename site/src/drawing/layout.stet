@@ -6,8 +6,12 @@ import ../rules/person { Id, Person }
 pub const card_height = 46
 pub const row_height = 86
 pub const couple_gap = 14
-pub const text_margins = 48  // The arms are on the left of the text, and a gap is on its right.
 const branch_gap = 18
+
+// On a card, the arms are on the left of the text, and a gap is on its right.
+pub const text_left = 41
+const text_gap = 7
+pub const text_margins = text_left + text_gap
 
 pub data Card { key id: Id, row: Int, left: Int, width: Int }
 

@@ -5,7 +5,7 @@ import viewport as window_size
 import extra/zoomable { Zoom, Zoomable }
 import ../drawing/camera { Shot, Viewport, closest_zoom, strip_width }
 import ../drawing/chart { Chart, Frame, Link, card_area }
-import ../drawing/layout { Card, card_height, text_margins }
+import ../drawing/layout { Card, card_height, text_left, text_margins }
 import ../rules/family { Founding }
 import ../rules/person { Id, Person }
 import ../rules/story
@@ -35,7 +35,7 @@ fn measure() -> Viewport? {
 action seek(area: Frame, id: Text) {
   restart if running
 
-  if measure() is some(viewport) { @shot = viewport.bring_into_sight(@shot, area) }
+  if measure() is some(viewport) { @shot = viewport.bring_into(:inner_box, @shot, area) }
   await sleep(glide_time)
   Window.scroll_into_view(id)
 }
@@ -54,9 +54,9 @@ fn follow(before: Scene, seen: Viewport, now: Scene, viewport: Viewport) {
   if now.arrival != before.arrival or (now.founding != before.founding and not was_in_sight) {
     frame_afresh(viewport, now.crown)
   } else if now.ruler != before.ruler {
-    @shot = viewport.bring_into_sight(@shot, now.crown)
+    @shot = viewport.bring_into(:inner_box, @shot, now.crown)
   } else if was_in_sight and (viewport, now.crown) != (seen, before.crown) {
-    @shot = viewport.keep_in_sight(@shot, now.crown)
+    @shot = viewport.bring_into(:whole_box, @shot, now.crown)
   }
 }
 
@@ -210,7 +210,7 @@ view Member(person: Person, card: Card) {
     <g class="arms" transform="translate(21 23)"><Arms person={person}/></g>
     // An outsider's name is in italics, which have other widths.
     <Name key={(person.name, @is_outsider, card.width)} name={person.name} card_width={card.width}/>
-    <text class="dates" x="41" y="37">{person.lifespan()}</text>
+    <text class="dates" x={text_left} y="37">{person.lifespan()}</text>
     for crown in crowns.all {
       place = crown.court.heirs.find(person.id) else continue
       <g
@@ -244,7 +244,7 @@ view Name(name: Str, card_width: Int) {
   <svg width={card_width} height={card_height}>
     <text
       class="name"
-      x="41"
+      x={text_left}
       y="21"
       textLength={if @is_too_wide { some(@room) } else { none }}
       lengthAdjust="spacingAndGlyphs"
