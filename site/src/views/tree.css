@@ -1,10 +1,3 @@
-.tree { position: relative; flex: 1; min-height: 19rem }
-.tree > :global(.zoomable) { position: absolute; inset: 0 }
-.tree :global(.zoomable-frame) { border: 0; background: none }
-.tree :global(.zoomable-buttons) { inset-block: .5rem auto }
-.tree :global(.zoomable-buttons button) { background: var(--night-raised) }
-.chart { width: 100%; height: 100%; overflow: visible }
-
 .descent { fill: none; stroke: #66709f; stroke-width: 1.5 }
 .distant .descent { stroke: currentColor; stroke-width: 2; stroke-dasharray: 7 4 }
 .distant circle { fill: currentColor }

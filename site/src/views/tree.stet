@@ -1,162 +1,55 @@
-// The family tree, with each crown on its wearer.
+// The family tree, with each crown on its wearer. framing.stet looks after what part is in sight.
 import browser
 import page
-import viewport as window_size
-import extra/zoomable { Zoom, Zoomable }
-import ../drawing/camera { Shot, Viewport, closest_zoom, strip_width }
-import ../drawing/chart { Chart, Frame, Link, card_area }
+import ../drawing/chart { Link, card_area }
 import ../drawing/layout { Card, card_height, text_left, text_margins }
-import ../rules/family { Founding }
-import ../rules/person { Id, Person }
+import ../rules/person { Person }
 import ../rules/story
 import ../state/crowns { Crown }
+import ../state/drawing
 import ../state/house
 import ../state/selection
 import ../state/years
+import ./framing { TreeBox }
 import ./heraldry { Arms, CrownShape, Throne }
-
-// A Zoomable has glided to its new view by then.
-const glide_time = 250ms
-
-live drawing = Chart(house.family)
-
-var shot = Shot {}
-
-// The scale that the page last chose, and the width of the box then. Any other scale is her own.
-var chosen_scale = 1.0
-var chosen_width = 0.0
-
-fn measure() -> Viewport? {
-  box = try page.rect(".tree")
-  Viewport { frame: @drawing.frame, width: box.width, height: box.height }
-}
-
-// Part of the tree may be outside the window, so this also scrolls the page to the element `id`.
-action seek(area: Frame, id: Text) {
-  restart if running
-
-  if measure() is some(viewport) { @shot = viewport.bring_into(:inner_box, @shot, area) }
-  await sleep(glide_time)
-  Window.scroll_into_view(id)
-}
 
 pub fn show_crown(crown: Crown) {
   ruler = crown.court.ruler
-  seek(@drawing.crown_area(ruler), if ruler is some(id) { "card-{id}" } else { "throne" })
-}
-
-// What the view has to follow. `crown` is the area of the chosen custom's crown.
-data Scene { arrival: Int, founding: Founding?, ruler: Id?, frame: Frame, crown: Frame }
-
-// Moves the view as the scene changes. `seen` is the scene before, as it was in its box.
-fn follow(before: Scene, seen: Viewport, now: Scene, viewport: Viewport) {
-  was_in_sight = seen.shows_middle(@shot, before.crown)
-  if now.arrival != before.arrival or (now.founding != before.founding and not was_in_sight) {
-    frame_afresh(viewport, now.crown)
-  } else if now.ruler != before.ruler {
-    @shot = viewport.bring_into(:inner_box, @shot, now.crown)
-  } else if was_in_sight and (viewport, now.crown) != (seen, before.crown) {
-    @shot = viewport.bring_into(:whole_box, @shot, now.crown)
-  }
-}
-
-fn frame_afresh(viewport: Viewport, crown: Frame) {
-  @shot = viewport.opening_shot(crown)
-  (@chosen_scale, @chosen_width) = (@shot.zoom.scale, viewport.width)
+  framing.seek(
+    drawing.tree.crown_area(ruler),
+    if ruler is some(id) { "card-{id}" } else { "throne" },
+  )
 }
 
 pub view Tree() {
-  var drawn: Scene? = none
-  live frame = @shot.picture(@drawing.frame)
-  live is_flat = @frame.width > 8 * @frame.height  // The tree's box is never as flat as this.
-  live ruler = crowns.all.first()?.court.ruler
-  live scene = Scene {
-    arrival: house.arrivals,
-    founding: house.family.founding,
-    ruler: @ruler,
-    frame: @drawing.frame,
-    crown: @drawing.crown_area(@ruler),
-  }
-
-  task follow_crown {
-    restart on @scene, house.family
-
-    // The change may resize the box too, as when it closes someone's details.
-    old_box = measure()
-    await next_draw()
-    viewport = measure() else return
-    if @drawn is some(before) and old_box is some(box) {
-      follow(before, Viewport { ..box, frame: before.frame }, @scene, viewport)
-    } else {
-      frame_afresh(viewport, @scene.crown)
+  <TreeBox>
+    for link in drawing.tree.links key (link.parent, link.child) {
+      if not link.is_distant { <path class="descent" d={link.path}/> }
     }
-
-    @drawn = @scene
-  }
-
-  task keep_readable {
-    restart on window_size.width, window_size.height
-
-    await next_draw()
-    viewport = measure() else return
-    if @shot.zoom.scale != @chosen_scale { return }
-
-    // A phone's window changes height as she scrolls, which mustn't take her back to the crown.
-    opening = viewport.opening_shot(@scene.crown)
-    if viewport.width == @chosen_width {
-      @shot.zoom = Zoom.new(opening.zoom.scale, @shot.zoom.x, @shot.zoom.y)
-    } else {
-      @shot = opening
+    for at, link in drawing.tree.links.filter(it => it.is_distant) key (link.parent, link.child) {
+      child = drawing.tree.cards.get(link.child) else continue
+      <DistantLine link={link} child={child} number={at}/>
     }
-
-    (@chosen_scale, @chosen_width) = (@shot.zoom.scale, viewport.width)
-  }
-
-  task cut_strips {
-    run while @drawing.frame.width > strip_width
-    restart on @shot.zoom
-
-    viewport = measure() else return
-    @shot = viewport.recut(@shot)
-  }
-
-  <div class="tree">
-    <Zoomable label="Family tree" fills={true} most={closest_zoom(@frame)} zoom={edit @shot.zoom}>
-      // A browser rounds a flat picture's height down, which mustn't shrink its width to match.
-      <svg
-        class="chart"
-        viewBox="{@frame.left} {@frame.top} {@frame.width} {@frame.height}"
-        preserveAspectRatio={if @is_flat { "xMidYMid slice" } else { "xMidYMid meet" }}
+    for link in drawing.tree.links key (link.parent, link.child) {
+      if selection.lineage.has(link.child) { <path class="lineage" d={link.path}/> }
+    }
+    for id, person in house.family.people {
+      card = drawing.tree.cards.get(id) else continue
+      <Member person={person} card={card}/>
+    }
+    if crowns.all.any(crown => crown.court.ruler is none) {
+      <g
+        id="throne"
+        class="throne"
+        role="img"
+        aria-label="An empty throne"
+        transform="translate({drawing.tree.throne_x} 0)"
       >
-        for link in @drawing.links key (link.parent, link.child) {
-          if not link.is_distant { <path class="descent" d={link.path}/> }
-        }
-        for at, link in @drawing.links.filter(it => it.is_distant) key (link.parent, link.child) {
-          child = @drawing.cards.get(link.child) else continue
-          <DistantLine link={link} child={child} number={at}/>
-        }
-        for link in @drawing.links key (link.parent, link.child) {
-          if selection.lineage.has(link.child) { <path class="lineage" d={link.path}/> }
-        }
-        for id, person in house.family.people {
-          card = @drawing.cards.get(id) else continue
-          <Member person={person} card={card}/>
-        }
-        if crowns.all.any(crown => crown.court.ruler is none) {
-          <g
-            id="throne"
-            class="throne"
-            role="img"
-            aria-label="An empty throne"
-            transform="translate({@drawing.throne_x} 0)"
-          >
-            <Throne/>
-          </g>
-        }
-        for crown in crowns.all { <HoppingCrown crown={crown}/> }
-      </svg>
-    </Zoomable>
-  </div>
+        <Throne/>
+      </g>
+    }
+    for crown in crowns.all { <HoppingCrown crown={crown}/> }
+  </TreeBox>
 }
 
 // Lines that cross are told apart by their colors.
@@ -182,7 +75,7 @@ view Member(person: Person, card: Card) {
 
   // A click gives the focus too, and mustn't move the card out from under the pointer.
   fn follow_focus() {
-    if page.exists(".member:focus-visible") { seek(card_area(card), "card-{person.id}") }
+    if page.exists(".member:focus-visible") { framing.seek(card_area(card), "card-{person.id}") }
   }
 
   <g
@@ -200,7 +93,7 @@ view Member(person: Person, card: Card) {
     aria-label="{person.name}, {person.lifespan()}"
     aria-pressed={selection.person?.id == person.id}
     on.focus={follow_focus()}
-    on.blur={seek.stop()}
+    on.blur={framing.seek.stop()}
     on.click={selection.toggle(person.id)}
     on.keydown.enter={selection.toggle(person.id)}
     on.keydown.space.prevent={selection.toggle(person.id)}
@@ -264,7 +157,7 @@ view Ribbon(kind: Literal, text: Str, x: Int, y: Int) {
 
 // The outer group glides to the new wearer, while the inner one starts its arc over.
 view HoppingCrown(crown: Crown) {
-  live spot = @drawing.crown_spot(crown.court.ruler)
+  live spot = drawing.tree.crown_spot(crown.court.ruler)
   live is_shared = crowns.all.count(other => other.court.ruler == crown.court.ruler) > 1
   live aside = if not @is_shared { 0 } else if crown.metal == :gold { -18 } else { 18 }
 
