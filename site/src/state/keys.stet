@@ -1,6 +1,6 @@
 // The keyboard shortcuts.
 import widgets/shortcuts { Command }
-import ./house
+import ./changes
 import ./playback
 
 type Shortcut = play | previous | next | undo | redo
@@ -21,7 +21,7 @@ pub fn press(key: KeyEvent) {
     :play => playback.toggle()
     :previous => playback.skip_back()
     :next => playback.skip_ahead()
-    :undo => house.step_back()
-    :redo => house.step_forward()
+    :undo => changes.undo()
+    :redo => changes.redo()
   }
 }

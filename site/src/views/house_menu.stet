@@ -10,10 +10,8 @@ import ../rules/family { Family }
 import ../rules/house_file { Refusal, read_house }
 import ../rules/renaming { Renaming }
 import ../rules/samples { Sample }
+import ../state/changes
 import ../state/house
-import ../state/playback
-import ../state/selection
-import ../state/years
 
 type Asking = nothing | name | file
 
@@ -57,10 +55,7 @@ action open(other: Family) {
     if not is_sure { return }
   }
 
-  playback.pause()
-  selection.clear()
-  years.reset()
-  house.replace_with(other)
+  changes.open(other)
 }
 
 fn download() {
@@ -77,7 +72,7 @@ view RenameDialog() {
       return
     }
 
-    if house.change_to(renamed) { @asking = :nothing }
+    if changes.save(renamed) { @asking = :nothing }
   }
 
   <dialog.Dialog aria-label="Rename the house" on.close={@asking = :nothing}>

@@ -5,6 +5,7 @@ import widgets/dialog
 import ../rules/draft { PersonDraft }
 import ../rules/person { Id, Person, Sex }
 import ../rules/search { find_people }
+import ../state/changes
 import ../state/house
 import ../state/playback
 
@@ -59,7 +60,7 @@ view PersonForm(start: PersonDraft) {
       return
     }
 
-    if house.change_to(changed) { @opened = none }
+    if changes.save(changed) { @opened = none }
   }
 
   <form on.submit={save()}>

@@ -3,6 +3,7 @@ import icons { Icon }
 import widgets/toasts
 import ../rules/person { Person, Year }
 import ../rules/story
+import ../state/changes
 import ../state/crowns
 import ../state/house
 import ../state/playback
@@ -61,9 +62,7 @@ view WhatIf(person: Person, year: Year) {
 fn rewrite(changed: Person) {
   // The page stays at this year, where the change can be seen.
   playback.go_to(years.year)
-  house.change_to(house.family.with_person(changed)) catch problem {
-    toasts.show(problem.explain())
-  }
+  changes.save(house.family.with_person(changed)) catch problem { toasts.show(problem.explain()) }
 }
 
 fn remove(unwanted: Person) {
@@ -71,7 +70,7 @@ fn remove(unwanted: Person) {
     return toasts.show(problem.explain())
   }
 
-  if not house.change_to(smaller) { return }
+  if not changes.save(smaller) { return }
   toasts.show("{unwanted.name} was removed. Undo brings them back.")
   selection.clear()
 }

@@ -1,5 +1,6 @@
 // The buttons that act on the whole house.
 import icons { Icon }
+import ../state/changes
 import ../state/house
 import ./house_menu { HouseMenu }
 import ./person_form
@@ -12,7 +13,7 @@ pub view Toolbar() {
       aria-label="Undo"
       data-tip="Undo"
       disabled={not house.can_undo}
-      on.click={house.step_back()}
+      on.click={changes.undo()}
     >
       <Icon name={icons.undo_2}/>
     </button>
@@ -21,7 +22,7 @@ pub view Toolbar() {
       aria-label="Redo"
       data-tip="Redo"
       disabled={not house.can_redo}
-      on.click={house.step_forward()}
+      on.click={changes.redo()}
     >
       <Icon name={icons.redo_2}/>
     </button>
