@@ -8,6 +8,7 @@ import ../rules/search { find_people }
 import ../state/changes
 import ../state/house
 import ../state/playback
+import ./unpicked { Unpicked }
 
 var opened: PersonDraft? = none
 
@@ -39,19 +40,11 @@ fn heading(start: PersonDraft) -> Text {
 view PersonForm(start: PersonDraft) {
   var entry = start
   var complaint: Text? = none
-  var unpicked_parent = ""
-  var unpicked_heir = ""
-  var warned_of = ""
+  var unpicked = Unpicked()
 
   fn save() {
-    unpicked = [(@unpicked_parent, "parents"), (@unpicked_heir, "heirs")]
-      .filter(((typed, _)) => not typed.is_blank())
-      .map(((typed, list)) => "“{typed}” wasn't picked from the list of {list}.")
-      .join(" ")
-
-    if not unpicked.is_empty() and unpicked != @warned_of {
-      @complaint = "{unpicked} Pick them, or save again to go without."
-      @warned_of = unpicked
+    if @unpicked.warn() is some(warning) {
+      @complaint = warning
       return
     }
 
@@ -86,7 +79,7 @@ view PersonForm(start: PersonDraft) {
         hint="Choose up to two"
         except={start.original?.id}
         chosen={@entry.parents}
-        unpicked={edit @unpicked_parent}
+        unpicked={edit @unpicked.parent}
         on.change={@entry.parents = value}
       />
       // A second pick takes the place of the first.
@@ -96,7 +89,7 @@ view PersonForm(start: PersonDraft) {
         hint={if @entry.heir is none { "Nobody" } else { "Someone else instead" }}
         except={start.original?.id}
         chosen={if @entry.heir is some(heir) { [heir] } else { [] }}
-        unpicked={edit @unpicked_heir}
+        unpicked={edit @unpicked.heir}
         on.change={@entry.heir = value.last()}
       />
     }
