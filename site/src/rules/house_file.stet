@@ -25,7 +25,9 @@ pub fn read_house(text: Str) -> Family {
   Family(name, people, founding) catch problem { fail Refusal.impossible(problem) }
 }
 
-// This refuses the same texts, but gives no reason. It's for the saved house.
+// This reads the saved house, and refuses the same texts as `read_house`, with no reason. It can't
+// call that, which decodes a Register in order to say what's wrong. Stet only checks that old saves
+// still open if they're decoded as the type that was saved, which is Family.
 pub fn try_read_house(text: Str) -> Family? {
   refuse_unknown_fields(text) catch _ { return none }
   json.try_decode<Family>(text)

@@ -1,4 +1,6 @@
-// The ways in which a family can be impossible, in words for the writer who has to mend it.
+// Why what the writer has entered is refused, in words that help her to mend it. Most of these are
+// ways in which a family can be impossible. But `not_a_year` is a year that can't be read, and
+// `changed_elsewhere` is a form that's out of date, however possible its family would be.
 import ./person { Person, Year }
 
 pub const longest_name = 40

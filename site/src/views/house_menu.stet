@@ -7,7 +7,7 @@ import widgets/dialog
 import widgets/menus { Menu, MenuItem }
 import widgets/toasts
 import ../rules/family { Family }
-import ../rules/house_file { Refusal, read_house }
+import ../rules/house_file { read_house }
 import ../rules/renaming { Renaming }
 import ../rules/samples { Sample }
 import ../state/changes
@@ -87,13 +87,17 @@ view RenameDialog() {
   </dialog.Dialog>
 }
 
+// The file isn't UTF-8, or the browser couldn't read it.
+data UnreadableFile {}
+
 action read_file(file: File) {
   skip if running
 
   @asking = :nothing
-  found = read_house(await Files.read_text(file) else fail Refusal.not_a_house) catch refusal {
-    return toasts.show(refusal.explain(), kind: :error)
-  }
+
+  // Nothing catches this, so the page only says "Something went wrong." It's a known limit.
+  text = await Files.read_text(file) else fail UnreadableFile {}
+  found = read_house(text) catch refusal { return toasts.show(refusal.explain(), kind: :error) }
 
   open(found)
 }

@@ -93,6 +93,13 @@ test "a file that isn't a house changes nothing" {
   expect tab.is_disabled("Undo")
 }
 
+test "a file that isn't UTF-8 changes nothing, though it gets no refusal of its own" {
+  tab = open_tab("/")
+  open_file(tab, ash.replace("Ada", "~da").bytes.map(byte => if byte == '~' { 0xC8 } else { byte }))
+  expect tab.has_text(css("body"), "Something went wrong.") and tab.count(css("dialog[open]")) == 0
+  expect house_name(tab) == "House of Varrow" and tab.is_disabled("Undo")
+}
+
 test "a file with a field that the page doesn't know is refused, and the field is named" {
   set_time_limit(120s)
   tab = open_tab("/")
