@@ -3,19 +3,6 @@ part of succession
 // Why a naming by someone who is never crowned changes nothing. The two families agree on all else
 // that the rules ask of them, and those answers settle each year's ruler and line.
 
-spec fn with_naming(person: Person, namer: Id, heir: Id?) -> Person {
-  if person.id == namer { Person { ..person, heir } } else { person }
-}
-
-// `other` is the same house as `one`, except that `namer` names `heir`, or nobody.
-spec fn differ_by_naming(one: Family, other: Family, namer: Id, heir: Id?) -> Bool {
-  one.founding == other.founding
-    and identical(
-      other.people.values(),
-      one.people.values().map(it => with_naming(it, namer, heir)),
-    )
-}
-
 proof fn same_person(one: Family, other: Family, namer: Id, heir: Id?, id: Id) {
   require differ_by_naming(one, other, namer, heir)
   claim if one.people.get(id) is some(person) {
