@@ -1,3 +1,4 @@
+// Adds someone to a family, and finds them an id.
 part of family
 
 // Adds someone new, whose own id is ignored. They get one after everyone else's, since that's what
@@ -94,56 +95,5 @@ pub proof fn numbers_keep_order(family: Family, one: Id, other: Id) {
   claim if family.people.has(one) and family.people.has(other) {
     (family.number_of(one) < family.number_of(other)) == (one < other)
       and (family.number_of(one) == family.number_of(other)) == (one == other)
-  }
-}
-
-proof fn renumbering_is_possible(family: Family, people: [Person]) {
-  spec before = family.people.values()
-
-  require people.size == before.size
-  require every at in 0..people.size { identical(people[at], family.renumber(before[at])) }
-
-  claim is_possible(family.name, people, family.renumbered_founding())
-
-  prove every one: Id {
-    every other: Id {
-      if family.people.has(one) and family.number_of(one) == family.number_of(other) {
-        one == other
-      }
-    }
-  }
-
-  prove every at in 0..people.size {
-    family.people.has(before[at].id) and people[at].id == family.number_of(before[at].id)
-  }
-
-  prove every at in 0..people.size { possible.has_possible_parents(people[at], people) }
-
-  prove every at in 0..people.size { possible.has_listed_parents(people[at], people) }
-
-  spec founding = family.renumbered_founding()
-  prove possible.is_possible_tree(family.name, people, founding)
-  prove every at in 0..people.size { possible.seizes_in_time(people[at], founding) }
-  prove every at in 0..people.size {
-    people[at].seizes.is_empty() or possible.descends(people[at], people, founding?.founder)
-  } by {
-    renumbering_keeps_descent(family, people, before[at])
-  }
-}
-
-proof fn renumbering_keeps_descent(family: Family, people: [Person], person: Person) {
-  spec before = family.people.values()
-
-  require people.size == before.size
-  require every at in 0..people.size { identical(people[at], family.renumber(before[at])) }
-  decreases 999_999 + person.born
-
-  claim if possible.descends(person, before, family.founding?.founder) {
-    possible.descends(family.renumber(person), people, family.renumbered_founding()?.founder)
-  }
-
-  if possible.royal_parent(person, before, family.founding?.founder) is some(parent) {
-    renumbering_keeps_descent(family, people, parent)
-    prove family.renumber(person).parents.has(family.renumber(parent).id)
   }
 }
