@@ -4,7 +4,7 @@ import ./rules/generated { Seed }
 import ./rules/rivalry { first_parting }
 import ./rules/succession { Succession }
 import ./testing/reading { is_crowned, line, rulers, year_shown }
-import ./testing/steps { save_in_another_tab, select }
+import ./testing/steps { open_file, save_in_another_tab, select }
 
 with test_tabs
 
@@ -15,6 +15,19 @@ test "the page opens on the eve of the first succession" {
   expect tab.count(css(".member")) == 22 and tab.count(css(".member.unborn")) == 11
   expect tab.count(css(".descent")) == 27
   expect tab.texts(css(".outsider .name")) == ["Isaude", "Tancred", "Liora"]
+}
+
+const readme: [u8] = embed "../../README.md"
+
+test "the example in README.md runs as shown" {
+  text = readme.utf8_lossy()
+  tab = open_tab("/")
+  open_file(tab, text.split_text("```json").list()[1].cut_text("```").0)
+  tab.click("Compare with Sons first")
+  parting = tab.texts(css(".parting p")).join("")
+  expect parting.starts_with("The claims part in 50") and text.contains("\"{parting}\"")
+  tab.click("Go to 50")
+  expect rulers(tab) == ["Queen Ada", "King Bo"]
 }
 
 test "each custom is explained" {
