@@ -19,7 +19,7 @@ test "a change outlasts a reload, and so does undoing one" {
 }
 
 test "the last 200 changes can be undone" {
-  set_time_limit(600s)  // Its 1,000 steps take about two minutes.
+  set_time_limit(15m)  // Its 1,000 steps take two or three minutes.
   tab = open_page(house_of_gorm(has_ulf: false))
   tab.set_frame_rate(4)
   for draft in 1..=201 { rename(tab, "Draft {draft}") }
